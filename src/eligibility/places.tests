@@ -1,0 +1,28 @@
+fn covers(area: Str, destination: Str) -> Bool {
+  json.decode<Area>(area).may_cover(json.decode<Destination>(destination))
+}
+
+const belfast = `{"country": "GB", "postcode_prefix": "BT"}`
+const orkney = `{"country": "GB", "postcode_prefix": "KW15", "postcode_length": 7}`
+
+test covers {
+  `{"country": "GB"}`, `{"country": "gb", "postcode": "N1 9GU"}` => true
+  `{"country": "GB"}`, `{"country": "FR"}`                       => false
+  belfast, `{"country": "GB", "postcode": " b-t1 1aa"}`          => true
+  belfast, `{"country": "GB", "postcode": "B1 1BT"}`             => false
+  belfast, `{"country": "IE", "postcode": "BT1 1AA"}`            => false
+  belfast, `{"country": "GB"}`                                   => true
+  orkney, `{"country": "GB", "postcode": "KW15 1AA"}`            => true
+  orkney, `{"country": "GB", "postcode": "KW1 5AA"}`             => false
+}
+
+test "a country is two letters" { expect Country.read(each("", "G", "GBR", "G1", "é")) is none }
+
+test "a postcode that could hide a prefix is refused" {
+  expect Postcode.read(each("", " - ", "\tBT1", "B.T1", "ВТ1")) is none
+}
+
+test "an area is shown with all that limits it" {
+  expect "{json.decode<Area>(belfast)}" == "GB BT*"
+  expect "{json.decode<Area>(orkney)}" == "GB KW15* (postcodes of length 7)"
+}
