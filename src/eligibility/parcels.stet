@@ -1,0 +1,31 @@
+// What the packing staff supply: boxes, and the items that go in them.
+import json { Json }
+import ./sides { Sides }
+
+// The upper limit is a thousand tonnes, which keeps a parcel's total within an Int.
+pub type Grams = Int where 0 <= it <= 1_000_000_000
+pub type Thickness = Int where 0 <= it <= 1_000_000
+
+pub data Carton is Json {
+  name: Text,
+  sides: Sides,  // These are measured on the outside, as a carrier does.
+  wall: Thickness = 0,
+  grams: Grams = 0,
+  max_load_grams: Grams? = none,
+} where 2 * wall < sides.shortest, "the walls leave no room inside"
+
+pub data Item is Json { name: Text, grams: Grams, sides: Sides? = none }
+
+pub data Parcel is Json { box: Carton, items: List<Item> }
+  where items.size > 0, "a parcel needs at least one item"
+
+pub fn Carton.inside(self) -> Sides {
+  claim result.longest + 2 * @wall == @sides.longest
+  claim result.middle + 2 * @wall == @sides.middle
+  claim result.shortest + 2 * @wall == @sides.shortest
+
+  walls = 2 * @wall
+  Sides(@sides.longest - walls, @sides.middle - walls, @sides.shortest - walls)
+}
+
+pub fn total_grams(items: [Item]) -> Int { items.sum(item => item.grams) }

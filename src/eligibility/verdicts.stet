@@ -1,0 +1,66 @@
+// Decides whether a service takes a parcel as it's packed.
+import ./parcels { Carton, Parcel, total_grams }
+import ./services { Service, SizeLimits }
+import ./sides { Sides }
+
+pub type Verdict =
+  | standard
+  | oversize(List<Reason>)  // It holds the standard limits that the parcel is over.
+  | refused(List<Reason>)
+
+pub type Reason =
+  | too_heavy(grams: Int, limit: Int)
+  | box_overloaded(grams: Int, limit: Int)
+  | too_small(limit: Sides)
+  | too_large(limit: Sides)
+  | too_long(length: Int, limit: Int)
+  | girth_too_large(girth: Int, limit: Int)
+  | length_plus_girth_too_large(total: Int, limit: Int)
+
+pub fn check(service: Service, parcel: Parcel) -> Verdict {
+  reasons = box_reasons(service, parcel.box, total_grams(parcel.items))
+  if not reasons.is_empty() { return :refused(reasons) }
+
+  excesses = size_reasons(service.standard, parcel.box.sides)
+  if excesses.is_empty() { :standard } else { :oversize(excesses) }
+}
+
+// Lists why the service refuses this box with a load of this weight, whatever the load is.
+internal fn box_reasons(service: Service, box: Carton, load_grams: Int) -> List<Reason> {
+  var reasons = List<Reason>()
+  grams = box.grams + load_grams
+  if service.max_grams is some(limit) and grams > limit { reasons.push(:too_heavy(grams, limit)) }
+  if box.max_load_grams is some(limit) and load_grams > limit {
+    reasons.push(:box_overloaded(load_grams, limit))
+  }
+
+  if service.min_sides is some(limit) and not limit.fits_within(box.sides) {
+    reasons.push(:too_small(limit))
+  }
+
+  if not size_reasons(service.standard, box.sides).is_empty() {
+    reasons += size_reasons(service.oversize else service.standard, box.sides)
+  }
+
+  reasons
+}
+
+fn size_reasons(limits: SizeLimits, sides: Sides) -> List<Reason> {
+  var reasons = List<Reason>()
+  length = sides.longest
+  girth = sides.girth()
+  if limits.max_sides is some(limit) and not sides.fits_within(limit) {
+    reasons.push(:too_large(limit))
+  }
+
+  if limits.max_length is some(limit) and length > limit { reasons.push(:too_long(length, limit)) }
+  if limits.max_girth is some(limit) and girth > limit {
+    reasons.push(:girth_too_large(girth, limit))
+  }
+
+  if limits.max_length_plus_girth is some(limit) and length + girth > limit {
+    reasons.push(:length_plus_girth_too_large(length + girth, limit))
+  }
+
+  reasons
+}
