@@ -6,6 +6,10 @@ import ./sides { Sides }
 pub type Grams = Int where 0 <= it <= 1_000_000_000
 pub type Thickness = Int where 0 <= it <= 1_000_000
 
+// The name of a class of goods, and a quantity of it in whatever unit the carriers limit it by.
+pub type Goods = Text
+pub type Amount = Int where 1 <= it <= 1_000_000_000
+
 pub data Carton is Json {
   name: Text,
   sides: Sides,  // These are measured on the outside, as a carrier does.
@@ -14,7 +18,12 @@ pub data Carton is Json {
   max_load_grams: Grams? = none,
 } where 2 * wall < sides.shortest, "the walls leave no room inside"
 
-pub data Item is Json { name: Text, grams: Grams, sides: Sides? = none }
+pub data Item is Json {
+  name: Text,
+  grams: Grams,
+  sides: Sides? = none,
+  contents: Map<Goods, Amount> = Map(),  // Ordinary goods aren't listed.
+}
 
 pub data Parcel is Json { box: Carton, items: List<Item> }
   where items.size > 0, "a parcel needs at least one item"
@@ -29,3 +38,9 @@ pub fn Carton.inside(self) -> Sides {
 }
 
 pub fn total_grams(items: [Item]) -> Int { items.sum(item => item.grams) }
+
+pub fn total_amount(items: [Item], goods: Goods) -> Int {
+  items.sum(item => item.contents.get(goods) else 0)
+}
+
+pub fn contain(items: [Item], goods: Goods) -> Bool { items.any(item => item.contents.has(goods)) }

@@ -1,6 +1,6 @@
 // Short ways for tests to make their inputs.
-import ./parcels { Carton, Grams, Item, Parcel }
-import ./services { Service, SizeLimits }
+import ./parcels { Amount, Carton, Grams, Item, Parcel }
+import ./services { Allowance, Service, SizeLimits }
 import ./sides { Millimeters, Sides }
 
 pub fn carton(a: Millimeters, b: Millimeters, c: Millimeters) -> Carton {
@@ -8,6 +8,11 @@ pub fn carton(a: Millimeters, b: Millimeters, c: Millimeters) -> Carton {
 }
 
 pub fn item(name: Str, grams: Grams) -> Item { Item { name, grams } }
+
+// Makes a light item that holds restricted goods, and is named after them.
+pub fn holding(goods: Str, amount: Amount) -> Item {
+  Item { name: goods, grams: 100, contents: Map.of_pairs([("{goods}", amount)]) }
+}
 
 pub fn parcel(box: Carton, items: [Item]) -> Parcel { Parcel { box, items } }
 
@@ -18,5 +23,11 @@ pub fn ground() -> Service {
     min_sides: Sides(140, 90, 10),
     standard: SizeLimits { max_sides: Sides(600, 400, 300), max_girth: 1200 },
     oversize: SizeLimits { max_length: 1500, max_length_plus_girth: 3000 },
+    carries: Map.of_pairs([
+      ("lithium", Allowance { max_per_parcel: 100 }),
+      ("aerosol", Allowance { max_per_parcel: 500 }),
+      ("food", Allowance {}),
+    ]),
+    keep_apart: [("lithium", "aerosol")],
   }
 }

@@ -1,6 +1,6 @@
 // A shipping service's limits, as its carrier publishes them. A value at a limit is within it.
 import json { Json }
-import ./parcels { Grams }
+import ./parcels { Amount, Goods, Grams }
 import ./sides { Millimeters, Sides }
 
 pub data Service is Json {
@@ -11,7 +11,14 @@ pub data Service is Json {
   standard: SizeLimits,
   // A parcel that's too large for `standard` is held to these instead.
   oversize: SizeLimits? = none,
+  // Goods that aren't here are refused, so a misspelled name can't get past a limit.
+  carries: Map<Goods, Allowance> = Map(),
+  keep_apart: List<(Goods, Goods)> = [],
 }
+  where keep_apart.all(((a, b)) => a != b and carries.has(a) and carries.has(b)),
+    "each pair in keep_apart must be two different goods that are in carries"
+
+pub data Allowance is Json { max_per_parcel: Amount? = none }
 
 // A limit that's none doesn't apply.
 pub data SizeLimits is Json {

@@ -1,5 +1,5 @@
 // Decides whether a service takes a parcel as it's packed.
-import ./parcels { Carton, Parcel, total_grams }
+import ./parcels { Carton, Goods, Item, Parcel, contain, total_amount, total_grams }
 import ./services { Service, SizeLimits }
 import ./sides { Sides }
 
@@ -9,6 +9,9 @@ pub type Verdict =
   | refused(List<Reason>)
 
 pub type Reason =
+  | goods_not_carried(Goods)
+  | too_much(goods: Goods, total: Int, limit: Int)
+  | must_travel_apart(Goods, Goods)
   | too_heavy(grams: Int, limit: Int)
   | box_overloaded(grams: Int, limit: Int)
   | too_small(limit: Sides)
@@ -18,11 +21,41 @@ pub type Reason =
   | length_plus_girth_too_large(total: Int, limit: Int)
 
 pub fn check(service: Service, parcel: Parcel) -> Verdict {
-  reasons = box_reasons(service, parcel.box, total_grams(parcel.items))
+  reasons = bans(service, parcel.items)
+    + mixing_reasons(service, parcel.items)
+    + box_reasons(service, parcel.box, total_grams(parcel.items))
   if not reasons.is_empty() { return :refused(reasons) }
 
   excesses = size_reasons(service.standard, parcel.box.sides)
   if excesses.is_empty() { :standard } else { :oversize(excesses) }
+}
+
+// Lists the reasons that hold however these items are packed.
+internal fn bans(service: Service, items: [Item]) -> List<Reason> {
+  var reasons = List<Reason>()
+  for item in items {
+    for goods, _ in item.contents {
+      if not service.carries.has(goods) { reasons.push_unique(:goods_not_carried(goods)) }
+    }
+  }
+
+  reasons
+}
+
+// Lists why these items can't share a parcel, whatever its box is.
+internal fn mixing_reasons(service: Service, items: [Item]) -> List<Reason> {
+  var reasons = List<Reason>()
+  for goods, allowance in service.carries {
+    limit = allowance.max_per_parcel else continue
+    total = total_amount(items, goods)
+    if total > limit { reasons.push(:too_much(goods, total, limit)) }
+  }
+
+  for (a, b) in service.keep_apart {
+    if contain(items, a) and contain(items, b) { reasons.push(:must_travel_apart(a, b)) }
+  }
+
+  reasons
 }
 
 // Lists why the service refuses this box with a load of this weight, whatever the load is.

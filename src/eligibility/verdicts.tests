@@ -1,5 +1,5 @@
 import ./parcels { Grams }
-import ./samples { carton, ground, item, parcel }
+import ./samples { carton, ground, holding, item, parcel }
 import ./sides { Millimeters }
 
 fn by_size(a: Millimeters, b: Millimeters, c: Millimeters) -> Verdict {
@@ -38,4 +38,34 @@ test by_weight {
   1000, 19_000 => :standard
   1001, none   => :refused([:too_heavy(20_001, 20_000)])
   1000, 18_999 => :refused([:box_overloaded(19_000, 18_999)])
+}
+
+fn by_contents(items: [Item]) -> Verdict { check(ground(), parcel(carton(300, 200, 100), items)) }
+
+test "restricted goods are totaled across items" {
+  expect by_contents([holding("lithium", 60), holding("food", 9999), holding("lithium", 40)])
+    == :standard
+  expect by_contents([holding("lithium", 60), holding("lithium", 41)])
+    == :refused([:too_much("lithium", 101, 100)])
+}
+
+test "some goods can't travel together, even in one item" {
+  both = Item { ..item("kit", 1), contents: Map.of_pairs([("aerosol", 1), ("lithium", 1)]) }
+  apart = Verdict.refused([:must_travel_apart("lithium", "aerosol")])
+  expect by_contents([holding("aerosol", 1), holding("lithium", 1)]) == apart
+  expect by_contents([both]) == apart
+}
+
+test "goods that the service doesn't list are refused, once" {
+  expect by_contents([holding("Lithium", 1), holding("Lithium", 1)])
+    == :refused([:goods_not_carried("Lithium")])
+}
+
+test "every reason is given" {
+  expect by_contents([holding("acid", 1), holding("lithium", 101), item("anvil", 20_000)])
+    == :refused([
+      :goods_not_carried("acid"),
+      :too_much("lithium", 101, 100),
+      :too_heavy(20_200, 20_000),
+    ])
 }
