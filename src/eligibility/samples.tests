@@ -1,5 +1,6 @@
 // Short ways for tests to make their inputs.
 import ./parcels { Amount, Carton, Grams, Item, Parcel }
+import ./places { Area, Country, Destination, Postcode }
 import ./services { Allowance, Service, SizeLimits }
 import ./sides { Millimeters, Sides }
 
@@ -16,16 +17,34 @@ pub fn holding(goods: Str, amount: Amount) -> Item {
 
 pub fn parcel(box: Carton, items: [Item]) -> Parcel { Parcel { box, items } }
 
+pub fn country(code: Str) -> Country { Country.read(code) else panic("that's a country") }
+
+// An empty postcode or prefix stands for none.
+pub fn address(code: Str, postcode: Str) -> Destination {
+  Destination { country: country(code), postcode: Postcode.read(postcode) }
+}
+
+pub fn area(code: Str, prefix: Str) -> Area {
+  Area { country: country(code), postcode_prefix: Postcode.read(prefix) }
+}
+
+pub fn london() -> Destination { address("GB", "N1 9GU") }
+
 pub fn ground() -> Service {
   Service {
     name: "ground",
+    countries: [country("GB"), country("IE")],
+    banned_areas: [area("GB", "ZE")],
     max_grams: 20_000,
     min_sides: Sides(140, 90, 10),
     standard: SizeLimits { max_sides: Sides(600, 400, 300), max_girth: 1200 },
     oversize: SizeLimits { max_length: 1500, max_length_plus_girth: 3000 },
     carries: Map.of_pairs([
       ("lithium", Allowance { max_per_parcel: 100 }),
-      ("aerosol", Allowance { max_per_parcel: 500 }),
+      (
+        "aerosol",
+        Allowance { max_per_parcel: 500, banned_areas: [area("IE", ""), area("GB", "BT")] },
+      ),
       ("food", Allowance {}),
     ]),
     keep_apart: [("lithium", "aerosol")],

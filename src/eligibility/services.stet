@@ -1,10 +1,13 @@
 // A shipping service's limits, as its carrier publishes them. A value at a limit is within it.
 import json { Json }
 import ./parcels { Amount, Goods, Grams }
+import ./places { Area, Country }
 import ./sides { Millimeters, Sides }
 
 pub data Service is Json {
   name: Text,
+  countries: List<Country>,
+  banned_areas: List<Area> = [],
   // These two apply to oversize parcels as well.
   max_grams: Grams? = none,
   min_sides: Sides? = none,
@@ -18,7 +21,7 @@ pub data Service is Json {
   where keep_apart.all(((a, b)) => a != b and carries.has(a) and carries.has(b)),
     "each pair in keep_apart must be two different goods that are in carries"
 
-pub data Allowance is Json { max_per_parcel: Amount? = none }
+pub data Allowance is Json { max_per_parcel: Amount? = none, banned_areas: List<Area> = [] }
 
 // A limit that's none doesn't apply.
 pub data SizeLimits is Json {

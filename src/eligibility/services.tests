@@ -1,5 +1,6 @@
 fn accepts_pair(pair: Str) -> Bool {
-  service = `{"name": "a", "standard": {}, "carries": {"x": {}, "y": {}}, "keep_apart": [PAIR]}`
+  service = `{"name": "a", "countries": [], "standard": {}, "carries": {"x": {}, "y": {}},`
+    + `"keep_apart": [PAIR]}`
   json.try_decode<Service>(service.replace("PAIR", pair)) is not none
 }
 

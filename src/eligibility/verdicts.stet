@@ -1,5 +1,6 @@
 // Decides whether a service takes a parcel as it's packed.
 import ./parcels { Carton, Goods, Item, Parcel, contain, total_amount, total_grams }
+import ./places { Area, Country, Destination }
 import ./services { Service, SizeLimits }
 import ./sides { Sides }
 
@@ -9,6 +10,10 @@ pub type Verdict =
   | refused(List<Reason>)
 
 pub type Reason =
+  | country_not_served(Country)
+  | area_banned(Area)
+  | postcode_needed(Area)  // Without one, there's no telling whether this area's ban applies.
+  | goods_banned_in_area(Goods, Area)
   | goods_not_carried(Goods)
   | too_much(goods: Goods, total: Int, limit: Int)
   | must_travel_apart(Goods, Goods)
@@ -20,8 +25,8 @@ pub type Reason =
   | girth_too_large(girth: Int, limit: Int)
   | length_plus_girth_too_large(total: Int, limit: Int)
 
-pub fn check(service: Service, parcel: Parcel) -> Verdict {
-  reasons = bans(service, parcel.items)
+pub fn check(service: Service, parcel: Parcel, destination: Destination) -> Verdict {
+  reasons = bans(service, parcel.items, destination)
     + mixing_reasons(service, parcel.items)
     + box_reasons(service, parcel.box, total_grams(parcel.items))
   if not reasons.is_empty() { return :refused(reasons) }
@@ -31,15 +36,35 @@ pub fn check(service: Service, parcel: Parcel) -> Verdict {
 }
 
 // Lists the reasons that hold however these items are packed.
-internal fn bans(service: Service, items: [Item]) -> List<Reason> {
+internal fn bans(service: Service, items: [Item], destination: Destination) -> List<Reason> {
   var reasons = List<Reason>()
+  if not service.countries.has(destination.country) {
+    reasons.push(:country_not_served(destination.country))
+  }
+
+  for area in service.banned_areas {
+    if area.may_cover(destination) { reasons.push_unique(ban_reason(area, destination, none)) }
+  }
+
   for item in items {
     for goods, _ in item.contents {
-      if not service.carries.has(goods) { reasons.push_unique(:goods_not_carried(goods)) }
+      for reason in goods_bans(service, goods, destination) { reasons.push_unique(reason) }
     }
   }
 
   reasons
+}
+
+fn goods_bans(service: Service, goods: Goods, destination: Destination) -> List<Reason> {
+  allowance = service.carries.get(goods) else return [:goods_not_carried(goods)]
+  allowance.banned_areas
+    .filter(area => area.may_cover(destination))
+    .map(area => ban_reason(area, destination, goods))
+}
+
+fn ban_reason(area: Area, destination: Destination, goods: Goods?) -> Reason {
+  if destination.postcode is none and not area.is_whole_country() { return :postcode_needed(area) }
+  if goods is some(banned) { :goods_banned_in_area(banned, area) } else { :area_banned(area) }
 }
 
 // Lists why these items can't share a parcel, whatever its box is.

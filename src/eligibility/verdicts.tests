@@ -1,9 +1,9 @@
 import ./parcels { Grams }
-import ./samples { carton, ground, holding, item, parcel }
+import ./samples { address, area, carton, country, ground, holding, item, london, parcel }
 import ./sides { Millimeters }
 
 fn by_size(a: Millimeters, b: Millimeters, c: Millimeters) -> Verdict {
-  check(ground(), parcel(carton(a, b, c), [item("book", 500)]))
+  check(ground(), parcel(carton(a, b, c), [item("book", 500)]), london())
 }
 
 test by_size {
@@ -20,18 +20,18 @@ test by_size {
 
 test "with no oversize limits, the standard ones refuse a parcel" {
   service = Service { ..ground(), oversize: none }
-  expect check(service, parcel(carton(601, 100, 100), [item("rod", 1)]))
+  expect check(service, parcel(carton(601, 100, 100), [item("rod", 1)]), london())
     == :refused([:too_large(Sides(600, 400, 300))])
 }
 
 test "a standard parcel needn't meet the oversize limits" {
   service = Service { ..ground(), oversize: SizeLimits { max_girth: 100 } }
-  expect check(service, parcel(carton(300, 200, 100), [item("book", 1)])) == :standard
+  expect check(service, parcel(carton(300, 200, 100), [item("book", 1)]), london()) == :standard
 }
 
 fn by_weight(box_grams: Grams, max_load_grams: Grams?) -> Verdict {
   box = Carton { ..carton(300, 200, 100), grams: box_grams, max_load_grams }
-  check(ground(), parcel(box, [item("a", 10_000), item("b", 9_000)]))
+  check(ground(), parcel(box, [item("a", 10_000), item("b", 9_000)]), london())
 }
 
 test by_weight {
@@ -40,7 +40,9 @@ test by_weight {
   1000, 18_999 => :refused([:box_overloaded(19_000, 18_999)])
 }
 
-fn by_contents(items: [Item]) -> Verdict { check(ground(), parcel(carton(300, 200, 100), items)) }
+fn by_contents(items: [Item]) -> Verdict {
+  check(ground(), parcel(carton(300, 200, 100), items), london())
+}
 
 test "restricted goods are totaled across items" {
   expect by_contents([holding("lithium", 60), holding("food", 9999), holding("lithium", 40)])
@@ -68,4 +70,19 @@ test "every reason is given" {
       :too_much("lithium", 101, 100),
       :too_heavy(20_200, 20_000),
     ])
+}
+
+fn by_destination(code: Str, postcode: Str, goods: Str) -> Verdict {
+  check(ground(), parcel(carton(300, 200, 100), [holding(goods, 1)]), address(code, postcode))
+}
+
+test by_destination {
+  "FR", "75001", "food"      => :refused([:country_not_served(country("FR"))])
+  "GB", "ze1 0aa", "food"    => :refused([:area_banned(area("GB", "ZE"))])
+  "GB", "", "food"           => :refused([:postcode_needed(area("GB", "ZE"))])
+  "GB", "BT1 1AA", "food"    => :standard
+  "GB", "BT1 1AA", "aerosol" => :refused([:goods_banned_in_area("aerosol", area("GB", "BT"))])
+  "GB", "N1 9GU", "aerosol"  => :standard
+  "IE", "", "food"           => :standard
+  "IE", "", "aerosol"        => :refused([:goods_banned_in_area("aerosol", area("IE", ""))])
 }
