@@ -1,6 +1,7 @@
 // Decides whether a service takes a parcel as it's packed.
 import ./parcels { Carton, Goods, Item, Parcel, contain, total_amount, total_grams }
 import ./places { Area, Country, Destination }
+import ./rules
 import ./services { Service, SizeLimits }
 import ./sides { Sides }
 
@@ -26,6 +27,10 @@ pub type Reason =
   | length_plus_girth_too_large(total: Int, limit: Int)
 
 pub fn check(service: Service, parcel: Parcel, destination: Destination) -> Verdict {
+  claim (result is not :refused(_)) == rules.is_acceptable(service, parcel, destination)
+  claim if result is :standard { rules.meets(service.standard, parcel.box.sides) }
+  claim if result is :oversize(_) { not rules.meets(service.standard, parcel.box.sides) }
+
   reasons = bans(service, parcel.items, destination)
     + mixing_reasons(service, parcel.items)
     + box_reasons(service, parcel.box, total_grams(parcel.items))
@@ -37,21 +42,41 @@ pub fn check(service: Service, parcel: Parcel, destination: Destination) -> Verd
 
 // Lists the reasons that hold however these items are packed.
 internal fn bans(service: Service, items: [Item], destination: Destination) -> List<Reason> {
+  claim result.is_empty() == not rules.is_banned(service, items, destination)
+
+  all = destination_bans(service, destination)
+    + items.flat_map(item => item_bans(service, item, destination))
+  without_repeats(all)
+}
+
+fn without_repeats(reasons: [Reason]) -> List<Reason> {
+  claim result.is_empty() == reasons.is_empty()
+
+  var distinct = List<Reason>()
+  for reason in reasons { distinct.push_unique(reason) }
+  distinct
+}
+
+fn destination_bans(service: Service, destination: Destination) -> List<Reason> {
+  claim result.is_empty() == rules.delivers_to(service, destination)
+
   var reasons = List<Reason>()
   if not service.countries.has(destination.country) {
     reasons.push(:country_not_served(destination.country))
   }
 
   for area in service.banned_areas {
-    if area.may_cover(destination) { reasons.push_unique(ban_reason(area, destination, none)) }
+    if area.may_cover(destination) { reasons.push(ban_reason(area, destination, none)) }
   }
 
-  for item in items {
-    for goods, _ in item.contents {
-      for reason in goods_bans(service, goods, destination) { reasons.push_unique(reason) }
-    }
-  }
+  reasons
+}
 
+fn item_bans(service: Service, item: Item, destination: Destination) -> List<Reason> {
+  claim result.is_empty() == rules.carries_to(service, item, destination)
+
+  var reasons = List<Reason>()
+  for goods, _ in item.contents { reasons += goods_bans(service, goods, destination) }
   reasons
 }
 
@@ -69,6 +94,8 @@ fn ban_reason(area: Area, destination: Destination, goods: Goods?) -> Reason {
 
 // Lists why these items can't share a parcel, whatever its box is.
 internal fn mixing_reasons(service: Service, items: [Item]) -> List<Reason> {
+  claim result.is_empty() == rules.may_share_a_parcel(service, items)
+
   var reasons = List<Reason>()
   for goods, allowance in service.carries {
     limit = allowance.max_per_parcel else continue
@@ -85,6 +112,8 @@ internal fn mixing_reasons(service: Service, items: [Item]) -> List<Reason> {
 
 // Lists why the service refuses this box with a load of this weight, whatever the load is.
 internal fn box_reasons(service: Service, box: Carton, load_grams: Int) -> List<Reason> {
+  claim result.is_empty() == rules.is_acceptable_box(service, box, load_grams)
+
   var reasons = List<Reason>()
   grams = box.grams + load_grams
   if service.max_grams is some(limit) and grams > limit { reasons.push(:too_heavy(grams, limit)) }
@@ -104,6 +133,8 @@ internal fn box_reasons(service: Service, box: Carton, load_grams: Int) -> List<
 }
 
 fn size_reasons(limits: SizeLimits, sides: Sides) -> List<Reason> {
+  claim result.is_empty() == rules.meets(limits, sides)
+
   var reasons = List<Reason>()
   length = sides.longest
   girth = sides.girth()

@@ -1,0 +1,70 @@
+// What it means for a parcel to meet a service's limits. Only claims use these definitions, and
+// they're written apart from the code that they judge.
+import ./parcels { Carton, Item, Parcel }
+import ./places { Destination }
+import ./services { Service, SizeLimits }
+import ./sides { Sides }
+
+pub spec fn is_acceptable(service: Service, parcel: Parcel, destination: Destination) -> Bool {
+  not is_banned(service, parcel.items, destination)
+    and may_share_a_parcel(service, parcel.items)
+    and is_acceptable_box(service, parcel.box, parcel.items.sum(item => item.grams))
+}
+
+pub spec fn is_banned(service: Service, items: [Item], destination: Destination) -> Bool {
+  not delivers_to(service, destination)
+    or any item in items { not carries_to(service, item, destination) }
+}
+
+pub spec fn delivers_to(service: Service, destination: Destination) -> Bool {
+  service.countries.has(destination.country)
+    and every area in service.banned_areas { not area.may_cover(destination) }
+}
+
+pub spec fn carries_to(service: Service, item: Item, destination: Destination) -> Bool {
+  every goods, _ in item.contents {
+    service.carries.get(goods) is some(allowance)
+      and every area in allowance.banned_areas { not area.may_cover(destination) }
+  }
+}
+
+pub spec fn may_share_a_parcel(service: Service, items: [Item]) -> Bool {
+  is_within_allowances(service, items) and keeps_goods_apart(service, items)
+}
+
+pub spec fn is_within_allowances(service: Service, items: [Item]) -> Bool {
+  every goods, allowance in service.carries {
+    is_at_most(items.sum(item => item.contents.get(goods) else 0), allowance.max_per_parcel)
+  }
+}
+
+pub spec fn keeps_goods_apart(service: Service, items: [Item]) -> Bool {
+  every pair in service.keep_apart {
+    items.all(item => not item.contents.has(pair.0))
+      or items.all(item => not item.contents.has(pair.1))
+  }
+}
+
+pub spec fn is_acceptable_box(service: Service, box: Carton, load_grams: Int) -> Bool {
+  is_at_most(box.grams + load_grams, service.max_grams)
+    and is_at_most(load_grams, box.max_load_grams)
+    and (if service.min_sides is some(least) { is_no_larger(least, box.sides) })
+    and (meets(service.standard, box.sides)
+      or (service.oversize is some(wider) and meets(wider, box.sides)))
+}
+
+pub spec fn meets(limits: SizeLimits, sides: Sides) -> Bool {
+  girth = 2 * sides.middle + 2 * sides.shortest
+  (if limits.max_sides is some(most) { is_no_larger(sides, most) })
+    and is_at_most(sides.longest, limits.max_length)
+    and is_at_most(girth, limits.max_girth)
+    and is_at_most(sides.longest + girth, limits.max_length_plus_girth)
+}
+
+pub spec fn is_no_larger(a: Sides, b: Sides) -> Bool {
+  a.longest <= b.longest and a.middle <= b.middle and a.shortest <= b.shortest
+}
+
+spec fn is_at_most(value: Int, limit: Int?) -> Bool {
+  if limit is some(most) { value <= most }
+}
