@@ -1,0 +1,151 @@
+// Finds places for items in a box, one item at a time. Items are rigid blocks that lie square to
+// the walls. One that has been placed is never moved, so a tight arrangement may be missed.
+import ./sides { Orientation, Sides }
+
+// A stretch of one axis, in millimeters from an inside corner of the box.
+pub data Span { start: Offset, end: Offset } where start < end
+pub type Offset = Int where 0 <= it <= 1_000_000
+
+// x runs along the box's longest side, and z along its shortest.
+pub data Block { x: Span, y: Span, z: Span }
+
+pub type Layout {
+  pub readonly inside: Sides,
+  pub readonly placed: List<Block>,
+  // The largest empty blocks, which may overlap each other.
+  spaces: List<Block>,
+}
+  claim is_arrangement(@placed, @inside)
+  claim every space in @spaces { is_empty_space(space, @placed, @inside) }
+
+// No block sticks out of the box, and no two overlap.
+pub spec fn is_arrangement(blocks: [Block], inside: Sides) -> Bool {
+  (every block in blocks { is_in_box(block, inside) }) and every i in 0..blocks.size {
+    every j in 0..i { are_apart(blocks[i], blocks[j]) }
+  }
+}
+
+pub spec fn has_shape(block: Block, sides: Sides) -> Bool {
+  any turned in sides.orientations() {
+    block.x.end == block.x.start + turned.x
+      and block.y.end == block.y.start + turned.y
+      and block.z.end == block.z.start + turned.z
+  }
+}
+
+spec fn is_empty_space(space: Block, placed: [Block], inside: Sides) -> Bool {
+  is_in_box(space, inside) and every block in placed { are_apart(space, block) }
+}
+
+spec fn is_in_box(block: Block, inside: Sides) -> Bool {
+  block.x.end <= inside.longest and block.y.end <= inside.middle and block.z.end <= inside.shortest
+}
+
+spec fn are_apart(a: Block, b: Block) -> Bool {
+  a.x.end <= b.x.start
+    or b.x.end <= a.x.start
+    or a.y.end <= b.y.start
+    or b.y.end <= a.y.start
+    or a.z.end <= b.z.start
+    or b.z.end <= a.z.start
+}
+
+pub fn Layout.new(inside: Sides) -> Layout {
+  whole = Block {
+    x: Span { start: 0, end: inside.longest },
+    y: Span { start: 0, end: inside.middle },
+    z: Span { start: 0, end: inside.shortest },
+  }
+
+  Layout { inside, placed: [], spaces: [whole] }
+}
+
+pub fn Layout.has_room_for(self, sides: Sides) -> Bool {
+  @spaces.any(space => space.can_hold(sides))
+}
+
+// Puts an item in the lowest space that can hold it. There has to be room.
+pub fn Layout.place(edit self, sides: Sides) {
+  claim @inside == old @inside
+  claim @placed.size == (old @placed).size + 1
+  claim @placed[..@placed.size - 1] == old @placed
+  claim has_shape(@placed[@placed.size - 1], sides)
+
+  lowest = @spaces
+      .filter(space => space.can_hold(sides))
+      .min_by(space => (space.z.start, space.y.start, space.x.start))
+    else panic("the caller found room")
+  block = lowest.corner_for(sides)
+  @spaces = spaces_around(@spaces, block)
+  @placed.push(block)
+}
+
+// Turns the item whichever way would fit the most of its kind into this space.
+fn Block.corner_for(self, sides: Sides) -> Block {
+  claim @contains(result) and has_shape(result, sides)
+
+  turned = sides.orientations().filter(each => @has_room(each)).min_by(each => -@capacity(each))
+    else panic("the space can hold the item")
+  Block { x: @x.first(turned.x), y: @y.first(turned.y), z: @z.first(turned.z) }
+}
+
+// Cuts a block out of the spaces, and drops any piece that lies within another space.
+fn spaces_around(spaces: [Block], block: Block) -> List<Block> {
+  claim every piece in result {
+    are_apart(piece, block) and spaces.any(space => space.contains(piece))
+  }
+
+  var kept = spaces.filter(space => not space.overlaps(block))
+  pieces = spaces.filter(space => space.overlaps(block)).flat_map(space => space.without(block))
+  for piece in pieces.sorted_by(each => -each.volume()) {
+    if not kept.any(space => space.contains(piece)) { kept.push(piece) }
+  }
+
+  kept
+}
+
+// Lists what's left of this space on each of a block's six sides.
+fn Block.without(self, block: Block) -> List<Block> {
+  claim every piece in result { are_apart(piece, block) and @contains(piece) }
+
+  @x.without(block.x).map(x => Block { ..self, x })
+    + @y.without(block.y).map(y => Block { ..self, y })
+    + @z.without(block.z).map(z => Block { ..self, z })
+}
+
+fn Block.can_hold(self, sides: Sides) -> Bool {
+  sides.orientations().any(turned => @has_room(turned))
+}
+
+fn Block.has_room(self, turned: Orientation) -> Bool {
+  turned.x <= @x.length() and turned.y <= @y.length() and turned.z <= @z.length()
+}
+
+fn Block.capacity(self, turned: Orientation) -> Int {
+  (@x.length() / turned.x) * (@y.length() / turned.y) * (@z.length() / turned.z)
+}
+
+fn Block.volume(self) -> Int { @x.length() * @y.length() * @z.length() }
+
+fn Block.overlaps(self, other: Block) -> Bool {
+  @x.overlaps(other.x) and @y.overlaps(other.y) and @z.overlaps(other.z)
+}
+
+fn Block.contains(self, other: Block) -> Bool {
+  @x.contains(other.x) and @y.contains(other.y) and @z.contains(other.z)
+}
+
+fn Span.length(self) -> Int { @end - @start }
+fn Span.first(self, length: Int) -> Span { Span { start: @start, end: @start + length } }
+fn Span.overlaps(self, other: Span) -> Bool { @start < other.end and other.start < @end }
+fn Span.contains(self, other: Span) -> Bool { @start <= other.start and other.end <= @end }
+
+fn Span.without(self, other: Span) -> List<Span> {
+  var rest = List<Span>()
+  if @start < other.start {
+    rest.push(Span { start: @start, end: min(@end, other.start) })
+  }
+
+  if other.end < @end { rest.push(Span { start: max(@start, other.end), end: @end }) }
+  rest
+}
