@@ -26,7 +26,22 @@ pub data Item is Json {
 }
 
 pub data Parcel is Json { box: Carton, items: List<Item> }
-  where items.size > 0, "a parcel needs at least one item"
+  where items.size > 0, "a parcel needs at least one item",
+    could_hold(box, items), "the items' sides are too large for the inside of the box"
+
+// Catches a mistyped size, since suggestions rely on the items fitting the box that they came in.
+// It doesn't look for an arrangement, because the packer may have one that a search would miss.
+fn could_hold(box: Carton, items: [Item]) -> Bool {
+  inside = box.inside()
+  var free_volume = inside.volume()
+  for item in items {
+    sides = item.sides else continue
+    if not sides.fits_within(inside) or sides.volume() > free_volume { return false }
+    free_volume -= sides.volume()
+  }
+
+  true
+}
 
 pub fn Carton.inside(self) -> Sides {
   claim result.longest + 2 * @wall == @sides.longest

@@ -10,3 +10,15 @@ test "a box has room inside" {
 test "a parcel has an item" {
   expect json.try_decode<Parcel>(`{"box": {"name": "a", "sides": [1, 1, 1]}, "items": []}`) is none
 }
+
+fn takes_two(sides: Str) -> Bool {
+  item = `{"name": "b", "grams": 1, "sides": SIDES}`.replace("SIDES", sides)
+  parcel = `{"box": {"name": "a", "sides": [32, 22, 12], "wall": 1}, "items": [ITEM, ITEM]}`
+  json.try_decode<Parcel>(parcel.replace("ITEM", item)) is not none
+}
+
+test takes_two {
+  "[10, 30, 10]" => true
+  "[1, 31, 1]"   => false
+  "[11, 30, 10]" => false
+}

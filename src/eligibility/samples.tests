@@ -10,6 +10,10 @@ pub fn carton(a: Millimeters, b: Millimeters, c: Millimeters) -> Carton {
 
 pub fn item(name: Str, grams: Grams) -> Item { Item { name, grams } }
 
+pub fn cube(name: Str, side: Millimeters) -> Item {
+  Item { name, grams: 100, sides: Sides(side, side, side) }
+}
+
 // Makes a light item that holds restricted goods, and is named after them.
 pub fn holding(goods: Str, amount: Amount) -> Item {
   Item { name: goods, grams: 100, contents: Map.of_pairs([("{goods}", amount)]) }

@@ -125,7 +125,7 @@ internal fn box_reasons(service: Service, box: Carton, load_grams: Int) -> List<
     reasons.push(:too_small(limit))
   }
 
-  if not size_reasons(service.standard, box.sides).is_empty() {
+  if not is_standard_size(service, box) {
     reasons += size_reasons(service.oversize else service.standard, box.sides)
   }
 
@@ -152,4 +152,8 @@ fn size_reasons(limits: SizeLimits, sides: Sides) -> List<Reason> {
   }
 
   reasons
+}
+
+internal fn is_standard_size(service: Service, box: Carton) -> Bool {
+  size_reasons(service.standard, box.sides).is_empty()
 }
