@@ -1,0 +1,65 @@
+// Divides items among as few parcels as a quick search can find.
+import ./groups { Group, Job, Packed }
+import ./parcels { Item }
+import ./services { Service }
+import ./verdicts { is_standard_size }
+
+// First fit does best when the hardest items go first. Which those are depends on the limit that's
+// in the way, so each is tried.
+type Order = bulkiest | heaviest | most_restricted
+
+// Returns one parcel if a change of box is enough. Returns none only if some item can't be sent
+// even by itself.
+internal fn best_split(job: Job, items: [Item]) -> List<Packed>? {
+  var best: List<Packed>? = none
+  for order in Order.all {
+    split = try first_fit(job, items.sorted_by(item => -order.difficulty(job.service, item)))
+    if best is not some(known) or cost(job.service, split) < cost(job.service, known) {
+      best = split
+    }
+  }
+
+  best
+}
+
+fn first_fit(job: Job, items: [Item]) -> List<Packed>? {
+  var groups = List<Group>()
+  for item in items {
+    if not add_to_first(edit groups, job, item) { groups.push(try Group.start(job, item)) }
+  }
+
+  groups.map(group => group.packed(job))
+}
+
+fn add_to_first(edit groups: [Group], job: Job, item: Item) -> Bool {
+  for edit group in groups {
+    if group.add(job, item) { return true }
+  }
+
+  false
+}
+
+fn Order.difficulty(self, service: Service, item: Item) -> Int {
+  match self {
+    :bulkiest => item.sides?.volume() else 0
+    :heaviest => item.grams
+    :most_restricted => largest_share(service, item)
+  }
+}
+
+// Returns the most that the item uses of any one allowance, in billionths.
+fn largest_share(service: Service, item: Item) -> Int {
+  var largest = 0
+  for goods, amount in item.contents {
+    limit = service.carries.get(goods)?.max_per_parcel else continue
+    largest = max(largest, amount * 1_000_000_000 / limit)
+  }
+
+  largest
+}
+
+// Fewer parcels are better, then fewer oversize ones, and then smaller boxes.
+fn cost(service: Service, split: [Packed]) -> (Int, Int, i128) {
+  oversize = split.count(packed => not is_standard_size(service, packed.parcel.box))
+  (split.size, oversize, split.sum(packed => i128(packed.parcel.box.sides.volume())))
+}
