@@ -1,0 +1,56 @@
+// The library's main call: a service's verdict on a parcel, and what to change if it's not
+// standard.
+import ./groups { Group, Job, Packed }
+import ./parcels { Carton, Item, Parcel }
+import ./places { Destination }
+import ./services { Service }
+import ./splits { best_split }
+import ./verdicts { Verdict, bans, check }
+
+pub data Advice { verdict: Verdict, suggestion: Suggestion }
+
+pub type Suggestion =
+  | send_as_packed
+  | repack(List<Packed>)    // One parcel is a change of box, and more are a split.
+  | banned                  // The service won't take these goods to this destination.
+  | blocked_by(List<Item>)  // These items are refused even alone, in each of the boxes.
+
+// `stock` lists the boxes that may be suggested, besides the parcel's own. Any of them may be used
+// more than once.
+pub fn advise(
+  service: Service,
+  parcel: Parcel,
+  destination: Destination,
+  stock: [Carton],
+) -> Advice {
+  verdict = check(service, parcel, destination)
+  boxes = [parcel.box] + stock
+  suggestion: Suggestion = match verdict {
+    :standard => :send_as_packed
+    :oversize(_) => avoid_oversize(service, parcel, boxes)
+    :refused(_) => overcome_refusal(service, parcel, destination, boxes)
+  }
+
+  Advice { verdict, suggestion }
+}
+
+// A split isn't suggested here, since two parcels may cost more than one that's oversize.
+fn avoid_oversize(service: Service, parcel: Parcel, boxes: [Carton]) -> Suggestion {
+  standard_only = Service { ..service, oversize: none }
+  job = Job { service: standard_only, boxes, original_box: parcel.box }
+  if best_split(job, parcel.items) is some(split) and split.size == 1 { return :repack(split) }
+  :send_as_packed
+}
+
+fn overcome_refusal(
+  service: Service,
+  parcel: Parcel,
+  destination: Destination,
+  boxes: [Carton],
+) -> Suggestion {
+  if not bans(service, parcel.items, destination).is_empty() { return :banned }
+
+  job = Job { service, boxes, original_box: parcel.box }
+  if best_split(job, parcel.items) is some(split) { return :repack(split) }
+  :blocked_by(parcel.items.filter(item => Group.start(job, item) is none))
+}
