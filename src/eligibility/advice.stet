@@ -11,9 +11,10 @@ pub data Advice { verdict: Verdict, suggestion: Suggestion }
 
 pub type Suggestion =
   | send_as_packed
-  | repack(List<Packed>)    // One parcel is a change of box, and more are a split.
-  | banned                  // The service won't take these goods to this destination.
-  | blocked_by(List<Item>)  // These items are refused even alone, in each of the boxes.
+  | repack(List<Packed>)             // One parcel is a change of box, and more are a split.
+  | repack_if_it_fits(List<Packed>)  // The same, but the packer has to try the fit.
+  | banned                           // The service won't take these goods to this destination.
+  | blocked_by(List<Item>)           // These items are refused even alone, in each of the boxes.
 
 // `stock` lists the boxes that may be suggested, besides the parcel's own. Any of them may be used
 // more than once.
@@ -52,5 +53,8 @@ fn overcome_refusal(
 
   job = Job { service, boxes, original_box: parcel.box }
   if best_split(job, parcel.items) is some(split) { return :repack(split) }
-  :blocked_by(parcel.items.filter(item => Group.start(job, item) is none))
+
+  hopeful = Job { ..job, allows_untried: true }
+  if best_split(hopeful, parcel.items) is some(split) { return :repack_if_it_fits(split) }
+  :blocked_by(parcel.items.filter(item => Group.start(hopeful, item) is none))
 }

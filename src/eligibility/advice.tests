@@ -6,6 +6,7 @@ fn describe(suggestion: Suggestion) -> Text {
   match suggestion {
     :send_as_packed => "as packed"
     :repack(split) => describe_split(split)
+    :repack_if_it_fits(split) => "try {describe_split(split)}"
     :banned => "banned"
     :blocked_by(items) => "blocked by {names(items)}"
   }
@@ -54,4 +55,22 @@ test "nothing is suggested against a ban" {
   destination =
     each(address("FR", ""), address("GB", "ZE1 0AA"), address("GB", ""), address("IE", ""))
   expect advise(ground(), sprays, destination, stock()).suggestion == :banned
+}
+
+test "the roomiest box is offered for an unmeasured item, to be tried" {
+  expect suggest(carton(1600, 200, 200), [item("coat", 900)]) == "try 400x200x200: coat"
+}
+
+test "a sure split is preferred to an untried box" {
+  weak = Carton { ..carton(500, 300, 300), max_load_grams: 1000 }
+  expect suggest(weak, [item("a", 900), item("b", 900)]) == "500x300x300: a; 500x300x300: b"
+}
+
+test "an oversize parcel isn't offered an untried box" {
+  expect suggest(carton(700, 200, 200), [item("coat", 900)]) == "as packed"
+}
+
+test "a measured item still has to fit beside an unmeasured one" {
+  expect suggest(carton(1600, 300, 300), [item("coat", 900), cube("globe", 201)])
+    == "blocked by globe"
 }

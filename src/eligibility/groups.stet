@@ -10,9 +10,15 @@ pub data Packed { parcel: Parcel, fit: Fit }
 pub type Fit =
   | as_before            // The box has all the room of the one that they came in.
   | placed(List<Block>)  // It holds a place for each item, in the same order.
+  | untried              // It isn't known, because the box is tighter and an item has no sides.
 
 // What stays the same throughout one search.
-internal data Job { service: read Service, boxes: [Carton], original_box: read Carton }
+internal data Job {
+  service: read Service,
+  boxes: [Carton],
+  original_box: read Carton,
+  allows_untried: Bool = false,
+}
 
 internal type Group { items: List<Item>, candidates: List<Candidate> }
 
@@ -41,13 +47,10 @@ internal fn Group.add(edit self, job: Job, item: Item) -> Bool {
   true
 }
 
-// Chooses the smallest box of a standard size, or else the smallest oversize one.
 internal fn Group.packed(self, job: Job) -> Packed {
-  best = @candidates.min_by(
-    each => (not is_standard_size(job.service, each.box), each.box.sides.volume())
-  ) else panic("a group has a box")
-  fit: Fit = if best.layout is some(layout) { :placed(layout.placed) } else { :as_before }
-  Packed { parcel: Parcel { box: best.box, items: @items }, fit }
+  is_measured = @items.all(item => item.sides is not none)
+  best = @candidates.min_by(each => each.rank(job, is_measured)) else panic("a group has a box")
+  Packed { parcel: Parcel { box: best.box, items: @items }, fit: best.fit(is_measured) }
 }
 
 fn Candidate.new(job: Job, box: Carton) -> Candidate {
@@ -59,7 +62,20 @@ fn Candidate.new(job: Job, box: Carton) -> Candidate {
 fn Candidate.can_take(self, job: Job, item: Item, grams: Int) -> Bool {
   if not box_reasons(job.service, @box, grams).is_empty() { return false }
   layout = @layout else return true
-  item.sides is some(sides) and layout.has_room_for(sides)
+  sides = item.sides else return job.allows_untried
+  layout.has_room_for(sides)
+}
+
+fn Candidate.fit(self, is_measured: Bool) -> Fit {
+  layout = @layout else return :as_before
+  if is_measured { :placed(layout.placed) } else { :untried }
+}
+
+// The lowest rank is the smallest box of a standard size, or else the smallest oversize one. After
+// those come the untried boxes, where the roomiest is the best bet.
+fn Candidate.rank(self, job: Job, is_measured: Bool) -> (Int, Int) {
+  if @layout is not none and not is_measured { return (2, -@box.inside().volume()) }
+  (if is_standard_size(job.service, @box) { 0 } else { 1 }, @box.sides.volume())
 }
 
 fn Candidate.add(edit self, item: Item) {
