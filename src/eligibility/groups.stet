@@ -4,7 +4,7 @@ import ./parcels { Carton, Item, Parcel, total_grams }
 import ./services { Service }
 import ./verdicts { box_reasons, is_standard_size, mixing_reasons }
 
-pub data Packed { parcel: Parcel, fit: Fit }
+pub data Packed { parcel: Parcel, is_oversize: Bool, fit: Fit }
 
 // How it's known that a parcel's items go into its box.
 pub type Fit =
@@ -50,7 +50,11 @@ internal fn Group.add(edit self, job: Job, item: Item) -> Bool {
 internal fn Group.packed(self, job: Job) -> Packed {
   is_measured = @items.all(item => item.sides is not none)
   best = @candidates.min_by(each => each.rank(job, is_measured)) else panic("a group has a box")
-  Packed { parcel: Parcel { box: best.box, items: @items }, fit: best.fit(is_measured) }
+  Packed {
+    parcel: Parcel { box: best.box, items: @items },
+    is_oversize: not is_standard_size(job.service, best.box),
+    fit: best.fit(is_measured),
+  }
 }
 
 fn Candidate.new(job: Job, box: Carton) -> Candidate {

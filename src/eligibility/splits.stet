@@ -2,7 +2,6 @@
 import ./groups { Group, Job, Packed }
 import ./parcels { Item }
 import ./services { Service }
-import ./verdicts { is_standard_size }
 
 // First fit does best when the hardest items go first. Which those are depends on the limit that's
 // in the way, so each is tried.
@@ -14,9 +13,7 @@ internal fn best_split(job: Job, items: [Item]) -> List<Packed>? {
   var best: List<Packed>? = none
   for order in Order.all {
     split = try first_fit(job, items.sorted_by(item => -order.difficulty(job.service, item)))
-    if best is not some(known) or cost(job.service, split) < cost(job.service, known) {
-      best = split
-    }
+    if best is not some(known) or cost(split) < cost(known) { best = split }
   }
 
   best
@@ -59,7 +56,7 @@ fn largest_share(service: Service, item: Item) -> Int {
 }
 
 // Fewer parcels are better, then fewer oversize ones, and then smaller boxes.
-fn cost(service: Service, split: [Packed]) -> (Int, Int, i128) {
-  oversize = split.count(packed => not is_standard_size(service, packed.parcel.box))
+fn cost(split: [Packed]) -> (Int, Int, i128) {
+  oversize = split.count(packed => packed.is_oversize)
   (split.size, oversize, split.sum(packed => i128(packed.parcel.box.sides.volume())))
 }

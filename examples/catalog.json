@@ -1,0 +1,37 @@
+{
+  "boxes": [
+    {"name": "small", "sides": [250, 180, 120], "wall": 3, "grams": 120, "max_load_grams": 5000},
+    {"name": "medium", "sides": [450, 350, 160], "wall": 4, "grams": 350, "max_load_grams": 15000},
+    {"name": "large", "sides": [600, 400, 400], "wall": 6, "grams": 900}
+  ],
+  "services": [
+    {
+      "name": "Ground",
+      "countries": ["GB", "IE"],
+      "max_grams": 30000,
+      "min_sides": [140, 90, 10],
+      "standard": {"max_sides": [600, 450, 450]},
+      "oversize": {"max_length": 1750, "max_length_plus_girth": 3000},
+      "carries": {"lithium_wh": {"max_per_parcel": 300}, "aerosol_ml": {"max_per_parcel": 1000}}
+    },
+    {
+      "name": "Express",
+      "countries": ["GB", "IE", "FR"],
+      "banned_areas": [{"country": "GB", "postcode_prefix": "ZE"}],
+      "max_grams": 10000,
+      "standard": {"max_length": 600, "max_girth": 1200},
+      "carries": {"lithium_wh": {"max_per_parcel": 200}, "aerosol_ml": {"max_per_parcel": 500}},
+      "keep_apart": [["lithium_wh", "aerosol_ml"]]
+    },
+    {
+      "name": "Air",
+      "countries": ["GB", "IE", "FR", "US"],
+      "max_grams": 20000,
+      "standard": {"max_length_plus_girth": 3000},
+      "carries": {
+        "lithium_wh": {"max_per_parcel": 200},
+        "aerosol_ml": {"banned_areas": [{"country": "GB", "postcode_prefix": "BT"}]}
+      }
+    }
+  ]
+}

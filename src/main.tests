@@ -1,0 +1,105 @@
+// These tests run the real main on a simulated machine.
+import server/scenarios { CommandResult, run_command }
+
+const catalog: [u8] = embed "../examples/catalog.json"
+const shipment: [u8] = embed "../examples/shipment.json"
+
+fn with_tool(scene: fn()) {
+  files = [("catalog", catalog), ("shipment", shipment)]
+  scenarios.run(main, autostart: false, files: files, scene)
+}
+
+// Runs the example, with one piece of the shipment's text replaced.
+fn run_changed(before: Str, after: Str) -> CommandResult {
+  run_command("catalog -", input: shipment.utf8_lossy().replace(before, after))
+}
+
+const example_output = """
+  Ground: oversize
+    - doesn't fit within 600 x 450 x 450 mm, whichever way it's turned
+    Change the box:
+      medium (standard): drill, paint, gloves, battery
+  Express: refused
+    - lithium_wh and aerosol_ml can't travel together
+    - length is 800 mm, over the limit of 600 mm
+    Split into 2 parcels:
+      medium (standard): drill, gloves, battery
+      small (standard): paint
+  Air: refused
+    - doesn't carry aerosol_ml to GB BT*
+    Repacking won't help.
+
+  """
+
+test "the example" with scenarios {
+  with_tool(() => {
+    expect run_command("catalog shipment") == CommandResult { stdout: example_output }
+  })
+}
+
+test "the order of the box's sides changes nothing" with scenarios {
+  sides = each("250, 300, 800", "250, 800, 300", "300, 250, 800", "800, 250, 300", "800, 300, 250")
+  with_tool(() => {
+    expect run_changed("300, 800, 250", sides) == CommandResult { stdout: example_output }
+  })
+}
+
+test "it exits with 1 if every service refuses" with scenarios {
+  expected = """
+    Ground: refused
+      - doesn't deliver to JP
+      Repacking won't help.
+    Express: refused
+      - doesn't deliver to JP
+      - lithium_wh and aerosol_ml can't travel together
+      - length is 800 mm, over the limit of 600 mm
+      Repacking won't help.
+    Air: refused
+      - doesn't deliver to JP
+      Repacking won't help.
+
+    """
+  with_tool(() => {
+    expect run_changed(`"GB"`, `"jp"`) == CommandResult { exit_code: 1, stdout: expected }
+  })
+}
+
+table Change    | before: Str                 | after: Str                 | shown: Str {
+  light_spray   | `"aerosol_ml": 400`         | ""                         | "Air: standard\n"
+  no_postcode   | `, "postcode": "BT1 5GS"`   | ""                         | "- needs a postcode, because of a ban on GB ZE*\n"
+  shetland      | "BT1 5GS"                   | "ZE1 0AA"                  | "- doesn't deliver to GB ZE*\n"
+  unknown_goods | "aerosol_ml"                | "acid"                     | "- doesn't carry acid\n"
+  lithium       | ": 72"                      | ": 111"                    | "- lithium_wh totals 201, over the limit of 200\n"
+  heavy         | "1800"                      | "9000"                     | "- weighs 10860 g, over the limit of 10000 g\n"
+  too_heavy     | "1800"                      | "10000"                    | "No box will do, even alone, for: drill\n"
+  weak_box      | "700"                       | `700, "max_load_grams": 9` | "weigh 2960 g, and the box only holds 9 g\n"
+  wide          | "300, 800"                  | "400, 800"                 | "- girth is 1300 mm, over the limit of 1200 mm\n"
+  long          | "300, 800"                  | "300, 1901"                | "- length plus girth is 3001 mm, over the limit of 3000 mm\n"
+  unmeasured    | `, "sides": [220, 120, 30]` | ""                         | "Try the fit first. No sides were given for: gloves\n"
+  line_break    | "gloves"                    | `x\nAir: standard`         | "x\u{fffd}Air: standard"
+}
+
+test "each finding is put into words" with scenarios {
+  change = each(Change.all)
+  with_tool(() => {
+    expect run_changed(change.before, change.after).stdout.contains(change.shown)
+  })
+}
+
+fn bad_input(message: Str) -> CommandResult {
+  CommandResult { exit_code: 2, stderr: "eligibility: {message}\n" }
+}
+
+test "bad input gets a message, and no verdicts" with scenarios {
+  with_tool(() => {
+    expect run_command("catalog x") == bad_input(`"x": no such file or folder`)
+    expect run_changed("1800", "-1")
+      == bad_input(`in the shipment, "parcel.items[0].grams": must be 0 to 1000000000`)
+    expect run_changed("300, 800", "300, 80") == bad_input(
+      `in the shipment, "parcel": the items' sides are too large for the inside of the box`
+    )
+    expect run_changed("contents", "content").exit_code == 2
+    expect run_changed(`"lithium_wh": 90`, `"lithium_wh": 90, "lithium_wh": 1`).exit_code == 2
+    expect run_command("catalog").exit_code == 2
+  })
+}

@@ -1,0 +1,75 @@
+// Puts the library's advice into words for the packing staff.
+import printf { replace_control_chars }
+import ./eligibility/advice { Advice, Suggestion }
+import ./eligibility/groups { Packed }
+import ./eligibility/parcels { Item }
+import ./eligibility/verdicts { Reason, Verdict }
+
+pub fn report(service_name: Str, advice: Advice) -> Text {
+  details = verdict_lines(advice.verdict) + suggestion_lines(advice.suggestion)
+  lines = ["{service_name}: {verdict_word(advice.verdict)}"] + details.map(line => "  {line}")
+
+  // Names come from the input, and a line break in one could pass for another service's verdict.
+  lines.map(line => "{replace_control_chars(line)}\n").join("")
+}
+
+table verdict_word(verdict: Verdict) -> Str {
+  :standard    => "standard"
+  :oversize(_) => "oversize"
+  :refused(_)  => "refused"
+}
+
+fn verdict_lines(verdict: Verdict) -> List<Text> {
+  match verdict {
+    :standard => []
+    :oversize(reasons) | :refused(reasons) => reasons.map(reason => "- {explain(reason)}")
+  }
+}
+
+fn explain(reason: Reason) -> Text {
+  match reason {
+    :country_not_served(country) => "doesn't deliver to {country}"
+    :area_banned(area) => "doesn't deliver to {area}"
+    :postcode_needed(area) => "needs a postcode, because of a ban on {area}"
+    :goods_banned_in_area(goods, area) => "doesn't carry {goods} to {area}"
+    :goods_not_carried(goods) => "doesn't carry {goods}"
+    :too_much(goods, total, limit) => "{goods} totals {total}, over the limit of {limit}"
+    :must_travel_apart(a, b) => "{a} and {b} can't travel together"
+    :too_heavy(grams, limit) => "weighs {grams} g, over the limit of {limit} g"
+    :box_overloaded(grams, limit) => "the items weigh {grams} g, and the box only holds {limit} g"
+    :too_small(limit) => "is below the minimum of {limit}"
+    :too_large(limit) => "doesn't fit within {limit}, whichever way it's turned"
+    :too_long(length, limit) => "length is {length} mm, over the limit of {limit} mm"
+    :girth_too_large(girth, limit) => "girth is {girth} mm, over the limit of {limit} mm"
+    :length_plus_girth_too_large(total, limit) =>
+      "length plus girth is {total} mm, over the limit of {limit} mm"
+  }
+}
+
+fn suggestion_lines(suggestion: Suggestion) -> List<Text> {
+  match suggestion {
+    :send_as_packed => []
+    :repack(split) | :repack_if_it_fits(split) => split_lines(split)
+    :banned => ["Repacking won't help."]
+    :blocked_by(items) => ["No box will do, even alone, for: {names(items)}"]
+  }
+}
+
+fn split_lines(split: [Packed]) -> List<Text> {
+  var lines: List<Text> = [
+    if split.size == 1 { "Change the box:" } else { "Split into {split.size} parcels:" },
+  ]
+  for packed in split {
+    parcel = packed.parcel
+    tier = if packed.is_oversize { "oversize" } else { "standard" }
+    lines.push("  {parcel.box.name} ({tier}): {names(parcel.items)}")
+    if packed.fit is :untried {
+      unmeasured = parcel.items.filter(item => item.sides is none)
+      lines.push("    Try the fit first. No sides were given for: {names(unmeasured)}")
+    }
+  }
+
+  lines
+}
+
+fn names(items: [Item]) -> Text { items.map(item => item.name).join(", ") }
