@@ -16,6 +16,7 @@ import ./report { report }
 data Options {
   catalog: cli.File,         // the boxes in stock and the services, as JSON
   shipment: cli.FileOrDash,  // the parcel and its destination, as JSON, or - for standard input
+  layout: Bool,              // show where each item goes in a tighter box
 }
 
 Options is cli.Cli { catalog as "CATALOG", shipment as "SHIPMENT" }
@@ -41,7 +42,7 @@ fn run(options: Options) -> Bool {
   for service in catalog.services {
     advice = advise(service, shipment.parcel, shipment.destination, catalog.boxes)
     if advice.verdict is not :refused(_) { is_accepted = true }
-    io.write_stdout(report(service.name, advice))
+    io.write_stdout(report(service.name, advice, options.layout))
   }
 
   is_accepted

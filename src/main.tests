@@ -37,6 +37,18 @@ test "the example" with scenarios {
   })
 }
 
+test "--layout shows where each item goes" with scenarios {
+  expected = """
+        medium (standard): drill, gloves, battery
+          drill: 0-220 x 0-300 x 0-80 mm
+          gloves: 220-440 x 0-30 x 0-120 mm
+          battery: 220-290 x 30-110 x 0-120 mm
+    """
+  with_tool(() => {
+    expect run_command("catalog shipment --layout").stdout.contains(expected)
+  })
+}
+
 test "the order of the box's sides changes nothing" with scenarios {
   sides = each("250, 300, 800", "250, 800, 300", "300, 250, 800", "800, 250, 300", "800, 300, 250")
   with_tool(() => {

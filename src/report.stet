@@ -2,11 +2,12 @@
 import printf { replace_control_chars }
 import ./eligibility/advice { Advice, Suggestion }
 import ./eligibility/groups { Packed }
+import ./eligibility/layout { Block }
 import ./eligibility/parcels { Item }
 import ./eligibility/verdicts { Reason, Verdict }
 
-pub fn report(service_name: Str, advice: Advice) -> Text {
-  details = verdict_lines(advice.verdict) + suggestion_lines(advice.suggestion)
+pub fn report(service_name: Str, advice: Advice, shows_layout: Bool) -> Text {
+  details = verdict_lines(advice.verdict) + suggestion_lines(advice.suggestion, shows_layout)
   lines = ["{service_name}: {verdict_word(advice.verdict)}"] + details.map(line => "  {line}")
 
   // Names come from the input, and a line break in one could pass for another service's verdict.
@@ -46,16 +47,16 @@ fn explain(reason: Reason) -> Text {
   }
 }
 
-fn suggestion_lines(suggestion: Suggestion) -> List<Text> {
+fn suggestion_lines(suggestion: Suggestion, shows_layout: Bool) -> List<Text> {
   match suggestion {
     :send_as_packed => []
-    :repack(split) | :repack_if_it_fits(split) => split_lines(split)
+    :repack(split) | :repack_if_it_fits(split) => split_lines(split, shows_layout)
     :banned => ["Repacking won't help."]
     :blocked_by(items) => ["No box will do, even alone, for: {names(items)}"]
   }
 }
 
-fn split_lines(split: [Packed]) -> List<Text> {
+fn split_lines(split: [Packed], shows_layout: Bool) -> List<Text> {
   var lines: List<Text> = [
     if split.size == 1 { "Change the box:" } else { "Split into {split.size} parcels:" },
   ]
@@ -63,13 +64,23 @@ fn split_lines(split: [Packed]) -> List<Text> {
     parcel = packed.parcel
     tier = if packed.is_oversize { "oversize" } else { "standard" }
     lines.push("  {parcel.box.name} ({tier}): {names(parcel.items)}")
-    if packed.fit is :untried {
-      unmeasured = parcel.items.filter(item => item.sides is none)
-      lines.push("    Try the fit first. No sides were given for: {names(unmeasured)}")
+    match packed.fit {
+      :as_before => {}
+      :placed(blocks) => if shows_layout {
+        for at, block in blocks { lines.push("    {parcel.items[at].name}: {position(block)}") }
+      }
+      :untried => {
+        unmeasured = parcel.items.filter(item => item.sides is none)
+        lines.push("    Try the fit first. No sides were given for: {names(unmeasured)}")
+      }
     }
   }
 
   lines
+}
+
+fn position(block: Block) -> Text {
+  [block.x, block.y, block.z].map(span => "{span.start}-{span.end}").join(" x ") + " mm"
 }
 
 fn names(items: [Item]) -> Text { items.map(item => item.name).join(", ") }
