@@ -1,0 +1,231 @@
+// Compares the library with a slow, plain model, in worlds so small that limits are often met
+// exactly. The model works on sides as they were listed, and calls none of the library's rules.
+import random
+import ./advice { advise }
+import ./groups { Packed }
+import ./parcels { Amount, Carton, Goods, Item, Parcel }
+import ./samples { address, area, country }
+import ./services { Allowance, Service, SizeLimits }
+import ./sides { Sides }
+
+const all_goods: List<Text> = ["a", "b", "c"]
+const turns = [[0, 1, 2], [0, 2, 1], [1, 0, 2], [1, 2, 0], [2, 0, 1], [2, 1, 0]]
+
+data World { service: Service, parcel: Parcel, stock: List<Carton>, postcode: Text }
+
+fn between(edit rng: random.Rng, low: Int, high: Int) -> Int { low + rng.below(high - low + 1) }
+
+fn perhaps(edit rng: random.Rng, low: Int, high: Int) -> Int? {
+  if rng.below(2) == 0 { between(edit rng, low, high) } else { none }
+}
+
+fn draw_sides(edit rng: random.Rng, low: Int, high: Int) -> Sides {
+  Sides(between(edit rng, low, high), between(edit rng, low, high), between(edit rng, low, high))
+}
+
+fn draw_box(edit rng: random.Rng, least_inside: Int) -> Carton {
+  wall = rng.below(2)
+  sides = draw_sides(edit rng, least_inside + 2 * wall, 11)
+  Carton { name: "box", sides, wall, grams: rng.below(3), max_load_grams: perhaps(edit rng, 4, 20) }
+}
+
+fn draw_limits(edit rng: random.Rng, slack: Int) -> SizeLimits {
+  SizeLimits {
+    max_sides: if rng.below(2) == 0 { draw_sides(edit rng, 6 + slack, 12) } else { none },
+    max_length: perhaps(edit rng, 7 + slack, 12),
+    max_girth: perhaps(edit rng, 22 + slack, 40),
+    max_length_plus_girth: perhaps(edit rng, 30 + slack, 50),
+  }
+}
+
+fn draw_service(edit rng: random.Rng) -> Service {
+  var carries = Map<Goods, Allowance>()
+  for goods in all_goods {
+    carries[goods] = Allowance {
+      max_per_parcel: perhaps(edit rng, 2, 5),
+      banned_areas: if rng.below(4) == 0 { [area("GB", "BT")] } else { [] },
+    }
+  }
+
+  if rng.below(10) == 0 { _ = carries.swap_remove("c") }
+  Service {
+    name: "service",
+    countries: [country(if rng.below(20) == 0 { "FR" } else { "GB" })],
+    banned_areas: if rng.below(4) == 0 { [area("GB", "ZE")] } else { [] },
+    max_grams: perhaps(edit rng, 5, 20),
+    min_sides: if rng.below(4) == 0 { draw_sides(edit rng, 1, 7) } else { none },
+    standard: draw_limits(edit rng, 0),
+    oversize: if rng.below(2) == 0 { draw_limits(edit rng, 3) } else { none },
+    carries,
+    keep_apart: if rng.below(2) == 0 { [("a", "b")] } else { [] },
+  }
+}
+
+fn draw_item(edit rng: random.Rng, name: Str) -> Item {
+  var contents = Map<Goods, Amount>()
+  for goods in all_goods {
+    if rng.below(6) == 0 { contents[goods] = between(edit rng, 1, 3) }
+  }
+
+  sides: Sides? = if rng.below(6) == 0 { none } else { draw_sides(edit rng, 1, 3) }
+  Item { name, grams: rng.below(6), sides, contents }
+}
+
+fn draw_world(edit rng: random.Rng) -> World {
+  var items = List<Item>(), stock = List<Carton>()
+  for number in 0..between(edit rng, 1, 8) { items.push(draw_item(edit rng, "{number}")) }
+  for _ in 0..rng.below(4) { stock.push(draw_box(edit rng, 1)) }
+  World {
+    service: draw_service(edit rng),
+    parcel: Parcel { box: draw_box(edit rng, 6), items },
+    stock,
+    postcode: ["N1", "N1", "N1", "N1", "BT1", "ZE1", ""][rng.below(7)],
+  }
+}
+
+fn listed(sides: Sides, wall: Int = 0) -> [Int; 3] {
+  [sides.middle - 2 * wall, sides.shortest - 2 * wall, sides.longest - 2 * wall]
+}
+
+fn goes_into(a: [Int; 3], b: [Int; 3]) -> Bool {
+  turns.any(turn => a[turn[0]] <= b[0] and a[turn[1]] <= b[1] and a[turn[2]] <= b[2])
+}
+
+fn is_over(value: Int, limit: Int?) -> Bool { limit is some(most) and value > most }
+
+fn is_within(limits: SizeLimits, box: [Int; 3]) -> Bool {
+  if limits.max_sides is some(most) and not goes_into(box, listed(most)) { return false }
+  turns.any(turn => {
+    length = box[turn[0]]
+    girth = 2 * box[turn[1]] + 2 * box[turn[2]]
+    box.all(side => side <= length)
+      and not is_over(length, limits.max_length)
+      and not is_over(girth, limits.max_girth)
+      and not is_over(length + girth, limits.max_length_plus_girth)
+  })
+}
+
+fn World.is_banned(self, items: [Item]) -> Bool {
+  if @service.countries != [country("GB")] { return true }
+  if @service.banned_areas.size > 0 and @postcode is "ZE1" | "" { return true }
+  for goods in items.flat_map(item => item.contents.keys()) {
+    allowance = @service.carries.get(goods) else return true
+    if allowance.banned_areas.size > 0 and @postcode is "BT1" | "" { return true }
+  }
+
+  false
+}
+
+fn World.verdict(self, box: Carton, items: [Item]) -> Str {
+  if @is_banned(items) { return "refused" }
+  var totals = Map<Text, Int>(), load = 0
+  for item in items {
+    load += item.grams
+    for goods, amount in item.contents { totals.get_or_insert(goods, 0) += amount }
+  }
+
+  if totals.any((goods, total) => is_over(total, @service.carries.get(goods)?.max_per_parcel)) {
+    return "refused"
+  }
+
+  if @service.keep_apart.size > 0 and totals.has("a") and totals.has("b") { return "refused" }
+  if is_over(load, box.max_load_grams) or is_over(load + box.grams, @service.max_grams) {
+    return "refused"
+  }
+
+  outside = listed(box.sides)
+  if @service.min_sides is some(least) and not goes_into(listed(least), outside) {
+    return "refused"
+  }
+
+  if is_within(@service.standard, outside) { return "standard" }
+  if @service.oversize is some(limits) and is_within(limits, outside) {
+    "oversize"
+  } else {
+    "refused"
+  }
+}
+
+fn World.boxes(self) -> List<Carton> { @stock + [@parcel.box] }
+
+fn World.is_roomy(self, box: Carton) -> Bool {
+  goes_into(listed(@parcel.box.sides, @parcel.box.wall), listed(box.sides, box.wall))
+}
+
+fn World.can_go_alone(self, item: Item, allows_untried: Bool) -> Bool {
+  @boxes().any(box => {
+    fits = if item.sides is some(sides) {
+      goes_into(listed(sides), listed(box.sides, box.wall))
+    } else {
+      allows_untried or @is_roomy(box)
+    }
+
+    fits and @verdict(box, [item]) != "refused"
+  })
+}
+
+fn World.expect_workable(self, split: [Packed]) {
+  expect split.flat_map(packed => packed.parcel.items).sorted_by(item => item.name[..])
+    == @parcel.items
+  if @boxes().any(box => @is_roomy(box) and @verdict(box, @parcel.items) != "refused") {
+    expect split.size == 1
+  }
+
+  for packed in split {
+    box = packed.parcel.box
+    items = packed.parcel.items
+    expect @boxes().has(box)
+    expect @verdict(box, items) == if packed.is_oversize { "oversize" } else { "standard" }
+    match packed.fit {
+      :as_before => expect @is_roomy(box)
+      :placed(blocks) => expect blocks.size == items.size
+      :untried => expect items.any(item => item.sides is none)
+    }
+  }
+}
+
+// Returns the kind of suggestion that was made.
+fn World.compare(self) -> Str {
+  advice = advise(@service, @parcel, address("GB", @postcode), @stock)
+  verdict = @verdict(@parcel.box, @parcel.items)
+  expect verdict == match advice.verdict {
+    :standard => "standard"
+    :oversize(_) => "oversize"
+    :refused(_) => "refused"
+  }
+
+  expect (advice.suggestion is :banned) == @is_banned(@parcel.items)
+  match advice.suggestion {
+    :banned => "banned"
+    :send_as_packed => {
+      expect verdict != "refused"
+      verdict
+    }
+    :repack(split) => {
+      @expect_workable(split)
+      expect verdict != "standard" and split.all(packed => packed.fit is not :untried)
+      if verdict == "oversize" { expect split.size == 1 and not split[0].is_oversize }
+      if split.size == 1 { "another box" } else { "split" }
+    }
+    :repack_if_it_fits(split) => {
+      @expect_workable(split)
+      expect @parcel.items.any(item => not @can_go_alone(item, false))
+      "untried"
+    }
+    :blocked_by(items) => {
+      expect items.size > 0 and items == @parcel.items.filter(item => not @can_go_alone(item, true))
+      "blocked"
+    }
+  }
+}
+
+test "the library agrees with the model" (seed: u32) {
+  var rng = random.new(seed)
+  for _ in 0..10 { _ = draw_world(edit rng).compare() }
+}
+
+test "the model's worlds reach every kind of suggestion" {
+  var rng = random.new(1), seen = Map<Text, Int>()
+  for _ in 0..2000 { seen.increment(draw_world(edit rng).compare()) }
+  expect seen.size == 7 and seen.all((_, count) => count >= 50)
+}
