@@ -3,8 +3,9 @@
 import ./groups { Group, Job, Packed }
 import ./parcels { Carton, Item, Parcel }
 import ./places { Destination }
+import ./rules
 import ./services { Service }
-import ./splits { best_split }
+import ./splits { best_split, has_same_items }
 import ./verdicts { Verdict, bans, check }
 
 pub data Advice { verdict: Verdict, suggestion: Suggestion }
@@ -16,6 +17,22 @@ pub type Suggestion =
   | banned                           // The service won't take these goods to this destination.
   | blocked_by(List<Item>)           // These items are refused even alone, in each of the boxes.
 
+// The items are all there, and the service takes each new parcel at the size that's stated.
+pub spec fn is_workable(
+  split: [Packed],
+  service: Service,
+  original: Parcel,
+  destination: Destination,
+  boxes: [Carton],
+) -> Bool {
+  has_same_items(split, original.items) and every packed in split {
+    rules.is_acceptable(service, packed.parcel, destination)
+      and packed.is_oversize == not rules.meets(service.standard, packed.parcel.box.sides)
+      and boxes.has(packed.parcel.box)
+      and packed.fits_as_stated(original.box)
+  }
+}
+
 // `stock` lists the boxes that may be suggested, besides the parcel's own. Any of them may be used
 // more than once.
 pub fn advise(
@@ -24,6 +41,15 @@ pub fn advise(
   destination: Destination,
   stock: [Carton],
 ) -> Advice {
+  claim result.verdict == check(service, parcel, destination)
+  claim (result.suggestion is :banned) == rules.is_banned(service, parcel.items, destination)
+  claim if result.suggestion is :send_as_packed { result.verdict is not :refused(_) }
+  claim if result.suggestion is :repack(split) | :repack_if_it_fits(split) {
+    is_workable(split, service, parcel, destination, [parcel.box] + stock)
+  }
+
+  claim if result.suggestion is :repack(split) { split.all(packed => packed.fit is not :untried) }
+
   verdict = check(service, parcel, destination)
   boxes = [parcel.box] + stock
   suggestion: Suggestion = match verdict {

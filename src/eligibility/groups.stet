@@ -1,6 +1,7 @@
 // Builds one new parcel an item at a time, keeping every box that could still be used for it.
-import ./layout { Block, Layout }
+import ./layout { Block, Layout, has_shape, is_arrangement }
 import ./parcels { Carton, Item, Parcel, total_grams }
+import ./rules
 import ./services { Service }
 import ./verdicts { box_reasons, is_standard_size, mixing_reasons }
 
@@ -20,19 +21,70 @@ internal data Job {
   allows_untried: Bool = false,
 }
 
-internal type Group { items: List<Item>, candidates: List<Candidate> }
+internal type Group { pub readonly items: List<Item>, candidates: List<Candidate> }
 
 // A box with all the room of the original needs no layout.
 type Candidate { box: Carton, layout: Layout? }
 
+// The evidence that comes with a parcel is true.
+pub spec fn Packed.fits_as_stated(self, original_box: Carton) -> Bool {
+  inside = @parcel.box.inside()
+  match @fit {
+    :as_before => rules.is_no_larger(original_box.inside(), inside)
+    :placed(blocks) => is_arrangement(blocks, inside) and are_shaped_like(blocks, @parcel.items)
+    :untried => true
+  }
+}
+
+spec fn are_shaped_like(blocks: [Block], items: [Item]) -> Bool {
+  blocks.size == items.size and every at in 0..items.size {
+    items[at].sides is some(sides) and has_shape(blocks[at], sides)
+  }
+}
+
+// This is all that a new parcel needs, apart from the bans, which don't depend on packing.
+internal spec fn Packed.is_sound(self, job: Job) -> Bool {
+  rules.may_share_a_parcel(job.service, @parcel.items)
+    and rules.is_acceptable_box(job.service, @parcel.box, @parcel.items.sum(item => item.grams))
+    and job.boxes.has(@parcel.box)
+    and @is_oversize == not rules.meets(job.service.standard, @parcel.box.sides)
+    and @fits_as_stated(job.original_box)
+    and (job.allows_untried or @fit is not :untried)
+}
+
+internal spec fn Group.is_sound(self, job: Job) -> Bool {
+  rules.may_share_a_parcel(job.service, @items) and every candidate in @candidates {
+    rules.is_acceptable_box(job.service, candidate.box, @items.sum(item => item.grams))
+      and candidate.holds(job, @items)
+  }
+}
+
+spec fn Candidate.holds(self, job: Job, items: [Item]) -> Bool {
+  job.boxes.has(@box) and match @layout {
+    none => rules.is_no_larger(job.original_box.inside(), @box.inside())
+    some(layout) => layout.inside == @box.inside()
+      and if items.all(item => item.sides is not none) {
+        are_shaped_like(layout.placed, items)
+      } else {
+        job.allows_untried
+      }
+  }
+}
+
 // Returns none if the item can't be sent even by itself.
 internal fn Group.start(job: Job, item: Item) -> Group? {
+  claim if result is some(group) { group.is_sound(job) and identical(group.items, [item]) }
+
   var group = Group { items: [], candidates: job.boxes.map(box => Candidate(job, box)) }
   if group.add(job, item) { group } else { none }
 }
 
 // Returns false, and changes nothing, if the service wouldn't take the larger parcel in any box.
 internal fn Group.add(edit self, job: Job, item: Item) -> Bool {
+  proved require every candidate in @candidates { candidate.holds(job, @items) }
+  claim if result { @is_sound(job) and identical(@items, old @items + [item]) }
+  claim if not result { identical(self, old self) }
+
   grams = total_grams(@items) + item.grams
   if not @candidates.any(candidate => candidate.can_take(job, item, grams)) { return false }
 
@@ -48,6 +100,9 @@ internal fn Group.add(edit self, job: Job, item: Item) -> Bool {
 }
 
 internal fn Group.packed(self, job: Job) -> Packed {
+  proved require @is_sound(job)
+  claim result.is_sound(job) and identical(result.parcel.items, @items)
+
   is_measured = @items.all(item => item.sides is not none)
   best = @candidates.min_by(each => each.rank(job, is_measured)) else panic("a group has a box")
   Packed {
@@ -58,6 +113,8 @@ internal fn Group.packed(self, job: Job) -> Packed {
 }
 
 fn Candidate.new(job: Job, box: Carton) -> Candidate {
+  claim if job.boxes.has(box) { result.holds(job, []) }
+
   is_roomy = job.original_box.inside().fits_within(box.inside())
   Candidate { box, layout: if is_roomy { none } else { Layout(box.inside()) } }
 }

@@ -7,9 +7,26 @@ import ./services { Service }
 // in the way, so each is tried.
 type Order = bulkiest | heaviest | most_restricted
 
+// Each item is in the new parcels as many times as it's in the list, and nothing else is.
+pub spec fn has_same_items(split: [Packed], items: [Item]) -> Bool {
+  every item: Item {
+    split.sum(packed => packed.parcel.items.count_of(item)) == items.count_of(item)
+  }
+}
+
+internal spec fn is_sound_split(split: [Packed], job: Job, items: [Item]) -> Bool {
+  has_same_items(split, items) and every packed in split { packed.is_sound(job) }
+}
+
+spec fn copies(groups: [Group], item: Item) -> Int {
+  groups.sum(group => group.items.count_of(item))
+}
+
 // Returns one parcel if a change of box is enough. Returns none only if some item can't be sent
 // even by itself.
 internal fn best_split(job: Job, items: [Item]) -> List<Packed>? {
+  claim if result is some(split) { is_sound_split(split, job, items) }
+
   var best: List<Packed>? = none
   for order in Order.all {
     split = try first_fit(job, items.sorted_by(item => -order.difficulty(job.service, item)))
@@ -20,8 +37,13 @@ internal fn best_split(job: Job, items: [Item]) -> List<Packed>? {
 }
 
 fn first_fit(job: Job, items: [Item]) -> List<Packed>? {
+  claim if result is some(split) { is_sound_split(split, job, items) }
+
   var groups = List<Group>()
-  for item in items {
+  for at, item in items {
+    invariant every group in groups { group.is_sound(job) }
+    invariant every other: Item { copies(groups, other) == items[..at].count_of(other) }
+
     if not add_to_first(edit groups, job, item) { groups.push(try Group.start(job, item)) }
   }
 
@@ -29,6 +51,13 @@ fn first_fit(job: Job, items: [Item]) -> List<Packed>? {
 }
 
 fn add_to_first(edit groups: [Group], job: Job, item: Item) -> Bool {
+  proved require every group in groups { group.is_sound(job) }
+  claim every group in groups { group.is_sound(job) }
+  claim every other: Item {
+    copies(groups, other)
+      == copies(old groups, other) + if result { [item].count_of(other) } else { 0 }
+  }
+
   for edit group in groups {
     if group.add(job, item) { return true }
   }

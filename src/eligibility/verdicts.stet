@@ -155,5 +155,7 @@ fn size_reasons(limits: SizeLimits, sides: Sides) -> List<Reason> {
 }
 
 internal fn is_standard_size(service: Service, box: Carton) -> Bool {
+  claim result == rules.meets(service.standard, box.sides)
+
   size_reasons(service.standard, box.sides).is_empty()
 }
