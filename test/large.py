@@ -1,0 +1,48 @@
+#!/usr/bin/env python3
+"""Runs the built program on parcels far larger than real ones, and on the largest numbers."""
+import json
+import os
+import random
+import subprocess
+
+
+def split(service, stock, items):
+    """Returns the item names in each parcel that's suggested for a crate of these items."""
+    with open("catalog.json", "w") as file:
+        json.dump({"boxes": stock, "services": [{"name": "s", "countries": ["GB"], **service}]}, file)
+    crate = {"name": "crate", "sides": [1_000_000] * 3}
+    shipment = {"destination": {"country": "GB"}, "parcel": {"box": crate, "items": items}}
+    run = subprocess.run(
+        [os.environ["PROGRAM"], "catalog.json", "-"],
+        input=json.dumps(shipment), text=True, capture_output=True, timeout=120,
+    )
+    assert (run.returncode, run.stderr) == (1, ""), run
+    rows = [line.split("(standard): ") for line in run.stdout.splitlines() if "(standard)" in line]
+    parcels = [names.split(", ") for _, names in rows]
+    assert sorted(name for names in parcels for name in names) == sorted(i["name"] for i in items)
+    return parcels
+
+
+def random_items(count, longest):
+    return [
+        {"name": str(n), "grams": 10, "sides": [random.randint(3, longest) for _ in range(3)]}
+        for n in range(count)
+    ]
+
+
+random.seed(1)
+boxes = [{"name": "box", "sides": [600, 400, 400]}]
+limits = {"standard": {"max_length": 600}}
+
+# Many small items in one box are the slowest case.
+assert len(split(limits, boxes, random_items(1000, 25))) == 1
+
+# The boxes end up more than two thirds full.
+items = random_items(3000, 150)
+volume = sum(a * b * c for a, b, c in (item["sides"] for item in items))
+assert volume / (len(split(limits, boxes, items)) * 600 * 400 * 400) > 2 / 3
+
+most = 1_000_000_000
+items = [{"name": str(n), "grams": most, "contents": {"x": most}} for n in range(1000)]
+service = {"standard": {}, "max_grams": most, "carries": {"x": {"max_per_parcel": most}}}
+assert len(split(service, [], items)) == 1000
