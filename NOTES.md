@@ -15,3 +15,25 @@
 4. Each suggested parcel passes the same checks as any other.
 5. A destination ban can't be overcome by repacking.
 6. I'm never told that my items fit a box when they don't.
+
+## Other rules
+- A value exactly at a limit is within it.
+- The length is the longest side, and the girth is twice the sum of the other two.
+- The `oversize` limits replace the `standard` ones, and inherit none of them. Weight and minimum
+  size are the same for both. A parcel's weight includes its box.
+- A parcel that's heavier than its own box's `max_load_grams` is refused by every service.
+- Goods that a service doesn't list in `carries` are refused. Their names have to match exactly.
+- Each pair in `keep_apart` has to be two different goods that the service carries.
+- Countries and postcodes ignore case. Postcodes also ignore spaces and hyphens, which
+  `postcode_length` doesn't count. A postcode is taken to be complete.
+- With no postcode, every ban on a part of that country applies, and the reason asks for one.
+- An item is never divided, and lies square to the walls of a tighter box. Padding belongs in its
+  `sides` or the box's `wall`.
+- A parcel needs an item. It's bad input if a measured item is larger than the inside of its box, or
+  if their volumes add up to more. Otherwise they're trusted to fit the box that they came in.
+- The parcel's own box and each box in stock may be used any number of times.
+- A suggestion prefers fewer parcels, then fewer oversize ones, and then smaller boxes. Where the
+  fit has to be tried, it's the roomiest box that the service takes.
+- An oversize parcel is offered one standard box that's sure to fit, and never a split.
+- Sides go up to 1,000,000 mm, and a weight or an amount up to 1,000,000,000.
+- A catalog needs a service.
