@@ -41,6 +41,7 @@ fn first_fit(job: Job, items: [Item]) -> List<Packed>? {
 
   var groups = List<Group>()
   for at, item in items {
+    // Each group could be sent as it is, and together they hold just the items taken so far.
     invariant every group in groups { group.is_sound(job) }
     invariant every other: Item { copies(groups, other) == items[..at].count_of(other) }
 
