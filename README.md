@@ -85,8 +85,9 @@ These hold for every call of the library that returns.
   the same checks, in the original box or one from stock.
 - In a suggestion that isn't marked to be tried, each box either has all the room of the original,
   or comes with a place for each item, inside the box and overlapping no other.
-- When a destination ban applies, every packing is refused and nothing is suggested. Matching a
-  postcode to a banned area is only tested.
+- When a destination ban applies, every packing is refused and nothing is suggested.
+- A ban applies exactly when the country, and any postcode prefix and length, match. Case, spaces
+  and hyphens don't count, and leaving the postcode out never lifts a ban.
 
 ## What's only tested
 

@@ -1,6 +1,7 @@
 // Things that must never happen to a parcel, however it was packed and whoever packed it.
 import ./parcels { Goods, Item, Parcel }
 import ./places { Area, Destination }
+import ./rules
 import ./services { Service }
 import ./verdicts { check }
 
@@ -10,7 +11,7 @@ pub proof fn nothing_goes_to_a_banned_area(
   destination: Destination,
   parcel: Parcel,
 ) {
-  require service.banned_areas.has(area), area.may_cover(destination)
+  require service.banned_areas.has(area), rules.may_lie_in(destination, area)
   claim check(service, parcel, destination) is :refused(_)
 }
 
@@ -31,9 +32,19 @@ pub proof fn no_amount_of_banned_goods_gets_through(
   parcel: Parcel,
 ) {
   require service.carries.get(goods) is some(allowance) and allowance.banned_areas.has(area)
-  require area.may_cover(destination)
+  require rules.may_lie_in(destination, area)
   require parcel.items.any(item => item.contents.has(goods))
   claim check(service, parcel, destination) is :refused(_)
+}
+
+pub proof fn leaving_out_the_postcode_never_helps(
+  service: Service,
+  destination: Destination,
+  parcel: Parcel,
+) {
+  claim if check(service, parcel, destination) is :refused(_) {
+    check(service, parcel, Destination { country: destination.country }) is :refused(_)
+  }
 }
 
 // So an item that's refused by itself can't be hidden among others.

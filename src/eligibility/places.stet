@@ -1,10 +1,11 @@
 // Where a parcel is going, and the areas that a carrier's bans name.
 import json { Json }
+import ./rules
 
 // Countries and postcodes are put in one spelling as they're read, so that a ban can't be avoided
 // by typing an address another way.
-pub type Country { code: Text }
-pub type Postcode { code: Text }
+pub type Country { pub readonly code: Text }
+pub type Postcode { pub readonly code: Text }
 
 pub data Destination is Json { country: Country, postcode: Postcode? = none }
 
@@ -27,6 +28,9 @@ pub Country is Shown, FromText {
   fn text(self) -> Text { @code }
 
   fn read(text: Str) -> Country? {
+    claim (result is not none) == (text.size == 2 and text.bytes.all(byte => byte.is_letter()))
+    claim if result is some(country) { country.code.bytes == rules.plain_spelling(text) }
+
     if text.size != 2 or not text.bytes.all(byte => byte.is_letter()) { return none }
     Country { code: text.upper_ascii() }
   }
@@ -38,7 +42,15 @@ pub Postcode is Shown, FromText {
   fn text(self) -> Text { @code }
 
   fn read(text: Str) -> Postcode? {
+    spec plain = rules.plain_spelling(text)
+    claim (result is not none)
+      == (plain.size > 0 and plain.all(byte => byte is 'A'..='Z' | '0'..='9'))
+    claim if result is some(postcode) { postcode.code.bytes == plain }
+
+    proof replacing_with_nothing_filters(text, ' ')
+    proof replacing_with_nothing_filters(text.replace(" ", ""), '-')
     code = text.replace(" ", "").replace("-", "").upper_ascii()
+    prove code.bytes == plain
     if code.is_empty() { return none }
     if not code.bytes.all(byte => byte.is_letter() or byte.is_digit()) { return none }
     Postcode { code }
@@ -56,6 +68,7 @@ pub Area is Shown {
 
 // A destination with no postcode may be anywhere in its country, so each ban there applies to it.
 pub fn Area.may_cover(self, destination: Destination) -> Bool {
+  claim result == rules.may_lie_in(destination, self)
   claim if destination.country != @country { not result }
   claim if destination.country == @country
       and (@is_whole_country() or destination.postcode is none) {
@@ -70,3 +83,7 @@ pub fn Area.may_cover(self, destination: Destination) -> Bool {
 }
 
 pub fn Area.is_whole_country(self) -> Bool { @postcode_prefix is none and @postcode_length is none }
+
+proof fn replacing_with_nothing_filters(bytes: [u8], dropped: u8) {
+  claim bytes.replace([dropped], []) == bytes.filter(byte => byte != dropped)
+}

@@ -4,6 +4,7 @@ fn covers(area: Str, destination: Str) -> Bool {
 
 const belfast = `{"country": "GB", "postcode_prefix": "BT"}`
 const orkney = `{"country": "GB", "postcode_prefix": "KW15", "postcode_length": 7}`
+const five_long = `{"country": "FR", "postcode_length": 5}`
 
 test covers {
   `{"country": "GB"}`, `{"country": "gb", "postcode": "N1 9GU"}` => true
@@ -14,6 +15,15 @@ test covers {
   belfast, `{"country": "GB"}`                                   => true
   orkney, `{"country": "GB", "postcode": "KW15 1AA"}`            => true
   orkney, `{"country": "GB", "postcode": "KW1 5AA"}`             => false
+  orkney, `{"country": "GB", "postcode": "KW15 1AAA"}`           => false
+  orkney, `{"country": "GB", "postcode": "KW16 1AA"}`            => false
+  orkney, `{"country": "GB"}`                                    => true
+  belfast, `{"country": "GB", "postcode": "BT"}`                 => true
+  belfast, `{"country": "GB", "postcode": "B"}`                  => false
+  five_long, `{"country": "FR", "postcode": "75 001"}`           => true
+  five_long, `{"country": "FR", "postcode": "7500"}`             => false
+  five_long, `{"country": "FR", "postcode": "750011"}`           => false
+  five_long, `{"country": "FR"}`                                 => true
 }
 
 test "a country is two letters" { expect Country.read(each("", "G", "GBR", "G1", "é")) is none }
@@ -25,4 +35,5 @@ test "a postcode that could hide a prefix is refused" {
 test "an area is shown with all that limits it" {
   expect "{json.decode<Area>(belfast)}" == "GB BT*"
   expect "{json.decode<Area>(orkney)}" == "GB KW15* (postcodes of length 7)"
+  expect "{json.decode<Area>(five_long)}" == "FR (postcodes of length 5)"
 }

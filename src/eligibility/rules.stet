@@ -1,7 +1,7 @@
 // What it means for a parcel to meet a service's limits. Only claims use these definitions, and
 // they're written apart from the code that they judge.
 import ./parcels { Carton, Item, Parcel }
-import ./places { Destination }
+import ./places { Area, Destination }
 import ./services { Service, SizeLimits }
 import ./sides { Sides }
 
@@ -18,14 +18,30 @@ pub spec fn is_banned(service: Service, items: [Item], destination: Destination)
 
 pub spec fn delivers_to(service: Service, destination: Destination) -> Bool {
   service.countries.has(destination.country)
-    and every area in service.banned_areas { not area.may_cover(destination) }
+    and every area in service.banned_areas { not may_lie_in(destination, area) }
 }
 
 pub spec fn carries_to(service: Service, item: Item, destination: Destination) -> Bool {
   every goods, _ in item.contents {
     service.carries.get(goods) is some(allowance)
-      and every area in allowance.banned_areas { not area.may_cover(destination) }
+      and every area in allowance.banned_areas { not may_lie_in(destination, area) }
   }
+}
+
+// An area rules a destination out only by what's known of it, so a missing postcode never does.
+pub spec fn may_lie_in(destination: Destination, area: Area) -> Bool {
+  destination.country.code == area.country.code
+    and if destination.postcode is some(postcode) {
+      (if area.postcode_length is some(length) { postcode.code.size == length })
+        and (if area.postcode_prefix is some(prefix) {
+          prefix.code.bytes.is_prefix_of(postcode.code.bytes)
+        })
+    }
+}
+
+// A country or a postcode in capitals, without its spaces and hyphens.
+pub spec fn plain_spelling(typed: [u8]) -> [u8] {
+  typed.filter(byte => byte != ' ').filter(byte => byte != '-').map(byte => byte.upper_ascii())
 }
 
 pub spec fn may_share_a_parcel(service: Service, items: [Item]) -> Bool {

@@ -72,6 +72,15 @@ test "every reason is given" {
     ])
 }
 
+test "a ban by length alone asks for a missing postcode" {
+  six_long = Area { country: country("GB"), postcode_length: 6 }
+  service = Service { ..ground(), banned_areas: [six_long] }
+  book = parcel(carton(300, 200, 100), [item("book", 1)])
+  expect check(service, book, address("GB", "ZE1 0AA")) == :refused([:area_banned(six_long)])
+  expect check(service, book, address("GB", "")) == :refused([:postcode_needed(six_long)])
+  expect check(service, book, address("GB", each("N1 9GU", "KW15 1AA"))) == :standard
+}
+
 fn by_destination(code: Str, postcode: Str, goods: Str) -> Verdict {
   check(ground(), parcel(carton(300, 200, 100), [holding(goods, 1)]), address(code, postcode))
 }
