@@ -5,7 +5,7 @@ const catalog: [u8] = embed "../examples/catalog.json"
 const shipment: [u8] = embed "../examples/shipment.json"
 
 fn with_tool(scene: fn()) {
-  files = [("catalog", catalog), ("shipment", shipment)]
+  files = [("catalog", catalog), ("shipment", shipment), ("empty", `{"services": []}`.bytes)]
   scenarios.run(main, autostart: false, files: files, scene)
 }
 
@@ -76,6 +76,33 @@ test "it exits with 1 if every service refuses" with scenarios {
   })
 }
 
+test "a suggested parcel that's oversize says so" with scenarios {
+  poles = `{"destination": {"country": "IE"}, "parcel": {"items": [`
+    + `{"name": "pole", "grams": 16000}, {"name": "mast", "grams": 16000}],`
+    + `"box": {"name": "tube", "sides": [900, 100, 100]}}}`
+  expected = """
+    Ground: refused
+      - weighs 32000 g, over the limit of 30000 g
+      Split into 2 parcels:
+        tube (oversize): pole
+        tube (oversize): mast
+    Express: refused
+      - weighs 32000 g, over the limit of 10000 g
+      - length is 900 mm, over the limit of 600 mm
+      No box will do, even alone, for: pole, mast
+    Air: refused
+      - weighs 32000 g, over the limit of 20000 g
+      Split into 2 parcels:
+        tube (standard): pole
+        tube (standard): mast
+
+    """
+  with_tool(() => {
+    expect run_command("catalog -", input: poles)
+      == CommandResult { exit_code: 1, stdout: expected }
+  })
+}
+
 table Change    | before: Str                 | after: Str                 | shown: Str {
   light_spray   | `"aerosol_ml": 400`         | ""                         | "Air: standard\n"
   no_postcode   | `, "postcode": "BT1 5GS"`   | ""                         | "- needs a postcode, because of a ban on GB ZE*\n"
@@ -112,6 +139,8 @@ test "bad input gets a message, and no verdicts" with scenarios {
     )
     expect run_changed("contents", "content").exit_code == 2
     expect run_changed(`"lithium_wh": 90`, `"lithium_wh": 90, "lithium_wh": 1`).exit_code == 2
+    expect run_command("empty shipment")
+      == bad_input("in the catalog, a catalog needs at least one service")
     expect run_command("catalog").exit_code == 2
   })
 }
