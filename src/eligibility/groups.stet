@@ -71,6 +71,20 @@ spec fn Candidate.holds(self, job: Job, items: [Item]) -> Bool {
   }
 }
 
+// No box that's still possible is a better choice than this parcel's.
+spec fn Group.has_no_better_box(self, job: Job, packed: Packed) -> Bool {
+  chosen = packed.parcel.box
+  every other in @candidates {
+    if other.layout is none or @items.all(item => item.sides is not none) {
+      packed.fit is not :untried and not rules.is_better_box(job.service, other.box, chosen)
+    } else if packed.fit is :untried {
+      rules.volume(other.box.inside()) <= rules.volume(chosen.inside())
+    } else {
+      true
+    }
+  }
+}
+
 // Returns none if the item can't be sent even by itself.
 internal fn Group.start(job: Job, item: Item) -> Group? {
   claim if result is some(group) { group.is_sound(job) and identical(group.items, [item]) }
@@ -102,6 +116,7 @@ internal fn Group.add(edit self, job: Job, item: Item) -> Bool {
 internal fn Group.packed(self, job: Job) -> Packed {
   proved require @is_sound(job)
   claim result.is_sound(job) and identical(result.parcel.items, @items)
+  claim @has_no_better_box(job, result)
 
   is_measured = @items.all(item => item.sides is not none)
   best = @candidates.min_by(each => each.rank(job, is_measured)) else panic("a group has a box")

@@ -77,9 +77,20 @@ pub spec fn meets(limits: SizeLimits, sides: Sides) -> Bool {
     and is_at_most(sides.longest + girth, limits.max_length_plus_girth)
 }
 
+// A standard box is better than an oversize one, and otherwise the smaller is.
+pub spec fn is_better_box(service: Service, a: Carton, b: Carton) -> Bool {
+  if meets(service.standard, a.sides) == meets(service.standard, b.sides) {
+    volume(a.sides) < volume(b.sides)
+  } else {
+    meets(service.standard, a.sides)
+  }
+}
+
 pub spec fn is_no_larger(a: Sides, b: Sides) -> Bool {
   a.longest <= b.longest and a.middle <= b.middle and a.shortest <= b.shortest
 }
+
+pub spec fn volume(sides: Sides) -> Int { sides.longest * sides.middle * sides.shortest }
 
 spec fn is_at_most(value: Int, limit: Int?) -> Bool {
   if limit is some(most) { value <= most }

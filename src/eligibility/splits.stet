@@ -1,6 +1,7 @@
 // Divides items among as few parcels as a quick search can find.
 import ./groups { Group, Job, Packed }
 import ./parcels { Item }
+import ./rules
 import ./services { Service }
 
 // First fit does best when the hardest items go first. Which those are depends on the limit that's
@@ -18,6 +19,19 @@ internal spec fn is_sound_split(split: [Packed], job: Job, items: [Item]) -> Boo
   has_same_items(split, items) and every packed in split { packed.is_sound(job) }
 }
 
+// The order of preference that NOTES.md gives.
+spec fn is_preferred(a: [Packed], b: [Packed]) -> Bool {
+  if a.size != b.size { return a.size < b.size }
+  if oversize_count(a) != oversize_count(b) { return oversize_count(a) < oversize_count(b) }
+  outer_volume(a) < outer_volume(b)
+}
+
+spec fn oversize_count(split: [Packed]) -> Int { split.count(packed => packed.is_oversize) }
+
+spec fn outer_volume(split: [Packed]) -> Int {
+  split.sum(packed => rules.volume(packed.parcel.box.sides))
+}
+
 spec fn copies(groups: [Group], item: Item) -> Int {
   groups.sum(group => group.items.count_of(item))
 }
@@ -26,14 +40,30 @@ spec fn copies(groups: [Group], item: Item) -> Int {
 // even by itself.
 internal fn best_split(job: Job, items: [Item]) -> List<Packed>? {
   claim if result is some(split) { is_sound_split(split, job, items) }
+  claim if result is some(split) {
+    every order in Order.all {
+      if order.split(job, items) returns some(other) { not is_preferred(other, split) }
+    }
+  }
 
   var best: List<Packed>? = none
-  for order in Order.all {
-    split = try first_fit(job, items.sorted_by(item => -order.difficulty(job.service, item)))
+  for at, order in Order.all {
+    invariant every tried in Order.all[..at] {
+      best is some(known)
+        and if tried.split(job, items) returns some(other) { not is_preferred(other, known) }
+    }
+
+    split = try order.split(job, items)
     if best is not some(known) or cost(split) < cost(known) { best = split }
   }
 
   best
+}
+
+fn Order.split(self, job: Job, items: [Item]) -> List<Packed>? {
+  claim if result is some(split) { is_sound_split(split, job, items) }
+
+  first_fit(job, items.sorted_by(item => -@difficulty(job.service, item)))
 }
 
 fn first_fit(job: Job, items: [Item]) -> List<Packed>? {
@@ -87,6 +117,9 @@ fn largest_share(service: Service, item: Item) -> Int {
 
 // Fewer parcels are better, then fewer oversize ones, and then smaller boxes.
 fn cost(split: [Packed]) -> (Int, Int, i128) {
+  claim result.0 == split.size and result.1 == oversize_count(split)
+  claim result.2 == outer_volume(split)
+
   oversize = split.count(packed => packed.is_oversize)
   (split.size, oversize, split.sum(packed => i128(packed.parcel.box.sides.volume())))
 }
