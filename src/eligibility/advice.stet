@@ -50,6 +50,31 @@ pub fn advise(
 
   claim if result.suggestion is :repack(split) { split.all(packed => packed.fit is not :untried) }
 
+  // A standard parcel is left alone, and an oversize one is only ever offered one standard box.
+  claim if result.verdict is :standard { result.suggestion is :send_as_packed }
+  claim if result.verdict is :oversize(_) and result.suggestion is not :send_as_packed {
+    result.suggestion is :repack(split) and split.size == 1 and not split[0].is_oversize
+  }
+
+  // A refusal that isn't a ban is overcome for sure whenever each item could be sent by itself.
+  // Failing that, a fit is left to be tried, and failing that, the items in the way are named.
+  spec boxes_on_hand = [parcel.box] + stock
+  spec is_sure = every item in parcel.items {
+    rules.can_go_alone(service, item, boxes_on_hand, parcel.box, false)
+  }
+
+  spec hopeless = parcel.items.filter(
+    item => not rules.can_go_alone(service, item, boxes_on_hand, parcel.box, true)
+  )
+  claim if result.verdict is :refused(_) {
+    match result.suggestion {
+      :repack(_) => is_sure
+      :repack_if_it_fits(_) => not is_sure and hopeless.is_empty()
+      :blocked_by(items) => not items.is_empty() and identical(items, hopeless)
+      :send_as_packed | :banned => true
+    }
+  }
+
   verdict = check(service, parcel, destination)
   boxes = [parcel.box] + stock
   suggestion: Suggestion = match verdict {

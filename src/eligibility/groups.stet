@@ -21,6 +21,10 @@ internal data Job {
   allows_untried: Bool = false,
 }
 
+internal spec fn Job.can_send_alone(self, item: Item) -> Bool {
+  rules.can_go_alone(@service, item, @boxes, @original_box, @allows_untried)
+}
+
 internal type Group { pub readonly items: List<Item>, candidates: List<Candidate> }
 
 // A box with all the room of the original needs no layout.
@@ -32,7 +36,8 @@ pub spec fn Packed.fits_as_stated(self, original_box: Carton) -> Bool {
   match @fit {
     :as_before => rules.is_no_larger(original_box.inside(), inside)
     :placed(blocks) => is_arrangement(blocks, inside) and are_shaped_like(blocks, @parcel.items)
-    :untried => true
+    :untried => @parcel.items.any(item => item.sides is none)
+      and not rules.is_no_larger(original_box.inside(), inside)
   }
 }
 
@@ -63,6 +68,7 @@ spec fn Candidate.holds(self, job: Job, items: [Item]) -> Bool {
   job.boxes.has(@box) and match @layout {
     none => rules.is_no_larger(job.original_box.inside(), @box.inside())
     some(layout) => layout.inside == @box.inside()
+      and not rules.is_no_larger(job.original_box.inside(), @box.inside())
       and if items.all(item => item.sides is not none) {
         are_shaped_like(layout.placed, items)
       } else {
@@ -88,6 +94,7 @@ spec fn Group.has_no_better_box(self, job: Job, packed: Packed) -> Bool {
 // Returns none if the item can't be sent even by itself.
 internal fn Group.start(job: Job, item: Item) -> Group? {
   claim if result is some(group) { group.is_sound(job) and identical(group.items, [item]) }
+  claim (result is not none) == job.can_send_alone(item)
 
   var group = Group { items: [], candidates: job.boxes.map(box => Candidate(job, box)) }
   if group.add(job, item) { group } else { none }
@@ -98,6 +105,7 @@ internal fn Group.add(edit self, job: Job, item: Item) -> Bool {
   proved require every candidate in @candidates { candidate.holds(job, @items) }
   claim if result { @is_sound(job) and identical(@items, old @items + [item]) }
   claim if not result { identical(self, old self) }
+  claim if result { job.can_send_alone(item) }
 
   grams = total_grams(@items) + item.grams
   if not @candidates.any(candidate => candidate.can_take(job, item, grams)) { return false }

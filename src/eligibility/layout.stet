@@ -1,5 +1,6 @@
 // Finds places for items in a box, one item at a time. Items are rigid blocks that lie square to
 // the walls. One that has been placed is never moved, so a tight arrangement may be missed.
+import ./rules
 import ./sides { Orientation, Sides }
 
 // A stretch of one axis, in millimeters from an inside corner of the box.
@@ -17,6 +18,7 @@ pub type Layout {
 }
   claim is_arrangement(@placed, @inside)
   claim every space in @spaces { is_empty_space(space, @placed, @inside) }
+  claim if @placed.is_empty() { @spaces.size == 1 and is_whole_box(@spaces[0], @inside) }
 
 // No block sticks out of the box, and no two overlap.
 pub spec fn is_arrangement(blocks: [Block], inside: Sides) -> Bool {
@@ -41,6 +43,15 @@ spec fn is_in_box(block: Block, inside: Sides) -> Bool {
   block.x.end <= inside.longest and block.y.end <= inside.middle and block.z.end <= inside.shortest
 }
 
+spec fn is_whole_box(block: Block, inside: Sides) -> Bool {
+  block.x.start == 0
+    and block.y.start == 0
+    and block.z.start == 0
+    and block.x.end == inside.longest
+    and block.y.end == inside.middle
+    and block.z.end == inside.shortest
+}
+
 spec fn are_apart(a: Block, b: Block) -> Bool {
   a.x.end <= b.x.start
     or b.x.end <= a.x.start
@@ -61,6 +72,8 @@ pub fn Layout.new(inside: Sides) -> Layout {
 }
 
 pub fn Layout.has_room_for(self, sides: Sides) -> Bool {
+  claim if @placed.is_empty() { result == rules.is_no_larger(sides, @inside) }
+
   @spaces.any(space => space.can_hold(sides))
 }
 

@@ -77,6 +77,25 @@ pub spec fn meets(limits: SizeLimits, sides: Sides) -> Bool {
     and is_at_most(sides.longest + girth, limits.max_length_plus_girth)
 }
 
+// Some box takes this item by itself, if no ban applies. An unmeasured item is only sure to fit a
+// box with all the room of the one that it came in.
+pub spec fn can_go_alone(
+  service: Service,
+  item: Item,
+  boxes: [Carton],
+  original_box: Carton,
+  allows_untried: Bool,
+) -> Bool {
+  may_share_a_parcel(service, [item]) and any box in boxes {
+    is_acceptable_box(service, box, item.grams) and may_fit(item, box, original_box, allows_untried)
+  }
+}
+
+pub spec fn may_fit(item: Item, box: Carton, original_box: Carton, allows_untried: Bool) -> Bool {
+  is_no_larger(original_box.inside(), box.inside())
+    or if item.sides is some(sides) { is_no_larger(sides, box.inside()) } else { allows_untried }
+}
+
 // A standard box is better than an oversize one, and otherwise the smaller is.
 pub spec fn is_better_box(service: Service, a: Carton, b: Carton) -> Bool {
   if meets(service.standard, a.sides) == meets(service.standard, b.sides) {

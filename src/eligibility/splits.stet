@@ -40,6 +40,7 @@ spec fn copies(groups: [Group], item: Item) -> Int {
 // even by itself.
 internal fn best_split(job: Job, items: [Item]) -> List<Packed>? {
   claim if result is some(split) { is_sound_split(split, job, items) }
+  claim (result is not none) == items.all(item => job.can_send_alone(item))
   claim if result is some(split) {
     every order in Order.all {
       if order.split(job, items) returns some(other) { not is_preferred(other, split) }
@@ -62,12 +63,14 @@ internal fn best_split(job: Job, items: [Item]) -> List<Packed>? {
 
 fn Order.split(self, job: Job, items: [Item]) -> List<Packed>? {
   claim if result is some(split) { is_sound_split(split, job, items) }
+  claim (result is not none) == items.all(item => job.can_send_alone(item))
 
   first_fit(job, items.sorted_by(item => -@difficulty(job.service, item)))
 }
 
 fn first_fit(job: Job, items: [Item]) -> List<Packed>? {
   claim if result is some(split) { is_sound_split(split, job, items) }
+  claim (result is not none) == items.all(item => job.can_send_alone(item))
 
   var groups = List<Group>()
   for at, item in items {
@@ -84,6 +87,7 @@ fn first_fit(job: Job, items: [Item]) -> List<Packed>? {
 fn add_to_first(edit groups: [Group], job: Job, item: Item) -> Bool {
   proved require every group in groups { group.is_sound(job) }
   claim every group in groups { group.is_sound(job) }
+  claim if result { job.can_send_alone(item) }
   claim every other: Item {
     copies(groups, other)
       == copies(old groups, other) + if result { [item].count_of(other) } else { 0 }
