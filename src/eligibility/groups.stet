@@ -163,5 +163,9 @@ fn Candidate.rank(self, job: Job, is_measured: Bool) -> (Int, Int) {
 }
 
 fn Candidate.add(edit self, item: Item) {
+  proved require if @layout is some(layout) and item.sides is some(sides) {
+    layout.has_room_for(sides)
+  }
+
   if edit @layout is some(layout) and item.sides is some(sides) { layout.place(sides) }
 }

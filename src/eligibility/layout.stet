@@ -1,5 +1,7 @@
 // Finds places for items in a box, one item at a time. Items are rigid blocks that lie square to
 // the walls. One that has been placed is never moved, so a tight arrangement may be missed.
+part volumes
+
 import ./rules
 import ./sides { Orientation, Sides }
 
@@ -77,8 +79,10 @@ pub fn Layout.has_room_for(self, sides: Sides) -> Bool {
   @spaces.any(space => space.can_hold(sides))
 }
 
-// Puts an item in the lowest space that can hold it. There has to be room.
+// Puts an item in the lowest space that can hold it.
 pub fn Layout.place(edit self, sides: Sides) {
+  proved require @has_room_for(sides)
+  claim never panics
   claim @inside == old @inside
   claim @placed.size == (old @placed).size + 1
   claim @placed[..@placed.size - 1] == old @placed
@@ -95,6 +99,8 @@ pub fn Layout.place(edit self, sides: Sides) {
 
 // Turns the item whichever way would fit the most of its kind into this space.
 fn Block.corner_for(self, sides: Sides) -> Block {
+  proved require @can_hold(sides)
+  claim never panics
   claim @contains(result) and has_shape(result, sides)
 
   turned = sides.orientations().filter(each => @has_room(each)).min_by(each => -@capacity(each))

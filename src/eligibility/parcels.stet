@@ -1,5 +1,6 @@
 // What the packing staff supply: boxes, and the items that go in them.
 import json { Json }
+import ./rules
 import ./sides { Sides }
 
 // The upper limit is a thousand tonnes, which keeps a parcel's total within an Int.
@@ -32,6 +33,8 @@ pub data Parcel is Json { box: Carton, items: List<Item> }
 // Catches a mistyped size, since suggestions rely on the items fitting the box that they came in.
 // It doesn't look for an arrangement, because the packer may have one that a search would miss.
 fn could_hold(box: Carton, items: [Item]) -> Bool {
+  claim result == rules.is_large_enough(box, items)
+
   inside = box.inside()
   var free_volume = inside.volume()
   for item in items {

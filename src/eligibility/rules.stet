@@ -96,6 +96,17 @@ pub spec fn may_fit(item: Item, box: Carton, original_box: Carton, allows_untrie
     or if item.sides is some(sides) { is_no_larger(sides, box.inside()) } else { allows_untried }
 }
 
+// The measured items would each go into the box, and have no more volume between them than it does.
+pub spec fn is_large_enough(box: Carton, items: [Item]) -> Bool {
+  items.sum(item => known_volume(item)) <= volume(box.inside()) and every item in items {
+    if item.sides is some(sides) { is_no_larger(sides, box.inside()) }
+  }
+}
+
+pub spec fn known_volume(item: Item) -> Int {
+  if item.sides is some(sides) { volume(sides) } else { 0 }
+}
+
 // A standard box is better than an oversize one, and otherwise the smaller is.
 pub spec fn is_better_box(service: Service, a: Carton, b: Carton) -> Bool {
   if meets(service.standard, a.sides) == meets(service.standard, b.sides) {
