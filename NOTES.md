@@ -15,6 +15,7 @@
 4. Each suggested parcel passes the same checks as any other.
 5. A destination ban can't be overcome by repacking.
 6. I'm never told that my items fit a box when they don't.
+7. A valid shipment always gets an answer.
 
 ## Other rules
 - A value exactly at a limit is within it.
@@ -35,5 +36,6 @@
 - A suggestion prefers fewer parcels, then fewer oversize ones, and then smaller boxes. Where the
   fit has to be tried, it's the roomiest box that the service takes.
 - An oversize parcel is offered one standard box that's sure to fit, and never a split.
-- Sides go up to 1,000,000 mm, and a weight or an amount up to 1,000,000,000.
+- Sides go up to 1,000,000 mm. A weight, an amount or a parcel's number of items goes up to
+  1,000,000,000.
 - A catalog needs a service.

@@ -41,6 +41,8 @@ pub fn advise(
   destination: Destination,
   stock: [Carton],
 ) -> Advice {
+  claim never panics
+  claim terminates
   claim result.verdict == check(service, parcel, destination)
   claim (result.suggestion is :banned) == rules.is_banned(service, parcel.items, destination)
   claim if result.suggestion is :send_as_packed { result.verdict is not :refused(_) }
@@ -88,6 +90,8 @@ pub fn advise(
 
 // A split isn't suggested here, since two parcels may cost more than one that's oversize.
 fn avoid_oversize(service: Service, parcel: Parcel, boxes: [Carton]) -> Suggestion {
+  claim never panics
+
   standard_only = Service { ..service, oversize: none }
   job = Job { service: standard_only, boxes, original_box: parcel.box }
   if best_split(job, parcel.items) is some(split) and split.size == 1 { return :repack(split) }
@@ -100,6 +104,8 @@ fn overcome_refusal(
   destination: Destination,
   boxes: [Carton],
 ) -> Suggestion {
+  claim never panics
+
   if not bans(service, parcel.items, destination).is_empty() { return :banned }
 
   job = Job { service, boxes, original_box: parcel.box }

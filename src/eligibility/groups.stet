@@ -1,8 +1,9 @@
 // Builds one new parcel an item at a time, keeping every box that could still be used for it.
-import ./layout { Block, Layout, has_shape, is_arrangement }
-import ./parcels { Carton, Item, Parcel, total_grams }
+import ./layout { Block, Layout, has_shape, is_arrangement, volume_of, arrangement_fits_by_volume }
+import ./parcels { Carton, Item, Parcel, max_items, total_grams }
 import ./rules
 import ./services { Service }
+import ./sides { Sides }
 import ./verdicts { box_reasons, is_standard_size, mixing_reasons }
 
 pub data Packed { parcel: Parcel, is_oversize: Bool, fit: Fit }
@@ -23,6 +24,11 @@ internal data Job {
 
 internal spec fn Job.can_send_alone(self, item: Item) -> Bool {
   rules.can_go_alone(@service, item, @boxes, @original_box, @allows_untried)
+}
+
+// This is true of the items of the parcel that's being repacked, and of any selection from them.
+internal spec fn Job.could_have_held(self, items: [Item]) -> Bool {
+  items.size <= max_items and rules.is_large_enough(@original_box, items)
 }
 
 internal type Group { pub readonly items: List<Item>, candidates: List<Candidate> }
@@ -58,10 +64,13 @@ internal spec fn Packed.is_sound(self, job: Job) -> Bool {
 }
 
 internal spec fn Group.is_sound(self, job: Job) -> Bool {
-  rules.may_share_a_parcel(job.service, @items) and every candidate in @candidates {
-    rules.is_acceptable_box(job.service, candidate.box, @items.sum(item => item.grams))
-      and candidate.holds(job, @items)
-  }
+  not @items.is_empty()
+    and not @candidates.is_empty()
+    and rules.may_share_a_parcel(job.service, @items)
+    and every candidate in @candidates {
+      rules.is_acceptable_box(job.service, candidate.box, @items.sum(item => item.grams))
+        and candidate.holds(job, @items)
+    }
 }
 
 spec fn Candidate.holds(self, job: Job, items: [Item]) -> Bool {
@@ -73,6 +82,11 @@ spec fn Candidate.holds(self, job: Job, items: [Item]) -> Bool {
         are_shaped_like(layout.placed, items)
       } else {
         job.allows_untried
+      }
+      and layout.placed.sum(block => volume_of(block))
+        == items.sum(item => rules.known_volume(item))
+      and every item in items {
+        if item.sides is some(sides) { rules.is_no_larger(sides, layout.inside) }
       }
   }
 }
@@ -93,6 +107,7 @@ spec fn Group.has_no_better_box(self, job: Job, packed: Packed) -> Bool {
 
 // Returns none if the item can't be sent even by itself.
 internal fn Group.start(job: Job, item: Item) -> Group? {
+  claim never panics
   claim if result is some(group) { group.is_sound(job) and identical(group.items, [item]) }
   claim (result is not none) == job.can_send_alone(item)
 
@@ -103,6 +118,8 @@ internal fn Group.start(job: Job, item: Item) -> Group? {
 // Returns false, and changes nothing, if the service wouldn't take the larger parcel in any box.
 internal fn Group.add(edit self, job: Job, item: Item) -> Bool {
   proved require every candidate in @candidates { candidate.holds(job, @items) }
+  proved require @items.size < max_items
+  claim never panics
   claim if result { @is_sound(job) and identical(@items, old @items + [item]) }
   claim if not result { identical(self, old self) }
   claim if result { job.can_send_alone(item) }
@@ -122,12 +139,14 @@ internal fn Group.add(edit self, job: Job, item: Item) -> Bool {
 }
 
 internal fn Group.packed(self, job: Job) -> Packed {
-  proved require @is_sound(job)
+  proved require @is_sound(job), job.could_have_held(@items)
+  claim never panics
   claim result.is_sound(job) and identical(result.parcel.items, @items)
   claim @has_no_better_box(job, result)
 
   is_measured = @items.all(item => item.sides is not none)
   best = @candidates.min_by(each => each.rank(job, is_measured)) else panic("a group has a box")
+  prove rules.is_large_enough(best.box, @items) by { best.is_large_enough(job, @items) }
   Packed {
     parcel: Parcel { box: best.box, items: @items },
     is_oversize: not is_standard_size(job.service, best.box),
@@ -168,4 +187,22 @@ fn Candidate.add(edit self, item: Item) {
   }
 
   if edit @layout is some(layout) and item.sides is some(sides) { layout.place(sides) }
+}
+
+proof fn Candidate.is_large_enough(self, job: Job, items: [Item]) {
+  require @holds(job, items), rules.is_large_enough(job.original_box, items)
+  claim rules.is_large_enough(@box, items)
+
+  if @layout is some(layout) {
+    arrangement_fits_by_volume(layout.placed, layout.inside)
+  } else {
+    no_larger_has_no_more_volume(job.original_box.inside(), @box.inside())
+  }
+}
+
+proof fn no_larger_has_no_more_volume(a: Sides, b: Sides) {
+  require rules.is_no_larger(a, b)
+  claim rules.volume(a) <= rules.volume(b)
+
+  prove a.longest * a.middle <= b.longest * b.middle
 }

@@ -87,12 +87,16 @@ pub fn Layout.place(edit self, sides: Sides) {
   claim @placed.size == (old @placed).size + 1
   claim @placed[..@placed.size - 1] == old @placed
   claim has_shape(@placed[@placed.size - 1], sides)
+  claim @placed.sum(block => volume_of(block))
+    == (old @placed).sum(block => volume_of(block)) + rules.volume(sides)
+  claim rules.is_no_larger(sides, @inside)
 
   lowest = @spaces
       .filter(space => space.can_hold(sides))
       .min_by(space => (space.z.start, space.y.start, space.x.start))
     else panic("the caller found room")
   block = lowest.corner_for(sides)
+  proof shape_fixes_size(block, sides, @inside)
   @spaces = spaces_around(@spaces, block)
   @placed.push(block)
 }

@@ -3,7 +3,10 @@ import json { Json }
 import ./rules
 import ./sides { Sides }
 
-// The upper limit is a thousand tonnes, which keeps a parcel's total within an Int.
+// With this many items at most, a parcel's total weight or amount stays within an Int.
+pub const max_items = 1_000_000_000
+
+// The upper limit is a thousand tonnes.
 pub type Grams = Int where 0 <= it <= 1_000_000_000
 pub type Thickness = Int where 0 <= it <= 1_000_000
 
@@ -28,6 +31,7 @@ pub data Item is Json {
 
 pub data Parcel is Json { box: Carton, items: List<Item> }
   where items.size > 0, "a parcel needs at least one item",
+    items.size <= max_items, "a parcel has too many items",
     could_hold(box, items), "the items' sides are too large for the inside of the box"
 
 // Catches a mistyped size, since suggestions rely on the items fitting the box that they came in.
@@ -55,9 +59,18 @@ pub fn Carton.inside(self) -> Sides {
   Sides(@sides.longest - walls, @sides.middle - walls, @sides.shortest - walls)
 }
 
-pub fn total_grams(items: [Item]) -> Int { items.sum(item => item.grams) }
+pub fn total_grams(items: [Item]) -> Int {
+  require items.size <= max_items
+  claim never panics
+  claim 0 <= result <= items.size * 1_000_000_000
+
+  items.sum(item => item.grams)
+}
 
 pub fn total_amount(items: [Item], goods: Goods) -> Int {
+  require items.size <= max_items
+  claim never panics
+
   items.sum(item => item.contents.get(goods) else 0)
 }
 

@@ -1,6 +1,6 @@
 // Divides items among as few parcels as a quick search can find.
 import ./groups { Group, Job, Packed }
-import ./parcels { Item }
+import ./parcels { Item, max_items }
 import ./rules
 import ./services { Service }
 
@@ -39,6 +39,8 @@ spec fn copies(groups: [Group], item: Item) -> Int {
 // Returns one parcel if a change of box is enough. Returns none only if some item can't be sent
 // even by itself.
 internal fn best_split(job: Job, items: [Item]) -> List<Packed>? {
+  proved require job.could_have_held(items)
+  claim never panics
   claim if result is some(split) { is_sound_split(split, job, items) }
   claim (result is not none) == items.all(item => job.can_send_alone(item))
   claim if result is some(split) {
@@ -62,6 +64,8 @@ internal fn best_split(job: Job, items: [Item]) -> List<Packed>? {
 }
 
 fn Order.split(self, job: Job, items: [Item]) -> List<Packed>? {
+  proved require job.could_have_held(items)
+  claim never panics
   claim if result is some(split) { is_sound_split(split, job, items) }
   claim (result is not none) == items.all(item => job.can_send_alone(item))
 
@@ -69,6 +73,8 @@ fn Order.split(self, job: Job, items: [Item]) -> List<Packed>? {
 }
 
 fn first_fit(job: Job, items: [Item]) -> List<Packed>? {
+  proved require job.could_have_held(items)
+  claim never panics
   claim if result is some(split) { is_sound_split(split, job, items) }
   claim (result is not none) == items.all(item => job.can_send_alone(item))
 
@@ -78,14 +84,23 @@ fn first_fit(job: Job, items: [Item]) -> List<Packed>? {
     invariant every group in groups { group.is_sound(job) }
     invariant every other: Item { copies(groups, other) == items[..at].count_of(other) }
 
+    prove every group in groups { group.items.size <= at } by {
+      group_is_part(groups, group, job, items[..at])
+    }
+
     if not add_to_first(edit groups, job, item) { groups.push(try Group.start(job, item)) }
+  }
+
+  prove every group in groups { job.could_have_held(group.items) } by {
+    group_is_part(groups, group, job, items)
   }
 
   groups.map(group => group.packed(job))
 }
 
 fn add_to_first(edit groups: [Group], job: Job, item: Item) -> Bool {
-  proved require every group in groups { group.is_sound(job) }
+  proved require every group in groups { group.is_sound(job) and group.items.size < max_items }
+  claim never panics
   claim every group in groups { group.is_sound(job) }
   claim if result { job.can_send_alone(item) }
   claim every other: Item {
@@ -126,4 +141,32 @@ fn cost(split: [Packed]) -> (Int, Int, i128) {
 
   oversize = split.count(packed => packed.is_oversize)
   (split.size, oversize, split.sum(packed => i128(packed.parcel.box.sides.volume())))
+}
+
+proof fn group_is_part(groups: [Group], group: Group, job: Job, items: [Item]) {
+  require any each in groups { identical(each, group) }
+  require every item: Item { copies(groups, item) == items.count_of(item) }
+  claim group.items.size <= items.size
+  claim if job.could_have_held(items) { job.could_have_held(group.items) }
+
+  part_is_no_larger(group.items, items)
+}
+
+proof fn part_is_no_larger(part: [Item], whole: [Item]) {
+  require every item: Item { part.count_of(item) <= whole.count_of(item) }
+  claim part.size <= whole.size
+  claim part.sum(item => rules.known_volume(item)) <= whole.sum(item => rules.known_volume(item))
+  claim every item in part {
+    any other in whole { identical(item, other) }
+  }
+
+  decreases part.size
+
+  if part.last() is some(last) {
+    count_of_identical(part, last)
+    count_of_identical(whole, last)
+    if whole.find_where(item => identical(item, last)) is some(at) {
+      part_is_no_larger(part[..part.size - 1], whole.without(at))
+    }
+  }
 }

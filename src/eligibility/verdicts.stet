@@ -27,6 +27,8 @@ pub type Reason =
   | length_plus_girth_too_large(total: Int, limit: Int)
 
 pub fn check(service: Service, parcel: Parcel, destination: Destination) -> Verdict {
+  claim never panics
+  claim terminates
   claim (result is not :refused(_)) == rules.is_acceptable(service, parcel, destination)
   claim if result is :standard { rules.meets(service.standard, parcel.box.sides) }
   claim if result is :oversize(_) { not rules.meets(service.standard, parcel.box.sides) }
