@@ -49,6 +49,8 @@ fn run(options: Options) -> Bool {
 }
 
 fn main() -> u8 {
+  claim never panics
+
   options = cli.read<Options>("eligibility") catch e { return cli.report(e) }
   is_accepted = run(options) catch e {
     return match e {

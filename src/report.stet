@@ -7,6 +7,14 @@ import ./eligibility/parcels { Item }
 import ./eligibility/verdicts { Reason, Verdict }
 
 pub fn report(service_name: Str, advice: Advice, shows_layout: Bool) -> Text {
+  proved require if advice.suggestion is :repack(split) | :repack_if_it_fits(split) {
+    every packed in split {
+      if packed.fit is :placed(blocks) { blocks.size == packed.parcel.items.size }
+    }
+  }
+
+  claim never panics
+
   details = verdict_lines(advice.verdict) + suggestion_lines(advice.suggestion, shows_layout)
   lines = ["{service_name}: {verdict_word(advice.verdict)}"] + details.map(line => "  {line}")
 
