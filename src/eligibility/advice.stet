@@ -5,7 +5,7 @@ import ./parcels { Carton, Item, Parcel }
 import ./places { Destination }
 import ./rules
 import ./services { Service }
-import ./splits { best_split, has_same_items }
+import ./splits { best_split, has_same_items, is_sound_split }
 import ./verdicts { Verdict, bans, check }
 
 pub data Advice { verdict: Verdict, suggestion: Suggestion }
@@ -77,6 +77,23 @@ pub fn advise(
     }
   }
 
+  // Boxes with all the room of the original are never overlooked. If one would do for everything,
+  // there's no split, and an oversize parcel gets a standard box.
+  claim if result.suggestion is :repack(split) | :repack_if_it_fits(split) {
+    every packed in split { packed.beats_sure_boxes(service, boxes_on_hand, parcel.box) }
+  }
+
+  claim every box in boxes_on_hand {
+    if result.suggestion is not :banned
+        and rules.may_share_a_parcel(service, parcel.items)
+        and rules.is_sure_box(service, box, parcel.box, parcel.items) {
+      if result.verdict is :refused(_)
+          or (result.verdict is :oversize(_) and rules.meets(service.standard, box.sides)) {
+        result.suggestion is :repack(split) and split.size == 1
+      }
+    }
+  }
+
   verdict = check(service, parcel, destination)
   boxes = [parcel.box] + stock
   suggestion: Suggestion = match verdict {
@@ -85,12 +102,30 @@ pub fn advise(
     :refused(_) => overcome_refusal(service, parcel, destination, boxes)
   }
 
+  // This step keeps the proof quick.
+  if suggestion is :repack(split) | :repack_if_it_fits(split) {
+    proof splitting_brings_no_ban(split, service, parcel.items, destination)
+  }
+
   Advice { verdict, suggestion }
 }
 
 // A split isn't suggested here, since two parcels may cost more than one that's oversize.
 fn avoid_oversize(service: Service, parcel: Parcel, boxes: [Carton]) -> Suggestion {
   claim never panics
+  claim result is :send_as_packed | :repack(_)
+  claim if result is :repack(split) {
+    split.size == 1
+      and not split[0].is_oversize
+      and is_sound_split(split, Job { service, boxes, original_box: parcel.box }, parcel.items)
+  }
+
+  claim if rules.may_share_a_parcel(service, parcel.items) and any box in boxes {
+    rules.is_sure_box(service, box, parcel.box, parcel.items)
+      and rules.meets(service.standard, box.sides)
+  } {
+    result is :repack(_)
+  }
 
   standard_only = Service { ..service, oversize: none }
   job = Job { service: standard_only, boxes, original_box: parcel.box }
@@ -105,6 +140,13 @@ fn overcome_refusal(
   boxes: [Carton],
 ) -> Suggestion {
   claim never panics
+  claim if result is :repack(split) | :repack_if_it_fits(split) {
+    is_sound_split(
+      split,
+      Job { service, boxes, original_box: parcel.box, allows_untried: result is not :repack(_) },
+      parcel.items,
+    )
+  }
 
   if not bans(service, parcel.items, destination).is_empty() { return :banned }
 
@@ -114,4 +156,16 @@ fn overcome_refusal(
   hopeful = Job { ..job, allows_untried: true }
   if best_split(hopeful, parcel.items) is some(split) { return :repack_if_it_fits(split) }
   :blocked_by(parcel.items.filter(item => Group.start(hopeful, item) is none))
+}
+
+proof fn splitting_brings_no_ban(
+  split: [Packed],
+  service: Service,
+  items: [Item],
+  destination: Destination,
+) {
+  require has_same_items(split, items), not rules.is_banned(service, items, destination)
+  claim every packed in split {
+    not rules.is_banned(service, packed.parcel.items, destination)
+  }
 }

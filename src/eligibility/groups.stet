@@ -31,6 +31,11 @@ internal spec fn Job.could_have_held(self, items: [Item]) -> Bool {
   items.size <= max_items and rules.is_large_enough(@original_box, items)
 }
 
+internal spec fn Job.can_send_together(self, items: [Item]) -> Bool {
+  rules.may_share_a_parcel(@service, items)
+    and any box in @boxes { rules.is_sure_box(@service, box, @original_box, items) }
+}
+
 internal type Group { pub readonly items: List<Item>, candidates: List<Candidate> }
 
 // A box with all the room of the original needs no layout.
@@ -44,6 +49,20 @@ pub spec fn Packed.fits_as_stated(self, original_box: Carton) -> Bool {
     :placed(blocks) => is_arrangement(blocks, inside) and are_shaped_like(blocks, @parcel.items)
     :untried => @parcel.items.any(item => item.sides is none)
       and not rules.is_no_larger(original_box.inside(), inside)
+  }
+}
+
+// No box with all the room of the original would have been a better choice.
+pub spec fn Packed.beats_sure_boxes(
+  self,
+  service: Service,
+  boxes: [Carton],
+  original_box: Carton,
+) -> Bool {
+  every box in boxes {
+    if rules.is_sure_box(service, box, original_box, @parcel.items) {
+      @fit is not :untried and not rules.is_better_box(service, box, @parcel.box)
+    }
   }
 }
 
@@ -61,16 +80,27 @@ internal spec fn Packed.is_sound(self, job: Job) -> Bool {
     and @is_oversize == not rules.meets(job.service.standard, @parcel.box.sides)
     and @fits_as_stated(job.original_box)
     and (job.allows_untried or @fit is not :untried)
+    and @beats_sure_boxes(job.service, job.boxes, job.original_box)
 }
 
 internal spec fn Group.is_sound(self, job: Job) -> Bool {
   not @items.is_empty()
     and not @candidates.is_empty()
+    and @keeps_sure_boxes(job)
     and rules.may_share_a_parcel(job.service, @items)
     and every candidate in @candidates {
       rules.is_acceptable_box(job.service, candidate.box, @items.sum(item => item.grams))
         and candidate.holds(job, @items)
     }
+}
+
+// A box with all the room of the original is only dropped once the load is too heavy for it.
+spec fn Group.keeps_sure_boxes(self, job: Job) -> Bool {
+  every box in job.boxes {
+    if rules.is_sure_box(job.service, box, job.original_box, @items) {
+      any candidate in @candidates { candidate.box == box }
+    }
+  }
 }
 
 spec fn Candidate.holds(self, job: Job, items: [Item]) -> Bool {
@@ -109,6 +139,7 @@ spec fn Group.has_no_better_box(self, job: Job, packed: Packed) -> Bool {
 internal fn Group.start(job: Job, item: Item) -> Group? {
   claim never panics
   claim if result is some(group) { group.is_sound(job) and identical(group.items, [item]) }
+  claim if job.can_send_together([item]) { result is not none }
   claim (result is not none) == job.can_send_alone(item)
 
   var group = Group { items: [], candidates: job.boxes.map(box => Candidate(job, box)) }
@@ -118,11 +149,12 @@ internal fn Group.start(job: Job, item: Item) -> Group? {
 // Returns false, and changes nothing, if the service wouldn't take the larger parcel in any box.
 internal fn Group.add(edit self, job: Job, item: Item) -> Bool {
   proved require every candidate in @candidates { candidate.holds(job, @items) }
-  proved require @items.size < max_items
+  proved require @items.size < max_items, @keeps_sure_boxes(job)
   claim never panics
   claim if result { @is_sound(job) and identical(@items, old @items + [item]) }
   claim if not result { identical(self, old self) }
   claim if result { job.can_send_alone(item) }
+  claim if job.can_send_together(old @items + [item]) { result }
 
   grams = total_grams(@items) + item.grams
   if not @candidates.any(candidate => candidate.can_take(job, item, grams)) { return false }

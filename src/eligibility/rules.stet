@@ -96,6 +96,17 @@ pub spec fn may_fit(item: Item, box: Carton, original_box: Carton, allows_untrie
     or if item.sides is some(sides) { is_no_larger(sides, box.inside()) } else { allows_untried }
 }
 
+// The box has all the room of the original, and the service takes it with these items in it.
+pub spec fn is_sure_box(
+  service: Service,
+  box: Carton,
+  original_box: Carton,
+  items: [Item],
+) -> Bool {
+  is_no_larger(original_box.inside(), box.inside())
+    and is_acceptable_box(service, box, items.sum(item => item.grams))
+}
+
 // The measured items would each go into the box, and have no more volume between them than it does.
 pub spec fn is_large_enough(box: Carton, items: [Item]) -> Bool {
   items.sum(item => known_volume(item)) <= volume(box.inside()) and every item in items {

@@ -43,6 +43,10 @@ internal fn best_split(job: Job, items: [Item]) -> List<Packed>? {
   claim never panics
   claim if result is some(split) { is_sound_split(split, job, items) }
   claim (result is not none) == items.all(item => job.can_send_alone(item))
+  claim if job.can_send_together(items) {
+    result is some(split) and split.size == min(items.size, 1)
+  }
+
   claim if result is some(split) {
     every order in Order.all {
       if order.split(job, items) returns some(other) { not is_preferred(other, split) }
@@ -68,8 +72,13 @@ fn Order.split(self, job: Job, items: [Item]) -> List<Packed>? {
   claim never panics
   claim if result is some(split) { is_sound_split(split, job, items) }
   claim (result is not none) == items.all(item => job.can_send_alone(item))
+  claim if job.can_send_together(items) {
+    result is some(split) and split.size == min(items.size, 1)
+  }
 
-  first_fit(job, items.sorted_by(item => -@difficulty(job.service, item)))
+  sorted = items.sorted_by(item => -@difficulty(job.service, item))
+  proof order_is_irrelevant(job, items, sorted)
+  first_fit(job, sorted)
 }
 
 fn first_fit(job: Job, items: [Item]) -> List<Packed>? {
@@ -77,13 +86,20 @@ fn first_fit(job: Job, items: [Item]) -> List<Packed>? {
   claim never panics
   claim if result is some(split) { is_sound_split(split, job, items) }
   claim (result is not none) == items.all(item => job.can_send_alone(item))
+  claim if job.can_send_together(items) {
+    result is some(split) and split.size == min(items.size, 1)
+  }
 
   var groups = List<Group>()
   for at, item in items {
     // Each group could be sent as it is, and together they hold just the items taken so far.
     invariant every group in groups { group.is_sound(job) }
     invariant every other: Item { copies(groups, other) == items[..at].count_of(other) }
+    invariant if job.can_send_together(items) {
+      groups.size == min(at, 1) and every group in groups { identical(group.items, items[..at]) }
+    }
 
+    proof fewer_can_go_together(job, items, at + 1)
     prove every group in groups { group.items.size <= at } by {
       group_is_part(groups, group, job, items[..at])
     }
@@ -103,6 +119,11 @@ fn add_to_first(edit groups: [Group], job: Job, item: Item) -> Bool {
   claim never panics
   claim every group in groups { group.is_sound(job) }
   claim if result { job.can_send_alone(item) }
+  claim if any group in old groups { job.can_send_together(group.items + [item]) } { result }
+  claim if groups.size == 1 and result {
+    identical(groups[0].items, (old groups)[0].items + [item])
+  }
+
   claim every other: Item {
     copies(groups, other)
       == copies(old groups, other) + if result { [item].count_of(other) } else { 0 }
@@ -169,4 +190,14 @@ proof fn part_is_no_larger(part: [Item], whole: [Item]) {
       part_is_no_larger(part[..part.size - 1], whole.without(at))
     }
   }
+}
+
+proof fn fewer_can_go_together(job: Job, items: [Item], count: Int) {
+  require 0 <= count <= items.size
+  claim if job.can_send_together(items) { job.can_send_together(items[..count]) }
+}
+
+proof fn order_is_irrelevant(job: Job, items: [Item], reordered: [Item]) {
+  require is_permutation(items, reordered)
+  claim if job.can_send_together(items) { job.can_send_together(reordered) }
 }
