@@ -1,5 +1,6 @@
 // Things that must never happen to a parcel, however it was packed and whoever packed it.
-import ./parcels { Goods, Item, Parcel }
+import ./advice { advise }
+import ./parcels { Carton, Goods, Item, Parcel }
 import ./places { Area, Destination }
 import ./rules
 import ./services { Service }
@@ -59,4 +60,37 @@ pub proof fn more_items_never_help(
   claim if check(service, fewer, destination) is :refused(_) {
     check(service, more, destination) is :refused(_)
   }
+}
+
+// An item is only given up on if no packer could send it, in any company and any box on hand.
+pub proof fn no_packing_sends_a_blocking_item(
+  service: Service,
+  destination: Destination,
+  parcel: Parcel,
+  stock: [Carton],
+  item: Item,
+  repacked: Parcel,
+) {
+  require advise(service, parcel, destination, stock).suggestion is :blocked_by(named)
+    and named.count_of(item) > 0
+  require ([parcel.box] + stock).has(repacked.box), repacked.items.count_of(item) > 0
+  claim check(service, repacked, destination) is :refused(_)
+
+  prove not rules.can_go_alone(service, item, [parcel.box] + stock, parcel.box, true)
+
+  if rules.is_acceptable(service, repacked, destination) {
+    could_go_without_the_rest(service, destination, repacked, item)
+  }
+}
+
+proof fn could_go_without_the_rest(
+  service: Service,
+  destination: Destination,
+  parcel: Parcel,
+  item: Item,
+) {
+  require rules.is_acceptable(service, parcel, destination), parcel.items.count_of(item) > 0
+  claim rules.may_share_a_parcel(service, [item])
+  claim rules.is_acceptable_box(service, parcel.box, item.grams)
+  claim if item.sides is some(sides) { rules.is_no_larger(sides, parcel.box.inside()) }
 }
