@@ -7,6 +7,7 @@ import ./parcels { Amount, Carton, Goods, Item, Parcel }
 import ./samples { address, area, country }
 import ./services { Allowance, Service, SizeLimits }
 import ./sides { Sides }
+import ./verdicts { Reason }
 
 const all_goods: List<Text> = ["a", "b", "c"]
 const turns = [[0, 1, 2], [0, 2, 1], [1, 0, 2], [1, 2, 0], [2, 0, 1], [2, 1, 0]]
@@ -87,6 +88,8 @@ fn listed(sides: Sides, wall: Int = 0) -> [Int; 3] {
   [sides.middle - 2 * wall, sides.shortest - 2 * wall, sides.longest - 2 * wall]
 }
 
+fn volume(box: [Int; 3]) -> Int { box[0] * box[1] * box[2] }
+
 fn goes_into(a: [Int; 3], b: [Int; 3]) -> Bool {
   turns.any(turn => a[turn[0]] <= b[0] and a[turn[1]] <= b[1] and a[turn[2]] <= b[2])
 }
@@ -146,22 +149,110 @@ fn World.verdict(self, box: Carton, items: [Item]) -> Str {
   }
 }
 
+fn size_reasons(limits: SizeLimits, box: [Int; 3]) -> List<Reason> {
+  sorted = box.sorted()
+  length = sorted[2]
+  girth = 2 * sorted[0] + 2 * sorted[1]
+  var reasons = List<Reason>()
+  if limits.max_sides is some(most) and not goes_into(box, listed(most)) {
+    reasons.push(:too_large(most))
+  }
+
+  if limits.max_length is some(most) and length > most { reasons.push(:too_long(length, most)) }
+  if limits.max_girth is some(most) and girth > most { reasons.push(:girth_too_large(girth, most)) }
+  if limits.max_length_plus_girth is some(most) and length + girth > most {
+    reasons.push(:length_plus_girth_too_large(length + girth, most))
+  }
+
+  reasons
+}
+
+fn World.goods_reasons(self) -> List<Reason> {
+  var reasons = List<Reason>(), present = List<Text>()
+  for goods in all_goods {
+    total = @parcel.items.sum(item => item.contents.get(goods) else 0)
+    if total == 0 { continue }
+    present.push(goods)
+    allowance = @service.carries.get(goods) else {
+      reasons.push(:goods_not_carried(goods))
+      continue
+    }
+
+    if allowance.max_per_parcel is some(most) and total > most {
+      reasons.push(:too_much(goods, total, most))
+    }
+
+    for banned in allowance.banned_areas {
+      if @postcode == "BT1" { reasons.push(:goods_banned_in_area(goods, banned)) }
+      if @postcode == "" { reasons.push_unique(:postcode_needed(banned)) }
+    }
+  }
+
+  if @service.keep_apart.size > 0 and present.has("a") and present.has("b") {
+    reasons.push(:must_travel_apart("a", "b"))
+  }
+
+  reasons
+}
+
+fn World.refusal_reasons(self) -> List<Reason> {
+  var reasons = @goods_reasons()
+  if @service.countries != [country("GB")] { reasons.push(:country_not_served(country("GB"))) }
+  for banned in @service.banned_areas {
+    if @postcode == "ZE1" { reasons.push(:area_banned(banned)) }
+    if @postcode == "" { reasons.push(:postcode_needed(banned)) }
+  }
+
+  box = @parcel.box
+  load = @parcel.items.sum(item => item.grams)
+  if box.max_load_grams is some(most) and load > most { reasons.push(:box_overloaded(load, most)) }
+  if @service.max_grams is some(most) and load + box.grams > most {
+    reasons.push(:too_heavy(load + box.grams, most))
+  }
+
+  outside = listed(box.sides)
+  if @service.min_sides is some(least) and not goes_into(listed(least), outside) {
+    reasons.push(:too_small(least))
+  }
+
+  if is_within(@service.standard, outside) { return reasons }
+  reasons + size_reasons(@service.oversize else @service.standard, outside)
+}
+
+fn expect_same_reasons(given: [Reason], wanted: [Reason]) {
+  expect given.size == wanted.size and wanted.all(reason => given.has(reason))
+}
+
 fn World.boxes(self) -> List<Carton> { @stock + [@parcel.box] }
 
 fn World.is_roomy(self, box: Carton) -> Bool {
   goes_into(listed(@parcel.box.sides, @parcel.box.wall), listed(box.sides, box.wall))
 }
 
-fn World.can_go_alone(self, item: Item, allows_untried: Bool) -> Bool {
-  @boxes().any(box => {
-    fits = if item.sides is some(sides) {
-      goes_into(listed(sides), listed(box.sides, box.wall))
-    } else {
-      allows_untried or @is_roomy(box)
-    }
+fn World.fits(self, item: Item, box: Carton, allows_untried: Bool) -> Bool {
+  sides = item.sides else return allows_untried or @is_roomy(box)
+  goes_into(listed(sides), listed(box.sides, box.wall))
+}
 
-    fits and @verdict(box, [item]) != "refused"
-  })
+fn World.can_go_alone(self, item: Item, allows_untried: Bool) -> Bool {
+  @boxes().any(box => @fits(item, box, allows_untried) and @verdict(box, [item]) != "refused")
+}
+
+// With one item there's no search that could miss a fit, so its box has to be the very best.
+fn World.expect_best_box(self, packed: Packed) {
+  item = packed.parcel.items[0]
+  chosen = packed.parcel.box
+  for box in @boxes() {
+    verdict = @verdict(box, [item])
+    if verdict == "refused" { continue }
+    if @fits(item, box, false) {
+      expect packed.fit is not :untried
+      expect (packed.is_oversize, volume(listed(chosen.sides)))
+        <= (verdict == "oversize", volume(listed(box.sides)))
+    } else if packed.fit is :untried {
+      expect volume(listed(chosen.sides, chosen.wall)) >= volume(listed(box.sides, box.wall))
+    }
+  }
 }
 
 fn World.expect_workable(self, split: [Packed]) {
@@ -176,6 +267,7 @@ fn World.expect_workable(self, split: [Packed]) {
     items = packed.parcel.items
     expect @boxes().has(box)
     expect @verdict(box, items) == if packed.is_oversize { "oversize" } else { "standard" }
+    if items.size == 1 { @expect_best_box(packed) }
     match packed.fit {
       :as_before => expect @is_roomy(box)
       :placed(blocks) => expect blocks.size == items.size
@@ -192,6 +284,13 @@ fn World.compare(self) -> Str {
     :standard => "standard"
     :oversize(_) => "oversize"
     :refused(_) => "refused"
+  }
+
+  match advice.verdict {
+    :standard => {}
+    :oversize(reasons) =>
+      expect_same_reasons(reasons, size_reasons(@service.standard, listed(@parcel.box.sides)))
+    :refused(reasons) => expect_same_reasons(reasons, @refusal_reasons())
   }
 
   expect (advice.suggestion is :banned) == @is_banned(@parcel.items)
