@@ -144,3 +144,22 @@ test "bad input gets a message, and no verdicts" with scenarios {
     expect run_command("catalog").exit_code == 2
   })
 }
+
+test "a misspelled limit is an error, and not a limit that's left out" with scenarios {
+  field = each(
+    "max_grams",
+    "max_girth",
+    "max_per_parcel",
+    "banned_areas",
+    "postcode_prefix",
+    "keep_apart",
+    "max_load_grams",
+  )
+  misspelled = catalog.utf8_lossy().replace(field, "{field}x")
+  files = [("catalog", misspelled.bytes), ("shipment", shipment)]
+  scenarios.run(main, autostart: false, files: files, () => {
+    result = run_command("catalog shipment")
+    expect result.exit_code == 2 and result.stdout == ""
+    expect result.stderr.contains("in the catalog") and result.stderr.contains("{field}x")
+  })
+}

@@ -33,6 +33,13 @@ test "items are divided by allowance, largest share first" {
   expect counts(items) == [2, 2]
 }
 
+test "an item's share is of the allowance that it comes closest to using up" {
+  var kit = holding("lithium", 50)
+  kit.contents["aerosol"] = 100
+  kit.contents["food"] = 9999
+  expect largest_share(ground(), kit) == 500_000_000
+}
+
 test "goods that can't travel together are parted" {
   expect counts([holding("aerosol", 1), holding("lithium", 1), holding("aerosol", 1)]) == [2, 1]
 }
