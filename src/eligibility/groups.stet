@@ -235,6 +235,4 @@ proof fn Candidate.is_large_enough(self, job: Job, items: [Item]) {
 proof fn no_larger_has_no_more_volume(a: Sides, b: Sides) {
   require rules.is_no_larger(a, b)
   claim rules.volume(a) <= rules.volume(b)
-
-  prove a.longest * a.middle <= b.longest * b.middle
 }

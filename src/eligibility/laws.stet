@@ -76,8 +76,6 @@ pub proof fn no_packing_sends_a_blocking_item(
   require ([parcel.box] + stock).has(repacked.box), repacked.items.count_of(item) > 0
   claim check(service, repacked, destination) is :refused(_)
 
-  prove not rules.can_go_alone(service, item, [parcel.box] + stock, parcel.box, true)
-
   if rules.is_acceptable(service, repacked, destination) {
     could_go_without_the_rest(service, destination, repacked, item)
   }

@@ -184,8 +184,6 @@ proof fn part_is_no_larger(part: [Item], whole: [Item]) {
   decreases part.size
 
   if part.last() is some(last) {
-    count_of_identical(part, last)
-    count_of_identical(whole, last)
     if whole.find_where(item => identical(item, last)) is some(at) {
       part_is_no_larger(part[..part.size - 1], whole.without(at))
     }

@@ -17,7 +17,6 @@ pub proof fn arrangement_fits_by_volume(blocks: [Block], inside: Sides) {
   }
 
   region_is_not_overfilled(blocks, inside, whole)
-  sum_same(blocks, block => volume_of(block), block => shared_volume(block, whole))
 }
 
 pub proof fn shape_fixes_size(block: Block, sides: Sides, inside: Sides) {
@@ -88,10 +87,6 @@ proof fn cutting_loses_nothing(block: Block, region: Block) {
 proof fn cell_is_used_at_most_once(blocks: [Block], inside: Sides, cell: Block) {
   require is_arrangement(blocks, inside), reach(cell) == 3
   claim filled(blocks, cell) <= 1
-
-  prove every block in blocks {
-    shared_volume(block, cell) == if block.contains(cell) { 1 } else { 0 }
-  }
 
   prove blocks.count(block => block.contains(cell)) <= 1
 }
