@@ -75,25 +75,56 @@ fn main() {
 
 ## What's proved
 
-These hold for every call of the library that returns.
+`check` and `advise` always return, for any input that the types accept, unless memory runs out.
+The command never panics either. The run-time checks in the search, and the one on each suggested
+`Parcel`, are proved to pass.
+
+Verdicts:
 
 - Listing a box's sides in another order gives the very same value, so it can't change a verdict or
   a suggestion.
 - A parcel is refused exactly when it breaks a limit on its size, weight, goods or destination.
   Otherwise it's standard if it meets the standard size limits, and oversize if not.
-- A suggestion has every original item exactly once, and nothing else. Each of its parcels passes
-  the same checks, in the original box or one from stock.
-- In a suggestion that isn't marked to be tried, each box either has all the room of the original,
-  or comes with a place for each item, inside the box and overlapping no other.
 - When a destination ban applies, every packing is refused and nothing is suggested.
-- A ban applies exactly when the country, and any postcode prefix and length, match. Case, spaces
-  and hyphens don't count, and leaving the postcode out never lifts a ban.
+- A banned area covers a postcode exactly when its country, and any prefix and length, match. Case,
+  spaces and hyphens don't count, and leaving the postcode out never lifts a ban.
+
+Suggestions:
+
+- A suggestion has every original item exactly once, and nothing else. Each of its parcels passes
+  the same checks, in the original box or one from stock, and is marked oversize exactly if it is.
+- Each box either has all the room of the original, or comes with a place for each item, inside the
+  box and overlapping no other, or is marked to be tried. That mark is only for a tighter box with
+  an unmeasured item in it. The items are trusted to fit the box that they came in.
+- A standard parcel is left alone. An oversize one is left alone or offered one standard box that's
+  sure to fit.
+- A refusal that isn't a ban gets a suggestion that's sure to fit exactly when each item could be
+  sent by itself, in a box that it's sure to fit. Otherwise it gets one to be tried, unless some
+  items can't be sent alone in any box on hand. Then just those are named, and no other packing in
+  those boxes could send them.
+- A box with all the room of the original is never overlooked. If one would do for all the items, a
+  refused parcel isn't split, and if that box is standard, an oversize parcel gets a standard box.
+  No suggested parcel would be better off in such a box.
+- Of the splits that the search finds, it picks the one with the fewest parcels, then the fewest
+  oversize ones, and then the least volume. Of the boxes that it finds for a parcel, it picks a
+  standard one first and then the smallest, or the roomiest if all of them have to be tried.
+
+The proofs stop at the library's values. They don't say that the search finds the fewest parcels, or
+that it fits several items into a tighter box whenever that can be done.
 
 ## What's only tested
 
-- That a suggestion is found whenever each item could be sent by itself, and that the right items
-  are named when there's none. A plain model checks these on thousands of small cases.
-- The reasons given for a verdict, the choice among boxes, reading JSON, and the command's output.
+- The reasons given for a verdict, and that an item by itself gets the best of all the boxes. A plain
+  model checks these, and the verdicts and suggestions too, on thousands of small cases.
+- How tightly the search packs.
+- Reading JSON, and the command's wording, labels and exit codes.
+
+## What's checked at run time
+
+A box, a parcel or a service that you supply is checked as it's made, for its ranges and the rules
+on input in NOTES.md. From JSON, a bad one is an error. Built in code, it's a panic.
+
+## Speed
 
 The search is a quick one, so a split may not have the fewest parcels, and a very tight fit may be
 missed. A hundred items take a few hundredths of a second. The slow case is many tiny measured items
