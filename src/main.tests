@@ -163,3 +163,14 @@ test "a misspelled limit is an error, and not a limit that's left out" with scen
     expect result.stderr.contains("in the catalog") and result.stderr.contains("{field}x")
   })
 }
+
+test "a ban whose prefix is longer than its postcodes is an error, and not a ban that's lost"
+    with scenarios {
+  mistyped = catalog.utf8_lossy().replace(`"BT"`, `"BT", "postcode_length": 1`)
+  files = [("catalog", mistyped.bytes), ("shipment", shipment)]
+  scenarios.run(main, autostart: false, files: files, () => {
+    result = run_command("catalog shipment")
+    expect result.exit_code == 2 and result.stdout == ""
+    expect result.stderr.contains("postcode_prefix is longer than postcode_length")
+  })
+}
