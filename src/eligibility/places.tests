@@ -37,3 +37,29 @@ test "an area is shown with all that limits it" {
   expect "{json.decode<Area>(orkney)}" == "GB KW15* (postcodes of length 7)"
   expect "{json.decode<Area>(five_long)}" == "FR (postcodes of length 5)"
 }
+
+// Lists every postcode that's made of up to four A's and B's.
+fn short_postcodes() -> List<Text> {
+  var all = List<Text>(), longest: List<Text> = [""]
+  for _ in 0..4 {
+    longest = longest.map(code => "{code}A") + longest.map(code => "{code}B")
+    all += longest
+  }
+
+  all
+}
+
+test "an area is accepted exactly if some postcode is in it" {
+  prefix = each("", "A", "a b", "AB-A", " ABBA ")
+  length = each(0..=4)
+  var fields: Text = `"country": "GB"`
+  if prefix != "" { fields += ", \"postcode_prefix\": \"{prefix}\"" }
+  if length != 0 { fields += ", \"postcode_length\": {length}" }
+
+  start = prefix.replace(" ", "").replace("-", "").upper_ascii()
+  has_a_postcode = short_postcodes().any(code => {
+    code.starts_with(start) and (length == 0 or code.size == length)
+  })
+
+  expect (json.try_decode<Area>("\{{fields}}") is not none) == has_a_postcode
+}
