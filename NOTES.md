@@ -27,6 +27,7 @@
 - Each pair in `keep_apart` has to be two different goods that the service carries.
 - Countries and postcodes ignore case. Postcodes also ignore spaces and hyphens, which
   `postcode_length` doesn't count. A postcode is taken to be complete.
+- An area whose `postcode_prefix` is longer than its `postcode_length` is bad input.
 - With no postcode, every ban on a part of that country applies, and the reason asks for one.
 - An item is never divided, and lies square to the walls of a tighter box. Padding belongs in its
   `sides` or the box's `wall`.

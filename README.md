@@ -121,8 +121,8 @@ that it fits several items into a tighter box whenever that can be done.
 
 ## What's checked at run time
 
-A box, a parcel or a service that you supply is checked as it's made, for its ranges and the rules
-on input in NOTES.md. From JSON, a bad one is an error. Built in code, it's a panic.
+A box, a parcel, an area or a service that you supply is checked as it's made, for its ranges and
+the rules on input in NOTES.md. From JSON, a bad one is an error. Built in code, it's a panic.
 
 ## Speed
 

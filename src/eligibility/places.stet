@@ -16,6 +16,10 @@ pub data Area is Json {
   // Spaces are dropped, so it takes a length to tell "KW15 1AA" from "KW1 5AA".
   postcode_length: PostcodeLength? = none,
 }
+  where postcode_prefix is not some(prefix)
+      or postcode_length is not some(length)
+      or prefix.code.size <= length,
+    "postcode_prefix is longer than postcode_length, so no postcode could match"
 
 pub type PostcodeLength = Int where it >= 1
 
