@@ -174,3 +174,12 @@ test "a ban whose prefix is longer than its postcodes is an error, and not a ban
     expect result.stderr.contains("postcode_prefix is longer than postcode_length")
   })
 }
+
+test "the first half of a banned postcode doesn't get past the ban" with scenarios {
+  one_district = catalog.utf8_lossy().replace(`"BT"`, `"BT1", "postcode_length": 6`)
+  half_typed = shipment.utf8_lossy().replace("BT1 5GS", each("BT1", "BT"))
+  scenarios.run(main, autostart: false, files: [("catalog", one_district.bytes)], () => {
+    expect run_command("catalog -", input: half_typed).stdout
+      .contains("Air: refused\n  - needs the full postcode, because of a ban on GB BT1*")
+  })
+}
