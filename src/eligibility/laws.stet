@@ -1,7 +1,7 @@
 // Things that must never happen to a parcel, however it was packed and whoever packed it.
 import ./advice { advise }
 import ./parcels { Carton, Goods, Item, Parcel }
-import ./places { Area, Destination }
+import ./places { Area, Destination, Postcode }
 import ./rules
 import ./services { Service }
 import ./verdicts { check }
@@ -45,6 +45,16 @@ pub proof fn leaving_out_the_postcode_never_helps(
 ) {
   claim if check(service, parcel, destination) is :refused(_) {
     check(service, parcel, Destination { country: destination.country }) is :refused(_)
+  }
+}
+
+// A postcode that goes past the prefix of an area with a length may be another area's whole one.
+pub proof fn cutting_the_postcode_short_never_helps(area: Area, whole: Postcode, typed: Postcode) {
+  require typed.code.bytes.is_prefix_of(whole.code.bytes)
+  require area.postcode_length is none
+    or (area.postcode_prefix is some(prefix) and typed.code.size <= prefix.code.size)
+  claim if area.may_cover(Destination { country: area.country, postcode: whole }) {
+    area.may_cover(Destination { country: area.country, postcode: typed })
   }
 }
 
