@@ -26,9 +26,11 @@
 - Goods that a service doesn't list in `carries` are refused. Their names have to match exactly.
 - Each pair in `keep_apart` has to be two different goods that the service carries.
 - Countries and postcodes ignore case. Postcodes also ignore spaces and hyphens, which
-  `postcode_length` doesn't count. A postcode is taken to be complete.
+  `postcode_length` doesn't count.
 - An area whose `postcode_prefix` is longer than its `postcode_length` is bad input.
 - With no postcode, every ban on a part of that country applies, and the reason asks for one.
+  So does a ban whose prefix starts with the whole of the postcode, such as KW15 for "KW1" or
+  "KW15". Any other postcode is taken to be complete.
 - An item is never divided, and lies square to the walls of a tighter box. Padding belongs in its
   `sides` or the box's `wall`.
 - A parcel needs an item. It's bad input if a measured item is larger than the inside of its box, or

@@ -86,8 +86,10 @@ Verdicts:
 - A parcel is refused exactly when it breaks a limit on its size, weight, goods or destination.
   Otherwise it's standard if it meets the standard size limits, and oversize if not.
 - When a destination ban applies, every packing is refused and nothing is suggested.
-- A banned area covers a postcode exactly when its country, and any prefix and length, match. Case,
-  spaces and hyphens don't count, and leaving the postcode out never lifts a ban.
+- A banned area covers a postcode in its country exactly when any prefix and length match, or the
+  postcode stops within the prefix. Case, spaces and hyphens don't count.
+- Leaving the postcode out never lifts a ban. Nor does cutting it short, unless the ban has a length
+  and what's left goes past its prefix.
 
 Suggestions:
 

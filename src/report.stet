@@ -40,6 +40,7 @@ fn explain(reason: Reason) -> Text {
     :country_not_served(country) => "doesn't deliver to {country}"
     :area_banned(area) => "doesn't deliver to {area}"
     :postcode_needed(area) => "needs a postcode, because of a ban on {area}"
+    :full_postcode_needed(area) => "needs the full postcode, because of a ban on {area}"
     :goods_banned_in_area(goods, area) => "doesn't carry {goods} to {area}"
     :goods_not_carried(goods) => "doesn't carry {goods}"
     :too_much(goods, total, limit) => "{goods} totals {total}, over the limit of {limit}"

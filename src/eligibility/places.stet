@@ -71,6 +71,7 @@ pub Area is Shown {
 }
 
 // A destination with no postcode may be anywhere in its country, so each ban there applies to it.
+// Nor can a postcode that stops within the prefix rule the area out.
 pub fn Area.may_cover(self, destination: Destination) -> Bool {
   claim result == rules.may_lie_in(destination, self)
   claim if destination.country != @country { not result }
@@ -81,6 +82,11 @@ pub fn Area.may_cover(self, destination: Destination) -> Bool {
 
   if destination.country != @country { return false }
   postcode = destination.postcode else return true
+  @matches(postcode)
+    or (@postcode_prefix is some(prefix) and prefix.code.starts_with(postcode.code))
+}
+
+internal fn Area.matches(self, postcode: Postcode) -> Bool {
   if @postcode_length is some(length) and postcode.code.size != length { return false }
   prefix = @postcode_prefix else return true
   postcode.code.starts_with(prefix.code)

@@ -19,7 +19,10 @@ test covers {
   orkney, `{"country": "GB", "postcode": "KW16 1AA"}`            => false
   orkney, `{"country": "GB"}`                                    => true
   belfast, `{"country": "GB", "postcode": "BT"}`                 => true
-  belfast, `{"country": "GB", "postcode": "B"}`                  => false
+  belfast, `{"country": "GB", "postcode": "B"}`                  => true
+  belfast, `{"country": "GB", "postcode": "B1"}`                 => false
+  orkney, `{"country": "GB", "postcode": "KW15"}`                => true
+  orkney, `{"country": "GB", "postcode": "KW14"}`                => false
   five_long, `{"country": "FR", "postcode": "75 001"}`           => true
   five_long, `{"country": "FR", "postcode": "7500"}`             => false
   five_long, `{"country": "FR", "postcode": "750011"}`           => false

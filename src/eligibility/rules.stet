@@ -1,7 +1,7 @@
 // What it means for a parcel to meet a service's limits. Only claims use these definitions, and
 // they're written apart from the code that they judge.
 import ./parcels { Carton, Item, Parcel }
-import ./places { Area, Destination }
+import ./places { Area, Destination, Postcode }
 import ./services { Service, SizeLimits }
 import ./sides { Sides }
 
@@ -29,14 +29,21 @@ pub spec fn carries_to(service: Service, item: Item, destination: Destination) -
 }
 
 // An area rules a destination out only by what's known of it, so a missing postcode never does.
+// Nor does one that's only the start of the area's prefix.
 pub spec fn may_lie_in(destination: Destination, area: Area) -> Bool {
   destination.country.code == area.country.code
     and if destination.postcode is some(postcode) {
-      (if area.postcode_length is some(length) { postcode.code.size == length })
-        and (if area.postcode_prefix is some(prefix) {
-          prefix.code.bytes.is_prefix_of(postcode.code.bytes)
-        })
+      is_postcode_of(postcode, area)
+        or (area.postcode_prefix is some(prefix)
+          and postcode.code.bytes.is_prefix_of(prefix.code.bytes))
     }
+}
+
+spec fn is_postcode_of(postcode: Postcode, area: Area) -> Bool {
+  (if area.postcode_length is some(length) { postcode.code.size == length })
+    and (if area.postcode_prefix is some(prefix) {
+      prefix.code.bytes.is_prefix_of(postcode.code.bytes)
+    })
 }
 
 // A country or a postcode in capitals, without its spaces and hyphens.

@@ -13,7 +13,8 @@ pub type Verdict =
 pub type Reason =
   | country_not_served(Country)
   | area_banned(Area)
-  | postcode_needed(Area)  // Without one, there's no telling whether this area's ban applies.
+  | postcode_needed(Area)       // Without one, there's no telling whether this area's ban applies.
+  | full_postcode_needed(Area)  // The same, for one that stops within the area's prefix.
   | goods_banned_in_area(Goods, Area)
   | goods_not_carried(Goods)
   | too_much(goods: Goods, total: Int, limit: Int)
@@ -91,6 +92,10 @@ fn goods_bans(service: Service, goods: Goods, destination: Destination) -> List<
 
 fn ban_reason(area: Area, destination: Destination, goods: Goods?) -> Reason {
   if destination.postcode is none and not area.is_whole_country() { return :postcode_needed(area) }
+  if destination.postcode is some(postcode) and not area.matches(postcode) {
+    return :full_postcode_needed(area)
+  }
+
   if goods is some(banned) { :goods_banned_in_area(banned, area) } else { :area_banned(area) }
 }
 
