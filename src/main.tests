@@ -183,3 +183,48 @@ test "the first half of a banned postcode doesn't get past the ban" with scenari
       .contains("Air: refused\n  - needs the full postcode, because of a ban on GB BT1*")
   })
 }
+
+// Returns what's printed for a parcel to GB. Each argument is a piece of JSON.
+fn advice_for(stock: Str, services: Str, box: Str, items: Str) -> Text {
+  offered = `{"boxes": [STOCK], "services": [SERVICES]}`
+    .replace("STOCK", stock)
+    .replace("SERVICES", services)
+  input = `{"destination": {"country": "GB"}, "parcel": {"box": BOX, "items": [ITEMS]}}`
+    .replace("BOX", box)
+    .replace("ITEMS", items)
+  var printed = ""
+  scenarios.run(main, autostart: false, files: [("catalog", offered.bytes)], () => {
+    printed = run_command("catalog -", input: input).stdout
+  })
+
+  printed
+}
+
+const post = """
+  \{"name": "Post", "countries": ["GB"], "standard": \{"max_length": 250},
+    "carries": \{"wh": \{"max_per_parcel": 100}}}
+  """
+
+test "a split says which of the items with one name goes where" with scenarios {
+  batteries = ["60", "60", "40", "40"].map(
+    wh => `{"name": "battery", "grams": 300, "contents": {"wh": WH}}`.replace("WH", wh)
+  )
+  expect advice_for("", post, `{"name": "small", "sides": [200, 100, 100]}`, batteries.join(","))
+      .lines()[3..]
+    == ["    small (standard): battery [300 g; wh 60], battery [300 g; wh 40]"; 2]
+}
+
+test "a change of box says which of the boxes with one name to use" with scenarios {
+  stock = `{"name": "carton", "sides": [200, 200, 200], "wall": 3, "max_load_grams": 900}`
+  own = `{"name": "carton", "sides": [300, 300, 300]}`
+  expect advice_for(stock, post, own, `{"name": "mug", "grams": 1, "sides": [90, 90, 90]}`)
+      .lines()[3]
+    == "    carton [200 x 200 x 200 mm; 0 g; wall 3 mm; holds 900 g] (standard): mug"
+}
+
+test "a verdict says which of the services with one name gave it" with scenarios {
+  services = "{post}, {post.replace("GB", "FR")}"
+  expect advice_for("", services, `{"name": "a", "sides": [9, 9, 9]}`, `{"name": "b", "grams": 1}`)
+      .lines()[..2]
+    == ["Post [service 1]: standard", "Post [service 2]: refused"]
+}
