@@ -228,3 +228,49 @@ test "a verdict says which of the services with one name gave it" with scenarios
       .lines()[..2]
     == ["Post [service 1]: standard", "Post [service 2]: refused"]
 }
+
+fn as_it_looks(printed: Str) -> Text { printed.lower_ascii().replace(" ", "") }
+
+const plain_fields = `"grams": 600, "sides": [200, 100, 100]`
+
+test "items that differ never look alike" with scenarios {
+  fields = each(
+    `"grams": 601, "sides": [200, 100, 100]`,
+    `"grams": 600, "sides": [200, 100, 99]`,
+    `"grams": 600`,
+    `"grams": 600, "sides": [200, 100, 100], "contents": {"wh": 1}`,
+  )
+  items = namesakes(fields).join(",")
+  weak = `{"name": "weak", "sides": [200, 200, 200], "max_load_grams": 1000}`
+  lines = advice_for("", post, weak, items).lines().map(line => as_it_looks(line))
+  expect lines.size == 5 and lines[3] != lines[4]
+}
+
+// Both boxes are as good, so whichever is listed first is suggested.
+test "boxes that differ never look alike" with scenarios {
+  boxes = namesakes(
+    each(
+      `"grams": 601, "sides": [200, 100, 100]`,
+      `"grams": 600, "sides": [160, 125, 100]`,
+      `"grams": 600, "sides": [200, 100, 100], "wall": 1`,
+      `"grams": 600, "sides": [200, 100, 100], "max_load_grams": 9`,
+    )
+  )
+  own = `{"name": "crate", "sides": [300, 300, 300]}`
+  die = `{"name": "die", "grams": 1, "sides": [9, 9, 9]}`
+  expect as_it_looks(advice_for(boxes.join(","), post, own, die))
+    != as_it_looks(advice_for(boxes.reversed().join(","), post, own, die))
+}
+
+// Returns the JSON of two things whose names look alike. The second has these fields.
+fn namesakes(fields: Str) -> List<Text> {
+  (first, second) = each(("a", "a"), ("a", "A "), ("a b", "a  b"), (`a\t`, `a\n`), ("", " "))
+  ["\{\"name\": \"{first}\", {plain_fields}}", "\{\"name\": \"{second}\", {fields}}"]
+}
+
+test "a name with a comma, or a blank one, still reads as one item" with scenarios {
+  name = each("bolts, nuts", "")
+  flimsy = `{"name": "bag", "sides": [9, 9, 9], "max_load_grams": 0}`
+  expect advice_for("", post, flimsy, `{"name": "N", "grams": 1}`.replace("N", name)).lines()[2]
+    == "  No box will do, even alone, for: \"{name}\""
+}
