@@ -30,6 +30,10 @@ measured from an inside corner along the box's longest, middle and shortest side
 0 if some service takes the parcel as it's packed, 1 if none does, 2 for bad input and 3 if the
 output couldn't be written.
 
+Where different items, boxes or services share a name, each is printed with what tells it apart, as
+in `battery [650 g; lithium_wh 90]` or `Ground [service 2]`. An item's name is put in quotes if it's
+blank or has a comma.
+
 ## The input
 
 A catalog has `services`, and the `boxes` in stock. A shipment has a `destination` and a `parcel`,

@@ -10,6 +10,7 @@ import ./eligibility/advice { advise }
 import ./eligibility/parcels { Carton, Parcel }
 import ./eligibility/places { Destination }
 import ./eligibility/services { Service }
+import ./labels { Labels }
 import ./report { report }
 
 // Finds which shipping services accept a parcel, and how to repack it for those that don't.
@@ -38,11 +39,12 @@ fn load<T: Json + Owned>(role: Str, path: Path?) -> T {
 fn run(options: Options) -> Bool {
   catalog = load<Catalog>("catalog", options.catalog.path())
   shipment = load<Shipment>("shipment", options.shipment.path())
+  labels = Labels(shipment.parcel.items, [shipment.parcel.box] + catalog.boxes, catalog.services)
   var is_accepted = false
-  for service in catalog.services {
+  for at, service in catalog.services {
     advice = advise(service, shipment.parcel, shipment.destination, catalog.boxes)
     if advice.verdict is not :refused(_) { is_accepted = true }
-    io.write_stdout(report(service.name, advice, options.layout))
+    io.write_stdout(report(labels.service(service, at), advice, labels, options.layout))
   }
 
   is_accepted

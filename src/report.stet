@@ -5,8 +5,9 @@ import ./eligibility/groups { Packed }
 import ./eligibility/layout { Block }
 import ./eligibility/parcels { Item }
 import ./eligibility/verdicts { Reason, Verdict }
+import ./labels { Labels }
 
-pub fn report(service_name: Str, advice: Advice, shows_layout: Bool) -> Text {
+pub fn report(service_label: Str, advice: Advice, labels: Labels, shows_layout: Bool) -> Text {
   proved require if advice.suggestion is :repack(split) | :repack_if_it_fits(split) {
     every packed in split {
       if packed.fit is :placed(blocks) { blocks.size == packed.parcel.items.size }
@@ -15,8 +16,9 @@ pub fn report(service_name: Str, advice: Advice, shows_layout: Bool) -> Text {
 
   claim never panics
 
-  details = verdict_lines(advice.verdict) + suggestion_lines(advice.suggestion, shows_layout)
-  lines = ["{service_name}: {verdict_word(advice.verdict)}"] + details.map(line => "  {line}")
+  details =
+    verdict_lines(advice.verdict) + suggestion_lines(advice.suggestion, labels, shows_layout)
+  lines = ["{service_label}: {verdict_word(advice.verdict)}"] + details.map(line => "  {line}")
 
   // Names come from the input, and a line break in one could pass for another service's verdict.
   lines.map(line => "{replace_control_chars(line)}\n").join("")
@@ -56,31 +58,33 @@ fn explain(reason: Reason) -> Text {
   }
 }
 
-fn suggestion_lines(suggestion: Suggestion, shows_layout: Bool) -> List<Text> {
+fn suggestion_lines(suggestion: Suggestion, labels: Labels, shows_layout: Bool) -> List<Text> {
   match suggestion {
     :send_as_packed => []
-    :repack(split) | :repack_if_it_fits(split) => split_lines(split, shows_layout)
+    :repack(split) | :repack_if_it_fits(split) => split_lines(split, labels, shows_layout)
     :banned => ["Repacking won't help."]
-    :blocked_by(items) => ["No box will do, even alone, for: {names(items)}"]
+    :blocked_by(items) => ["No box will do, even alone, for: {names(items, labels)}"]
   }
 }
 
-fn split_lines(split: [Packed], shows_layout: Bool) -> List<Text> {
+fn split_lines(split: [Packed], labels: Labels, shows_layout: Bool) -> List<Text> {
   var lines: List<Text> = [
     if split.size == 1 { "Change the box:" } else { "Split into {split.size} parcels:" },
   ]
   for packed in split {
     parcel = packed.parcel
     tier = if packed.is_oversize { "oversize" } else { "standard" }
-    lines.push("  {parcel.box.name} ({tier}): {names(parcel.items)}")
+    lines.push("  {labels.box(parcel.box)} ({tier}): {names(parcel.items, labels)}")
     match packed.fit {
       :as_before => {}
       :placed(blocks) => if shows_layout {
-        for at, block in blocks { lines.push("    {parcel.items[at].name}: {position(block)}") }
+        for at, block in blocks {
+          lines.push("    {labels.item(parcel.items[at])}: {position(block)}")
+        }
       }
       :untried => {
         unmeasured = parcel.items.filter(item => item.sides is none)
-        lines.push("    Try the fit first. No sides were given for: {names(unmeasured)}")
+        lines.push("    Try the fit first. No sides were given for: {names(unmeasured, labels)}")
       }
     }
   }
@@ -92,4 +96,4 @@ fn position(block: Block) -> Text {
   [block.x, block.y, block.z].map(span => "{span.start}-{span.end}").join(" x ") + " mm"
 }
 
-fn names(items: [Item]) -> Text { items.map(item => item.name).join(", ") }
+fn names(items: [Item], labels: Labels) -> Text { items.map(item => labels.item(item)).join(", ") }

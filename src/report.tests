@@ -11,7 +11,7 @@ fn packed(name: Str, items: [Item], is_oversize: Bool, fit: Fit) -> Packed {
 
 fn refusal(suggestion: Suggestion, shows_layout: Bool = false) -> Text {
   verdict = Verdict.refused([:too_small(Sides(140, 90, 10))])
-  report("Post", Advice { verdict, suggestion }, shows_layout)
+  report("Post", Advice { verdict, suggestion }, Labels([], [], []), shows_layout)
 }
 
 test "each suggested parcel is labeled with its own size" {
