@@ -74,3 +74,9 @@ test "a measured item still has to fit beside an unmeasured one" {
   expect suggest(carton(1600, 300, 300), [item("coat", 900), cube("globe", 201)])
     == "blocked by globe"
 }
+
+test "an unmeasured item isn't offered a box that's already full" {
+  brick = Item { name: "brick", grams: each(100, 2000), sides: stock()[1].sides }
+  expect suggest(carton(1600, 300, 300), [item("coat", 900), brick])
+    == "try 400x200x200: brick; 400x200x200: coat"
+}
