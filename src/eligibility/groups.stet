@@ -49,6 +49,7 @@ pub spec fn Packed.fits_as_stated(self, original_box: Carton) -> Bool {
     :placed(blocks) => is_arrangement(blocks, inside) and are_shaped_like(blocks, @parcel.items)
     :untried => @parcel.items.any(item => item.sides is none)
       and not rules.is_no_larger(original_box.inside(), inside)
+      and @parcel.items.sum(item => rules.least_volume(item)) <= rules.volume(inside)
   }
 }
 

@@ -125,6 +125,11 @@ pub spec fn known_volume(item: Item) -> Int {
   if item.sides is some(sides) { volume(sides) } else { 0 }
 }
 
+// Whatever an unmeasured item's sides turn out to be, each is at least a millimeter.
+pub spec fn least_volume(item: Item) -> Int {
+  if item.sides is some(sides) { volume(sides) } else { 1 }
+}
+
 // A standard box is better than an oversize one, and otherwise the smaller is.
 pub spec fn is_better_box(service: Service, a: Carton, b: Carton) -> Bool {
   if meets(service.standard, a.sides) == meets(service.standard, b.sides) {
