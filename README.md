@@ -101,7 +101,8 @@ Suggestions:
   the same checks, in the original box or one from stock, and is marked oversize exactly if it is.
 - Each box either has all the room of the original, or comes with a place for each item, inside the
   box and overlapping no other, or is marked to be tried. That mark is only for a tighter box with
-  an unmeasured item in it. The items are trusted to fit the box that they came in.
+  an unmeasured item in it, and never for one that the measured items fill. The items are trusted
+  to fit the box that they came in.
 - A standard parcel is left alone. An oversize one is left alone or offered one standard box that's
   sure to fit.
 - A refusal that isn't a ban gets a suggestion that's sure to fit exactly when each item could be

@@ -41,6 +41,9 @@ internal type Group { pub readonly items: List<Item>, candidates: List<Candidate
 // A box with all the room of the original needs no layout.
 type Candidate { box: Carton, layout: Layout? }
 
+// The totals of all the items in a box.
+data Load { grams: Int, least_volume: i128 }
+
 // The evidence that comes with a parcel is true.
 pub spec fn Packed.fits_as_stated(self, original_box: Carton) -> Bool {
   inside = @parcel.box.inside()
@@ -92,6 +95,7 @@ internal spec fn Group.is_sound(self, job: Job) -> Bool {
     and every candidate in @candidates {
       rules.is_acceptable_box(job.service, candidate.box, @items.sum(item => item.grams))
         and candidate.holds(job, @items)
+        and candidate.has_volume_for(@items.sum(item => rules.least_volume(item)))
     }
 }
 
@@ -122,6 +126,10 @@ spec fn Candidate.holds(self, job: Job, items: [Item]) -> Bool {
   }
 }
 
+spec fn Candidate.has_volume_for(self, volume: Int) -> Bool {
+  if @layout is some(layout) { volume <= rules.volume(layout.inside) }
+}
+
 // No box that's still possible is a better choice than this parcel's.
 spec fn Group.has_no_better_box(self, job: Job, packed: Packed) -> Bool {
   chosen = packed.parcel.box
@@ -143,6 +151,16 @@ internal fn Group.start(job: Job, item: Item) -> Group? {
   claim if job.can_send_together([item]) { result is not none }
   claim (result is not none) == job.can_send_alone(item)
 
+  prove every box in job.boxes {
+    if item.sides is not some(sides) or rules.is_no_larger(sides, box.inside()) {
+      rules.least_volume(item) <= rules.volume(box.inside())
+    }
+  } by {
+    if item.sides is some(sides) and rules.is_no_larger(sides, box.inside()) {
+      no_larger_has_no_more_volume(sides, box.inside())
+    }
+  }
+
   var group = Group { items: [], candidates: job.boxes.map(box => Candidate(job, box)) }
   if group.add(job, item) { group } else { none }
 }
@@ -157,8 +175,8 @@ internal fn Group.add(edit self, job: Job, item: Item) -> Bool {
   claim if result { job.can_send_alone(item) }
   claim if job.can_send_together(old @items + [item]) { result }
 
-  grams = total_grams(@items) + item.grams
-  if not @candidates.any(candidate => candidate.can_take(job, item, grams)) { return false }
+  load = Load(@items, item)
+  if not @candidates.any(candidate => candidate.can_take(job, item, load)) { return false }
 
   @items.push(item)
   if not mixing_reasons(job.service, @items).is_empty() {
@@ -166,8 +184,20 @@ internal fn Group.add(edit self, job: Job, item: Item) -> Bool {
     return false
   }
 
-  @candidates.retain(candidate => candidate.can_take(job, item, grams))
-  for edit candidate in @candidates { candidate.add(item) }
+  @candidates.retain(candidate => candidate.can_take(job, item, load))
+  prove every candidate in @candidates {
+    rules.is_acceptable_box(job.service, candidate.box, load.grams)
+      and candidate.has_volume_for(load.least_volume)
+      and candidate.holds(job, old @items)
+  }
+
+  for edit candidate in @candidates {
+    candidate.add(item)
+    prove candidate.holds(job, @items)
+    prove candidate.has_volume_for(load.least_volume)
+    prove rules.is_acceptable_box(job.service, candidate.box, load.grams)
+  }
+
   true
 }
 
@@ -187,6 +217,19 @@ internal fn Group.packed(self, job: Job) -> Packed {
   }
 }
 
+fn Load.new(items: [Item], next: Item) -> Load {
+  proved require items.size < max_items
+  claim never panics
+  claim result.grams == (items + [next]).sum(item => item.grams)
+  claim 0 <= result.grams <= max_items * 1_000_000_000
+  claim result.least_volume == (items + [next]).sum(item => rules.least_volume(item))
+
+  Load {
+    grams: total_grams(items) + next.grams,
+    least_volume: items.sum(item => item.least_volume()) + next.least_volume(),
+  }
+}
+
 fn Candidate.new(job: Job, box: Carton) -> Candidate {
   claim if job.boxes.has(box) { result.holds(job, []) }
 
@@ -194,10 +237,13 @@ fn Candidate.new(job: Job, box: Carton) -> Candidate {
   Candidate { box, layout: if is_roomy { none } else { Layout(box.inside()) } }
 }
 
-// `grams` is the weight of the whole load, including this item.
-fn Candidate.can_take(self, job: Job, item: Item, grams: Int) -> Bool {
-  if not box_reasons(job.service, @box, grams).is_empty() { return false }
+// `load` includes this item.
+fn Candidate.can_take(self, job: Job, item: Item, load: Load) -> Bool {
+  if not box_reasons(job.service, @box, load.grams).is_empty() { return false }
   layout = @layout else return true
+
+  // The layout only knows of the measured items, which have to leave some room for the others.
+  if load.least_volume > layout.inside.volume() { return false }
   sides = item.sides else return job.allows_untried
   layout.has_room_for(sides)
 }
@@ -218,6 +264,9 @@ fn Candidate.add(edit self, item: Item) {
   proved require if @layout is some(layout) and item.sides is some(sides) {
     layout.has_room_for(sides)
   }
+
+  claim @box == old @box
+  claim @layout?.inside == (old @layout)?.inside
 
   if edit @layout is some(layout) and item.sides is some(sides) { layout.place(sides) }
 }

@@ -59,6 +59,14 @@ pub fn Carton.inside(self) -> Sides {
   Sides(@sides.longest - walls, @sides.middle - walls, @sides.shortest - walls)
 }
 
+// An unmeasured item takes up at least a cubic millimeter.
+internal fn Item.least_volume(self) -> i128 {
+  claim result == rules.least_volume(self)
+  claim 1 <= result <= 1_000_000_000_000_000_000
+
+  i128(@sides?.volume() else 1)
+}
+
 pub fn total_grams(items: [Item]) -> Int {
   require items.size <= max_items
   claim never panics
