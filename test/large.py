@@ -37,6 +37,10 @@ limits = {"standard": {"max_length": 600}}
 # Many small items in one box are the slowest case.
 assert len(split(limits, boxes, random_items(1000, 25))) == 1
 
+# Each box in stock has a layout of its own.
+stock = [{"name": str(n), "sides": [600 - n, 200 + 4 * n, 200]} for n in range(50)]
+assert len(split(limits, stock, random_items(300, 25))) == 1
+
 # The boxes end up more than two thirds full.
 items = random_items(3000, 150)
 volume = sum(a * b * c for a, b, c in (item["sides"] for item in items))

@@ -120,8 +120,13 @@ fn spaces_around(spaces: [Block], block: Block) -> List<Block> {
 
   var kept = spaces.filter(space => not space.overlaps(block))
   pieces = spaces.filter(space => space.overlaps(block)).flat_map(space => space.without(block))
+
+  // Each piece lies against the block, so a space that contains it does too.
+  var neighbors = kept.filter(space => space.touches(block))
   for piece in pieces.sorted_by(each => -each.volume()) {
-    if not kept.any(space => space.contains(piece)) { kept.push(piece) }
+    if neighbors.any(space => space.contains(piece)) { continue }
+    neighbors.push(piece)
+    kept.push(piece)
   }
 
   kept
@@ -154,6 +159,10 @@ fn Block.overlaps(self, other: Block) -> Bool {
   @x.overlaps(other.x) and @y.overlaps(other.y) and @z.overlaps(other.z)
 }
 
+fn Block.touches(self, other: Block) -> Bool {
+  @x.touches(other.x) and @y.touches(other.y) and @z.touches(other.z)
+}
+
 fn Block.contains(self, other: Block) -> Bool {
   @x.contains(other.x) and @y.contains(other.y) and @z.contains(other.z)
 }
@@ -161,6 +170,7 @@ fn Block.contains(self, other: Block) -> Bool {
 fn Span.length(self) -> Int { @end - @start }
 fn Span.first(self, length: Int) -> Span { Span { start: @start, end: @start + length } }
 fn Span.overlaps(self, other: Span) -> Bool { @start < other.end and other.start < @end }
+fn Span.touches(self, other: Span) -> Bool { @start <= other.end and other.start <= @end }
 fn Span.contains(self, other: Span) -> Bool { @start <= other.start and other.end <= @end }
 
 fn Span.without(self, other: Span) -> List<Span> {

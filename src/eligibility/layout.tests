@@ -38,3 +38,11 @@ test "each cell of the box is used once, and no empty one is lost" (
   expect used.size == 120 and Set.of(used).size == 120
   expect used.all(((x, y, z)) => x < 6 and y < 5 and z < 4)
 }
+
+test "no space is kept that lies within another" (items: List<(Short, Short, Short)>) {
+  var layout = Layout(Sides(9, 8, 7))
+  for (a, b, c) in items {
+    if layout.has_room_for(Sides(a, b, c)) { layout.place(Sides(a, b, c)) }
+    expect layout.spaces.all(space => layout.spaces.count(other => other.contains(space)) == 1)
+  }
+}
