@@ -80,7 +80,7 @@ fn draw_world(edit rng: random.Rng) -> World {
     service: draw_service(edit rng),
     parcel: Parcel { box: draw_box(edit rng, 6), items },
     stock,
-    postcode: ["N1", "N1", "N1", "N1", "BT1", "ZE1", ""][rng.below(7)],
+    postcode: ["N1", "N1", "N1", "N1", "BT1", "ZE1", "Z", ""][rng.below(8)],
   }
 }
 
@@ -110,7 +110,7 @@ fn is_within(limits: SizeLimits, box: [Int; 3]) -> Bool {
 
 fn World.is_banned(self, items: [Item]) -> Bool {
   if @service.countries != [country("GB")] { return true }
-  if @service.banned_areas.size > 0 and @postcode is "ZE1" | "" { return true }
+  if @service.banned_areas.size > 0 and @postcode is "ZE1" | "Z" | "" { return true }
   for goods in items.flat_map(item => item.contents.keys()) {
     allowance = @service.carries.get(goods) else return true
     if allowance.banned_areas.size > 0 and @postcode is "BT1" | "" { return true }
@@ -200,6 +200,7 @@ fn World.refusal_reasons(self) -> List<Reason> {
   if @service.countries != [country("GB")] { reasons.push(:country_not_served(country("GB"))) }
   for banned in @service.banned_areas {
     if @postcode == "ZE1" { reasons.push(:area_banned(banned)) }
+    if @postcode == "Z" { reasons.push(:full_postcode_needed(banned)) }
     if @postcode == "" { reasons.push(:postcode_needed(banned)) }
   }
 
@@ -298,6 +299,11 @@ fn World.compare(self) -> Str {
     :banned => "banned"
     :send_as_packed => {
       expect verdict != "refused"
+      if verdict == "oversize" and @parcel.items is [item] {
+        expect not @boxes()
+          .any(box => @fits(item, box, false) and @verdict(box, [item]) == "standard")
+      }
+
       verdict
     }
     :repack(split) => {
