@@ -151,13 +151,10 @@ internal fn Group.start(job: Job, item: Item) -> Group? {
   claim if job.can_send_together([item]) { result is not none }
   claim (result is not none) == job.can_send_alone(item)
 
+  // An item by itself is never turned away for its volume, if its sides fit.
   prove every box in job.boxes {
     if item.sides is not some(sides) or rules.is_no_larger(sides, box.inside()) {
       rules.least_volume(item) <= rules.volume(box.inside())
-    }
-  } by {
-    if item.sides is some(sides) and rules.is_no_larger(sides, box.inside()) {
-      no_larger_has_no_more_volume(sides, box.inside())
     }
   }
 

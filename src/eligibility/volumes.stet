@@ -88,5 +88,6 @@ proof fn cell_is_used_at_most_once(blocks: [Block], inside: Sides, cell: Block) 
   require is_arrangement(blocks, inside), reach(cell) == 3
   claim filled(blocks, cell) <= 1
 
+  // Two blocks that both held the cell would overlap.
   prove blocks.count(block => block.contains(cell)) <= 1
 }
