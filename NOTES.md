@@ -6,6 +6,20 @@
   if there's no other, and it says that the fit has to be tried.
 - **When is a change suggested?** The spec says both "when none will" and for "every service". Each
   service that refuses gets one, even if another service accepts the parcel.
+- **Should postcodes be checked against each country's format?** They aren't, so some mistakes still
+  get past a ban: "GB-BT1 5GS" or "unknown" past one on BT, "KW15 1" past KW15 with length 7, and
+  "96701-1234" past 967 with length 5. A `postcode_length` that counts the space loses its ban too.
+  Refusing these needs a list of formats, perhaps in the catalog.
+- **Should a ban in a country that the service doesn't serve be an error?** It's accepted, so that
+  services can share a list of bans. But then a ban that says "UK" for "GB" never applies.
+- **Should a parcel get verdicts when its items seem too large for its box?** It's bad input, to
+  catch a mistyped size. That also turns away nested bowls or a rod that lies diagonally, until
+  their `sides` are left out. The alternative is to give the verdicts, and no suggestion.
+- **Should the items be trusted to fit the box that they came in?** They are, if each does and their
+  volumes do. So two 200 mm cubes that are said to be in a 300 mm cube may be told to move to a box
+  barely larger. The alternative is to mark such a fit to be tried, unless a layout is found.
+- **Will other projects need to `stet add` the library?** They can't, and have to copy
+  src/eligibility/. Making it a package would move the command out of src/main.stet.
 
 ## Rules that must always hold
 1. Listing a box's sides in another order never changes a verdict.
@@ -14,7 +28,7 @@
 3. A suggested split contains every original item exactly once.
 4. Each suggested parcel passes the same checks as any other.
 5. A destination ban can't be overcome by repacking.
-6. I'm never told that my items fit a box when they don't.
+6. I'm never told that my items fit a box when they don't, given that they fit their own.
 7. A valid shipment always gets an answer.
 
 ## Other rules
@@ -37,7 +51,8 @@
   if their volumes add up to more. Otherwise they're trusted to fit the box that they came in.
 - The parcel's own box and each box in stock may be used any number of times.
 - A suggestion prefers fewer parcels, then fewer oversize ones, and then smaller boxes. Where the
-  fit has to be tried, it's the roomiest box that the service takes.
+  fit has to be tried, it's the roomiest box that the service takes, and an unmeasured item may
+  be put with measured ones that leave it very little room.
 - An oversize parcel is offered one standard box that's sure to fit, and never a split.
 - Sides go up to 1,000,000 mm. A weight, an amount or a parcel's number of items goes up to
   1,000,000,000.

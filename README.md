@@ -124,7 +124,8 @@ that it fits several items into a tighter box whenever that can be done.
 - The reasons given for a verdict, and that an item by itself gets the best of all the boxes. A plain
   model checks these, and the verdicts and suggestions too, on thousands of small cases.
 - How tightly the search packs.
-- Reading JSON, and the command's wording, labels and exit codes.
+- Reading JSON, and the command's wording, labels and exit codes. That includes telling apart the
+  things that share a name.
 
 ## What's checked at run time
 
@@ -133,6 +134,9 @@ the rules on input in NOTES.md. From JSON, a bad one is an error. Built in code,
 
 ## Speed
 
-The search is a quick one, so a split may not have the fewest parcels, and a very tight fit may be
-missed. A hundred items take a few hundredths of a second. The slow case is many tiny measured items
-in one box, where a thousand take about two seconds for each service.
+The search is a quick one, so a split may not have the fewest parcels. It never moves an item that
+it has placed, so it can miss a fit even of two items, as it did for 2% of random pairs that fit.
+
+A hundred items take a few hundredths of a second. The slow case is many tiny measured items in one
+box, where a thousand take about a quarter of a second for each service and each box in stock. Time
+grows with the square of the number of items, so ten thousand of any kind can take seconds or more.
