@@ -41,6 +41,9 @@
 - Each pair in `keep_apart` has to be two different goods that the service carries.
 - Countries and postcodes ignore case. Postcodes also ignore spaces and hyphens, which
   `postcode_length` doesn't count.
+- A postcode format is bad input if it has anything but `A`, `9`, `?`, spaces and hyphens, even a
+  small `a`, or has none of the first three. So is an empty list of formats, or a country that's
+  given twice, in whatever case.
 - An area whose `postcode_prefix` is longer than its `postcode_length` is bad input.
 - With no postcode, every ban on a part of that country applies, and the reason asks for one.
   So does a ban whose prefix starts with the whole of the postcode, such as KW15 for "KW1" or

@@ -1,4 +1,5 @@
 {
+  "postcode_formats": {"GB": ["A9 9AA", "A99 9AA", "AA9 9AA", "AA99 9AA", "A9A 9AA", "AA9A 9AA"]},
   "boxes": [
     {"name": "small", "sides": [250, 180, 120], "wall": 3, "grams": 120, "max_load_grams": 5000},
     {"name": "medium", "sides": [450, 350, 160], "wall": 4, "grams": 350, "max_load_grams": 15000},

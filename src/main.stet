@@ -7,6 +7,7 @@ import io
 import json { Json }
 import system
 import ./eligibility/advice { advise }
+import ./eligibility/formats { PostcodeFormats }
 import ./eligibility/parcels { Carton, Parcel }
 import ./eligibility/places { Destination }
 import ./eligibility/services { Service }
@@ -22,8 +23,11 @@ data Options {
 
 Options is cli.Cli { catalog as "CATALOG", shipment as "SHIPMENT" }
 
-data Catalog is Json { boxes: List<Carton> = [], services: List<Service> }
-  where services.size > 0, "a catalog needs at least one service"
+data Catalog is Json {
+  postcode_formats: PostcodeFormats = Map(),
+  boxes: List<Carton> = [],
+  services: List<Service>,
+} where services.size > 0, "a catalog needs at least one service"
 
 data Shipment is Json { destination: Destination, parcel: Parcel }
 

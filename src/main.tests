@@ -192,12 +192,7 @@ fn advice_for(stock: Str, services: Str, box: Str, items: Str) -> Text {
   input = `{"destination": {"country": "GB"}, "parcel": {"box": BOX, "items": [ITEMS]}}`
     .replace("BOX", box)
     .replace("ITEMS", items)
-  var printed = ""
-  scenarios.run(main, autostart: false, files: [("catalog", offered.bytes)], () => {
-    printed = run_command("catalog -", input: input).stdout
-  })
-
-  printed
+  run_on(offered, input).stdout
 }
 
 const post = """
@@ -273,4 +268,44 @@ test "a name with a comma, or a blank one, still reads as one item" with scenari
   flimsy = `{"name": "bag", "sides": [9, 9, 9], "max_load_grams": 0}`
   expect advice_for("", post, flimsy, `{"name": "N", "grams": 1}`.replace("N", name)).lines()[2]
     == "  No box will do, even alone, for: \"{name}\""
+}
+
+// Runs the command on the JSON of a catalog and a shipment.
+fn run_on(offered: Str, input: Str) -> CommandResult {
+  var result = CommandResult {}
+  scenarios.run(main, autostart: false, files: [("catalog", offered.bytes)], () => {
+    result = run_command("catalog -", input: input)
+  })
+
+  result
+}
+
+// Returns a catalog with formats for GB and IE, and these services.
+fn with_formats(services: Str) -> Text {
+  `{"postcode_formats": {"GB": ["A9 9AA", "A99 9AA", "AA9 9AA", "AA99 9AA", "A9A 9AA", "AA9A 9AA"],`
+    + `"IE": ["A9? ????"]}, "services": [SERVICES]}`.replace("SERVICES", services)
+}
+
+const air = """
+  \{"name": "Air", "countries": ["GB", "IE"], "standard": \{},
+    "carries": \{"aerosol_ml": \{"banned_areas": [\{"country": "GB", "postcode_prefix": "BT"}]}}}
+  """
+
+const paint =
+  `{"name": "paint", "grams": 420, "sides": [200, 65, 65], "contents": {"aerosol_ml": 400}}`
+
+fn small_box_to(country: Str, postcode: Str, items: Str) -> Text {
+  """
+    \{"destination": \{"country": "{country}", "postcode": "{postcode}"}, "parcel": \{
+      "box": \{"name": "small", "sides": [250, 180, 120], "wall": 3, "grams": 120},
+      "items": [{items}]}}
+    """
+}
+
+test "a mistake in the postcode formats is bad input" with scenarios {
+  (before, after) =
+    each((`"A9 9AA"`, `"BT9 9AA"`), (`"A9 9AA"`, `""`), (`"A9? ????"`, ""), (`"IE":`, `"gb":`))
+  result = run_on(with_formats(air).replace(before, after), small_box_to("GB", "BT1 5GS", paint))
+  expect result.exit_code == 2 and result.stdout == ""
+  expect result.stderr.contains("postcode_formats")
 }
