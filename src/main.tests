@@ -309,3 +309,19 @@ test "a mistake in the postcode formats is bad input" with scenarios {
   expect result.exit_code == 2 and result.stdout == ""
   expect result.stderr.contains("postcode_formats")
 }
+
+test "a mistyped postcode is bad input, and doesn't lift a ban" with scenarios {
+  (typed, shown) = each(("GB-BT1 5GS", "GBBT15GS"), ("8T1 5GS", "8T15GS"), ("unknown", "UNKNOWN"))
+  offered = each(catalog.utf8_lossy(), with_formats(air))
+  expect run_on(offered, small_box_to("GB", typed, paint))
+    == bad_input("in the shipment, the postcode {shown} fits none of the postcode_formats for GB")
+}
+
+test "a postcode that fits a format gets its verdicts" with scenarios {
+  refusal = "Air: refused\n  - doesn't carry aerosol_ml to GB BT*\n  Repacking won't help.\n"
+  (country, postcode, expected) = each(
+    ("gb", "bt1-5gs", CommandResult { exit_code: 1, stdout: refusal }),
+    ("IE", "D6W X2F4", CommandResult { stdout: "Air: standard\n" }),
+  )
+  expect run_on(with_formats(air), small_box_to(country, postcode, paint)) == expected
+}
