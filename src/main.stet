@@ -10,6 +10,7 @@ import ./eligibility/advice { advise }
 import ./eligibility/formats { PostcodeFormats }
 import ./eligibility/parcels { Carton, Parcel }
 import ./eligibility/places { Destination }
+import ./eligibility/rules
 import ./eligibility/services { Service }
 import ./labels { Labels }
 import ./report { report }
@@ -41,6 +42,15 @@ fn load<T: Json + Owned>(role: Str, path: Path?) -> T {
 
 // Returns whether any service takes the parcel as it's packed.
 fn run(options: Options) -> Bool {
+  // No verdict is printed for a postcode that can't be real.
+  claim before io.write_stdout(_) {
+    any load<Catalog> returned offered {
+      any load<Shipment> returned sent {
+        rules.is_well_formed(sent.destination, offered.postcode_formats)
+      }
+    }
+  }
+
   catalog = load<Catalog>("catalog", options.catalog.path())
   shipment = load<Shipment>("shipment", options.shipment.path())
   labels = Labels(shipment.parcel.items, [shipment.parcel.box] + catalog.boxes, catalog.services)

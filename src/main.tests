@@ -325,3 +325,34 @@ test "a postcode that fits a format gets its verdicts" with scenarios {
   )
   expect run_on(with_formats(air), small_box_to(country, postcode, paint)) == expected
 }
+
+// Lists every way to fill in a format with the letters B and T and the digit 1.
+fn postcodes_of(format: Str) -> List<Text> {
+  var codes: List<Text> = [""]
+  for symbol in format.chars {
+    choices: Str = match symbol {
+      'A' => "BT"
+      '9' => "1"
+      '?' => "BT1"
+      else => continue
+    }
+
+    codes = codes.flat_map(code => choices.char_list().map(choice => "{code}{choice}"))
+  }
+
+  codes
+}
+
+test "formats refuse a postcode that fits none, and change no other answer" with scenarios {
+  (first, second) = each(("A", "A-A 9"), ("9?", "?9A"))
+  country = each("GB", "IE")
+  postcode = each(postcodes_of("?") + postcodes_of("??") + postcodes_of("???") + ["BT11"])
+  input = small_box_to(country, postcode, paint)
+  formats = "\"postcode_formats\": \{\"gb\": [\"{first}\", \"{second}\"]}"
+  result = run_on("\{{formats}, \"services\": [{air}]}", input)
+  if country == "IE" or (postcodes_of(first) + postcodes_of(second)).has(postcode) {
+    expect result == run_on("\{\"services\": [{air}]}", input)
+  } else {
+    expect result.exit_code == 2 and result.stdout == "" and result.stderr.contains(" {postcode} ")
+  }
+}

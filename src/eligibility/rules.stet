@@ -1,5 +1,6 @@
 // What it means for a parcel to meet a service's limits. Only claims use these definitions, and
 // they're written apart from the code that they judge.
+import ./formats { PostcodeFormats }
 import ./parcels { Carton, Item, Parcel }
 import ./places { Area, Destination, Postcode }
 import ./services { Service, SizeLimits }
@@ -49,6 +50,20 @@ spec fn is_postcode_of(postcode: Postcode, area: Area) -> Bool {
 // A country or a postcode in capitals, without its spaces and hyphens.
 pub spec fn plain_spelling(typed: [u8]) -> [u8] {
   typed.filter(byte => byte != ' ').filter(byte => byte != '-').map(byte => byte.upper_ascii())
+}
+
+// Only a postcode in a country that has formats can be of the wrong shape.
+pub spec fn is_well_formed(destination: Destination, formats: PostcodeFormats) -> Bool {
+  if destination.postcode is some(postcode) and formats.get(destination.country) is some(listed) {
+    any format in listed { fits_pattern(postcode.code.bytes, format.pattern.bytes) }
+  }
+}
+
+pub spec fn fits_pattern(code: [u8], pattern: [u8]) -> Bool {
+  code.size == pattern.size and every at in 0..code.size {
+    (code[at] is 'A'..='Z' and pattern[at] is 'A' | '?')
+      or (code[at] is '0'..='9' and pattern[at] is '9' | '?')
+  }
 }
 
 pub spec fn may_share_a_parcel(service: Service, items: [Item]) -> Bool {
