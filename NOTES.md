@@ -6,10 +6,6 @@
   if there's no other, and it says that the fit has to be tried.
 - **When is a change suggested?** The spec says both "when none will" and for "every service". Each
   service that refuses gets one, even if another service accepts the parcel.
-- **Should postcodes be checked against each country's format?** They aren't, so some mistakes still
-  get past a ban: "GB-BT1 5GS" or "unknown" past one on BT, "KW15 1" past KW15 with length 7, and
-  "96701-1234" past 967 with length 5. A `postcode_length` that counts the space loses its ban too.
-  Refusing these needs a list of formats, perhaps in the catalog.
 - **Should a ban in a country that the service doesn't serve be an error?** It's accepted, so that
   services can share a list of bans. But then a ban that says "UK" for "GB" never applies.
 - **Should a parcel get verdicts when its items seem too large for its box?** It's bad input, to
@@ -30,6 +26,8 @@
 5. A destination ban can't be overcome by repacking.
 6. I'm never told that my items fit a box when they don't, given that they fit their own.
 7. A valid shipment always gets an answer.
+8. Where a country has formats, the command gives no verdict for a postcode that fits none, and
+   formats never change the answer for one that fits, in a valid catalog.
 
 ## Other rules
 - A value exactly at a limit is within it.
@@ -44,6 +42,9 @@
 - A postcode format is bad input if it has anything but `A`, `9`, `?`, spaces and hyphens, even a
   small `a`, or has none of the first three. So is an empty list of formats, or a country that's
   given twice, in whatever case.
+- A postcode that fits none of its country's formats, from end to end, is bad input. The message
+  gives its country, and the postcode in capitals without spaces or hyphens. One that's blank, or
+  has any other punctuation, is bad input in every country, with a message that just names the field.
 - An area whose `postcode_prefix` is longer than its `postcode_length` is bad input.
 - With no postcode, every ban on a part of that country applies, and the reason asks for one.
   So does a ban whose prefix starts with the whole of the postcode, such as KW15 for "KW1" or

@@ -7,7 +7,7 @@ import io
 import json { Json }
 import system
 import ./eligibility/advice { advise }
-import ./eligibility/formats { PostcodeFormats }
+import ./eligibility/formats { PostcodeFormats, check_postcode }
 import ./eligibility/parcels { Carton, Parcel }
 import ./eligibility/places { Destination }
 import ./eligibility/rules
@@ -53,6 +53,10 @@ fn run(options: Options) -> Bool {
 
   catalog = load<Catalog>("catalog", options.catalog.path())
   shipment = load<Shipment>("shipment", options.shipment.path())
+  check_postcode(catalog.postcode_formats, shipment.destination) catch e {
+    fail BadInput { message: "in the shipment, {e}" }
+  }
+
   labels = Labels(shipment.parcel.items, [shipment.parcel.box] + catalog.boxes, catalog.services)
   var is_accepted = false
   for at, service in catalog.services {

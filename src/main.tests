@@ -176,7 +176,8 @@ test "a ban whose prefix is longer than its postcodes is an error, and not a ban
 }
 
 test "the first half of a banned postcode doesn't get past the ban" with scenarios {
-  one_district = catalog.utf8_lossy().replace(`"BT"`, `"BT1", "postcode_length": 6`)
+  no_formats_for_gb = catalog.utf8_lossy().replace(`{"GB": [`, `{"JE": [`)
+  one_district = no_formats_for_gb.replace(`"BT"`, `"BT1", "postcode_length": 6`)
   half_typed = shipment.utf8_lossy().replace("BT1 5GS", each("BT1", "BT"))
   scenarios.run(main, autostart: false, files: [("catalog", one_district.bytes)], () => {
     expect run_command("catalog -", input: half_typed).stdout

@@ -1,4 +1,5 @@
 import json
+import ./samples { address }
 
 fn can_read(formats: Str) -> Bool { json.try_decode<PostcodeFormats>(formats) is not none }
 
@@ -15,4 +16,32 @@ test can_read {
   `{"GBR": ["A9"]}`               => false
   `{"GB": ["A9"], "GB": ["A9"]}`  => false
   `{"GB": ["A9"], "gb": ["A99"]}` => false
+}
+
+fn sample_formats() -> PostcodeFormats {
+  json.decode<PostcodeFormats>(
+    `{"gb": ["A9 9AA", "AA9 9AA", "AA99 9AA"], "IE": ["A9? ????"], "US": ["99999", "99999-9999"]}`
+  )
+}
+
+fn accepts_postcode(country: Str, postcode: Str) -> Bool {
+  formats = sample_formats()
+  check_postcode(formats, address(country, postcode)) catch _ { return false }
+  true
+}
+
+test accepts_postcode {
+  "GB", "BT1 5GS"    => true
+  "GB", "a0-9za"     => true
+  "GB", "GB-BT1 5GS" => false
+  "GB", "BT1 5GS GB" => false
+  "GB", "BT1 5G5"    => false
+  "GB", "KW15 1"     => false
+  "GB", "BT1"        => false
+  "GB", ""           => true
+  "IE", "D6W X2F4"   => true
+  "IE", "D02 AF30"   => true
+  "IE", "BT1 5GS"    => false
+  "US", "967011234"  => true
+  "FR", "unknown"    => true
 }
