@@ -357,3 +357,21 @@ test "formats refuse a postcode that fits none, and change no other answer" with
     expect result.exit_code == 2 and result.stdout == "" and result.stderr.contains(" {postcode} ")
   }
 }
+
+fn post_that_bans(area: Str) -> Text {
+  `{"name": "Post", "countries": ["GB", "IE"], "banned_areas": [AREA], "standard": {}}`.replace(
+    "AREA",
+    area,
+  )
+}
+
+test "a ban whose length counts the space is bad input, wherever the parcel is going"
+    with scenarios {
+  orkney = `{"country": "GB", "postcode_prefix": "KW15", "postcode_length": 8}`
+  (country, postcode) = each(("GB", "KW15 1AA"), ("IE", "D02 AF30"))
+  input = small_box_to(country, postcode, `{"name": "mug", "grams": 300}`)
+  expect run_on(with_formats(post_that_bans(orkney)), input) == bad_input(
+    `in the catalog, "services[0]" (Post): the ban on GB KW15* (postcodes of length 8) `
+      + "fits none of the postcode_formats for GB"
+  )
+}
