@@ -42,11 +42,14 @@ fn load<T: Json + Owned>(role: Str, path: Path?) -> T {
 
 // Returns whether any service takes the parcel as it's packed.
 fn run(options: Options) -> Bool {
-  // No verdict is printed for a postcode that can't be real.
+  // No verdict is printed if the postcode or a banned area can't be real.
   claim before io.write_stdout(_) {
     any load<Catalog> returned offered {
       any load<Shipment> returned sent {
         rules.is_well_formed(sent.destination, offered.postcode_formats)
+          and every service in offered.services {
+            rules.bans_are_possible(service, offered.postcode_formats)
+          }
       }
     }
   }

@@ -292,6 +292,8 @@ const air = """
     "carries": \{"aerosol_ml": \{"banned_areas": [\{"country": "GB", "postcode_prefix": "BT"}]}}}
   """
 
+const mug = `{"name": "mug", "grams": 300}`
+
 const paint =
   `{"name": "paint", "grams": 420, "sides": [200, 65, 65], "contents": {"aerosol_ml": 400}}`
 
@@ -369,9 +371,33 @@ test "a ban whose length counts the space is bad input, wherever the parcel is g
     with scenarios {
   orkney = `{"country": "GB", "postcode_prefix": "KW15", "postcode_length": 8}`
   (country, postcode) = each(("GB", "KW15 1AA"), ("IE", "D02 AF30"))
-  input = small_box_to(country, postcode, `{"name": "mug", "grams": 300}`)
+  input = small_box_to(country, postcode, mug)
   expect run_on(with_formats(post_that_bans(orkney)), input) == bad_input(
     `in the catalog, "services[0]" (Post): the ban on GB KW15* (postcodes of length 8) `
       + "fits none of the postcode_formats for GB"
   )
+}
+
+test "a ban is accepted exactly if some postcode of the formats is in its area" with scenarios {
+  prefix = each("", "B", "1", "B1", "BT", "1B", "11", "1B1", "1BT", "1B1T", "1B1TT")
+  length = each(0..=5)
+  var fields: Text = `"country": "GB"`
+  if prefix != "" { fields += ", \"postcode_prefix\": \"{prefix}\"" }
+  if length != 0 { fields += ", \"postcode_length\": {length}" }
+
+  service = each(
+    post_that_bans("\{{fields}}"),
+    air.replace(`"country": "GB", "postcode_prefix": "BT"`, fields),
+  )
+  offered = `{"postcode_formats": {"GB": ["A9", "?A 9A"]}, "services": [SERVICES]}`.replace(
+    "SERVICES",
+    "{post}, {service}",
+  )
+  has_a_postcode = (postcodes_of("A9") + postcodes_of("?A 9A")).any(code => {
+    code.starts_with(prefix) and (length == 0 or code.size == length)
+  })
+
+  result = run_on(offered, small_box_to("IE", "D02 AF30", mug))
+  expect result.exit_code == if has_a_postcode { 0 } else { 2 }
+  expect result.stdout.is_empty() == not has_a_postcode
 }

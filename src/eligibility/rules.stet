@@ -34,17 +34,15 @@ pub spec fn carries_to(service: Service, item: Item, destination: Destination) -
 pub spec fn may_lie_in(destination: Destination, area: Area) -> Bool {
   destination.country.code == area.country.code
     and if destination.postcode is some(postcode) {
-      is_postcode_of(postcode, area)
+      is_postcode_of(postcode.code.bytes, area)
         or (area.postcode_prefix is some(prefix)
           and postcode.code.bytes.is_prefix_of(prefix.code.bytes))
     }
 }
 
-spec fn is_postcode_of(postcode: Postcode, area: Area) -> Bool {
-  (if area.postcode_length is some(length) { postcode.code.size == length })
-    and (if area.postcode_prefix is some(prefix) {
-      prefix.code.bytes.is_prefix_of(postcode.code.bytes)
-    })
+pub spec fn is_postcode_of(code: [u8], area: Area) -> Bool {
+  (if area.postcode_length is some(length) { code.size == length })
+    and (if area.postcode_prefix is some(prefix) { prefix.code.bytes.is_prefix_of(code) })
 }
 
 // A country or a postcode in capitals, without its spaces and hyphens.
@@ -57,6 +55,23 @@ pub spec fn is_well_formed(destination: Destination, formats: PostcodeFormats) -
   if destination.postcode is some(postcode) and formats.get(destination.country) is some(listed) {
     any format in listed { fits_pattern(postcode.code.bytes, format.pattern.bytes) }
   }
+}
+
+pub spec fn bans_are_possible(service: Service, formats: PostcodeFormats) -> Bool {
+  (every area in service.banned_areas { is_possible(area, formats) })
+    and every _, allowance in service.carries {
+      every area in allowance.banned_areas { is_possible(area, formats) }
+    }
+}
+
+pub spec fn is_possible(area: Area, formats: PostcodeFormats) -> Bool {
+  if formats.get(area.country) is some(listed) {
+    any format in listed { has_a_postcode(area, format.pattern.bytes) }
+  }
+}
+
+pub spec fn has_a_postcode(area: Area, pattern: [u8]) -> Bool {
+  any code: [u8] { fits_pattern(code, pattern) and is_postcode_of(code, area) }
 }
 
 pub spec fn fits_pattern(code: [u8], pattern: [u8]) -> Bool {
