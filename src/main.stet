@@ -7,7 +7,7 @@ import io
 import json { Json }
 import system
 import ./eligibility/advice { advise }
-import ./eligibility/formats { PostcodeFormats, check_postcode }
+import ./eligibility/formats { PostcodeFormats, check_bans, check_postcode }
 import ./eligibility/parcels { Carton, Parcel }
 import ./eligibility/places { Destination }
 import ./eligibility/rules
@@ -55,6 +55,12 @@ fn run(options: Options) -> Bool {
   }
 
   catalog = load<Catalog>("catalog", options.catalog.path())
+  for at, service in catalog.services {
+    check_bans(catalog.postcode_formats, service) catch e {
+      fail BadInput { message: "in the catalog, \"services[{at}]\" ({service.name}): {e}" }
+    }
+  }
+
   shipment = load<Shipment>("shipment", options.shipment.path())
   check_postcode(catalog.postcode_formats, shipment.destination) catch e {
     fail BadInput { message: "in the shipment, {e}" }

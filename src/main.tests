@@ -347,7 +347,7 @@ fn postcodes_of(format: Str) -> List<Text> {
 }
 
 test "formats refuse a postcode that fits none, and change no other answer" with scenarios {
-  (first, second) = each(("A", "A-A 9"), ("9?", "?9A"))
+  (first, second) = each(("A", "A-A 9"), ("9?", "??A"))
   country = each("GB", "IE")
   postcode = each(postcodes_of("?") + postcodes_of("??") + postcodes_of("???") + ["BT11"])
   input = small_box_to(country, postcode, paint)

@@ -1,6 +1,7 @@
 // The shapes that each country's postcodes have, which catch mistakes that would get past a ban.
-import ./places { Country, Destination, Postcode }
+import ./places { Area, Country, Destination, Postcode }
 import ./rules
+import ./services { Service }
 
 // A country that isn't here may have any postcode.
 pub type PostcodeFormats = Map<Country, FormatList>
@@ -8,8 +9,10 @@ pub type FormatList = List<PostcodeFormat> where it.size > 0, "a country needs a
 
 // The pattern has a symbol for each character: A for a letter, 9 for a digit, and ? for either.
 pub type PostcodeFormat { pub readonly pattern: Text }
+  claim every symbol in @pattern.bytes { symbol is 'A' | '9' | '?' }
 
 pub data MistypedPostcode { postcode: Postcode, country: Country }
+pub data ImpossibleBan { area: Area }
 
 pub PostcodeFormat is Shown, FromText {
   misfit = "must be one or more of A, 9 and ?, with any spaces or hyphens"
@@ -29,6 +32,12 @@ pub MistypedPostcode is Shown {
   }
 }
 
+pub ImpossibleBan is Shown {
+  fn text(self) -> Text {
+    "the ban on {@area} fits none of the postcode_formats for {@area.country}"
+  }
+}
+
 pub fn check_postcode(formats: PostcodeFormats, destination: Destination) {
   claim never panics
   claim succeeds == rules.is_well_formed(destination, formats)
@@ -38,6 +47,38 @@ pub fn check_postcode(formats: PostcodeFormats, destination: Destination) {
   if not listed.any(format => format.fits(postcode)) {
     fail MistypedPostcode { postcode, country: destination.country }
   }
+}
+
+// Fails if the service bans an area that no postcode of the formats is in.
+pub fn check_bans(formats: PostcodeFormats, service: Service) {
+  claim never panics
+  claim succeeds == rules.bans_are_possible(service, formats)
+
+  for area in service.banned_areas { check_area(formats, area) }
+  for _, allowance in service.carries {
+    for area in allowance.banned_areas { check_area(formats, area) }
+  }
+}
+
+fn check_area(formats: PostcodeFormats, area: Area) {
+  claim succeeds == rules.is_possible(area, formats)
+
+  listed = formats.get(area.country) else return
+  if not listed.any(format => format.has_a_postcode_in(area)) { fail ImpossibleBan { area } }
+}
+
+fn PostcodeFormat.has_a_postcode_in(self, area: Area) -> Bool {
+  claim result == rules.has_a_postcode(area, @pattern.bytes)
+
+  if area.postcode_length is some(length) and length != @pattern.size { return false }
+  prefix = area.postcode_prefix?.code else ""
+  if not @can_start_with(prefix) { return false }
+
+  // One such postcode is the prefix and then the rest of the pattern, with an A for each ?.
+  spec example = prefix.bytes
+    + @pattern.bytes[prefix.size..].map(symbol => if symbol == '?' { 'A' } else { symbol })
+  prove rules.fits_pattern(example, @pattern.bytes) and rules.is_postcode_of(example, area)
+  true
 }
 
 fn PostcodeFormat.fits(self, postcode: Postcode) -> Bool {

@@ -1,5 +1,5 @@
 import json
-import ./samples { address }
+import ./samples { address, area, ground }
 
 fn can_read(formats: Str) -> Bool { json.try_decode<PostcodeFormats>(formats) is not none }
 
@@ -44,4 +44,13 @@ test accepts_postcode {
   "IE", "BT1 5GS"    => false
   "US", "967011234"  => true
   "FR", "unknown"    => true
+}
+
+test "the ban that no postcode could match is named" {
+  formats = sample_formats()
+  mistyped = each(area("GB", "8T"), area("GB", "BT1 5GSA"), area("IE", "BT"))
+  service = Service { ..ground(), banned_areas: [area("IE", "D6W"), mistyped] }
+  expect check_bans(formats, ground()) succeeds
+  expect check_bans(formats, service) fails ImpossibleBan { area: mistyped }
+  expect check_bans(Map(), service) succeeds
 }
