@@ -401,3 +401,14 @@ test "a ban is accepted exactly if some postcode of the formats is in its area" 
   expect result.exit_code == if has_a_postcode { 0 } else { 2 }
   expect result.stdout.is_empty() == not has_a_postcode
 }
+
+test "a ban that says UK for GB is bad input, and not a ban that's lost" with scenarios {
+  (service, name) =
+    each((air, "Air"), (post_that_bans(`{"country": "GB", "postcode_prefix": "BT"}`), "Post"))
+  mistyped = service.replace(`"country": "GB"`, `"country": "UK"`)
+  (services, at) = each((mistyped, 0), ("{post}, {mistyped}", 1))
+  expect run_on("\{\"services\": [{services}]}", small_box_to("GB", "BT1 5GS", paint)) == bad_input(
+    "in the catalog, \"services[{at}]\" ({name}): "
+      + "each banned area must be in one of the service's countries"
+  )
+}
