@@ -6,8 +6,6 @@
   if there's no other, and it says that the fit has to be tried.
 - **When is a change suggested?** The spec says both "when none will" and for "every service". Each
   service that refuses gets one, even if another service accepts the parcel.
-- **Should a ban in a country that the service doesn't serve be an error?** It's accepted, so that
-  services can share a list of bans. But then a ban that says "UK" for "GB" never applies.
 - **Should a parcel get verdicts when its items seem too large for its box?** It's bad input, to
   catch a mistyped size. That also turns away nested bowls or a rod that lies diagonally, until
   their `sides` are left out. The alternative is to give the verdicts, and no suggestion.
@@ -48,6 +46,8 @@
 - An area whose `postcode_prefix` is longer than its `postcode_length` is bad input. So is a banned
   area in a country with formats, if no postcode of those formats has its prefix and length,
   wherever the shipment is going.
+- A banned area in a country that isn't among its service's `countries` is bad input, whether it
+  bans everything or one class of goods. The message gives the service's position and name.
 - With no postcode, every ban on a part of that country applies, and the reason asks for one.
   So does a ban whose prefix starts with the whole of the postcode, such as KW15 for "KW1" or
   "KW15". Any other postcode is taken to be complete.

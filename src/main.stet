@@ -37,8 +37,24 @@ type BadInput { message: Text }
 // Unknown fields are refused, since a misspelled limit would otherwise not apply.
 fn load<T: Json + Owned>(role: Str, path: Path?) -> T {
   source = io.reader_or_stdin(path).read_all() catch e { fail BadInput { message: "{e}" } }
-  json.decode_strict<T>(source) catch e { fail BadInput { message: "in the {role}, {e}" } }
+  json.decode_strict<T>(source) catch e {
+    problem = explain_unserved_ban(e, source) else "{e}"
+    fail BadInput { message: "in the {role}, {problem}" }
+  }
 }
+
+// A type's rule can't put the service's name in its message, so it's looked up by the error's path.
+// Returns none for any other error.
+fn explain_unserved_ban(error: json.Error, source: [u8]) -> Text? {
+  reason = "{error.reason}"
+  if not reason.contains("banned area") { return none }
+  at = try error.path.trim_prefix("services[").trim_suffix("]").to_int()
+  catalog = json.parse(source) catch _ { return none }
+  name = try catalog.at("services").item(at).at("name").as_text()
+  in_service(at, name, reason)
+}
+
+fn in_service(at: Int, name: Str, problem: Str) -> Text { "\"services[{at}]\" ({name}): {problem}" }
 
 // Returns whether any service takes the parcel as it's packed.
 fn run(options: Options) -> Bool {
@@ -57,7 +73,7 @@ fn run(options: Options) -> Bool {
   catalog = load<Catalog>("catalog", options.catalog.path())
   for at, service in catalog.services {
     check_bans(catalog.postcode_formats, service) catch e {
-      fail BadInput { message: "in the catalog, \"services[{at}]\" ({service.name}): {e}" }
+      fail BadInput { message: "in the catalog, {in_service(at, service.name, "{e}")}" }
     }
   }
 

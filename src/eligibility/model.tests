@@ -40,19 +40,20 @@ fn draw_limits(edit rng: random.Rng, slack: Int) -> SizeLimits {
 }
 
 fn draw_service(edit rng: random.Rng) -> Service {
+  served: Str = if rng.below(20) == 0 { "FR" } else { "GB" }
   var carries = Map<Goods, Allowance>()
   for goods in all_goods {
     carries[goods] = Allowance {
       max_per_parcel: perhaps(edit rng, 2, 5),
-      banned_areas: if rng.below(4) == 0 { [area("GB", "BT")] } else { [] },
+      banned_areas: if rng.below(4) == 0 { [area(served, "BT")] } else { [] },
     }
   }
 
   if rng.below(10) == 0 { _ = carries.swap_remove("c") }
   Service {
     name: "service",
-    countries: [country(if rng.below(20) == 0 { "FR" } else { "GB" })],
-    banned_areas: if rng.below(4) == 0 { [area("GB", "ZE")] } else { [] },
+    countries: [country(served)],
+    banned_areas: if rng.below(4) == 0 { [area(served, "ZE")] } else { [] },
     max_grams: perhaps(edit rng, 5, 20),
     min_sides: if rng.below(4) == 0 { draw_sides(edit rng, 1, 7) } else { none },
     standard: draw_limits(edit rng, 0),
@@ -183,6 +184,7 @@ fn World.goods_reasons(self) -> List<Reason> {
     }
 
     for banned in allowance.banned_areas {
+      if banned.country != country("GB") { continue }
       if @postcode == "BT1" { reasons.push(:goods_banned_in_area(goods, banned)) }
       if @postcode == "" { reasons.push_unique(:postcode_needed(banned)) }
     }
@@ -199,6 +201,7 @@ fn World.refusal_reasons(self) -> List<Reason> {
   var reasons = @goods_reasons()
   if @service.countries != [country("GB")] { reasons.push(:country_not_served(country("GB"))) }
   for banned in @service.banned_areas {
+    if banned.country != country("GB") { continue }
     if @postcode == "ZE1" { reasons.push(:area_banned(banned)) }
     if @postcode == "Z" { reasons.push(:full_postcode_needed(banned)) }
     if @postcode == "" { reasons.push(:postcode_needed(banned)) }

@@ -19,7 +19,10 @@ pub data Service is Json {
   keep_apart: List<(Goods, Goods)> = [],
 }
   where keep_apart.all(((a, b)) => a != b and carries.has(a) and carries.has(b)),
-    "each pair in keep_apart must be two different goods that are in carries"
+    "each pair in keep_apart must be two different goods that are in carries",
+    are_in(banned_areas, countries)
+      and carries.all((_, allowance) => are_in(allowance.banned_areas, countries)),
+    "each banned area must be in one of the service's countries"
 
 pub data Allowance is Json { max_per_parcel: Amount? = none, banned_areas: List<Area> = [] }
 
@@ -29,4 +32,8 @@ pub data SizeLimits is Json {
   max_length: Millimeters? = none,
   max_girth: Millimeters? = none,
   max_length_plus_girth: Millimeters? = none,
+}
+
+fn are_in(areas: [Area], countries: [Country]) -> Bool {
+  areas.all(area => countries.has(area.country))
 }
