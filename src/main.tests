@@ -412,3 +412,48 @@ test "a ban that says UK for GB is bad input, and not a ban that's lost" with sc
       + "each banned area must be in one of the service's countries"
   )
 }
+
+const too_large_line = "The items' sides seem too large for the box, so no repacking is suggested."
+
+test "a rod that lies corner to corner gets verdicts, and no suggestion" with scenarios {
+  offered = `{"boxes": [{"name": "tube", "sides": [700, 60, 60]}], "services": [`
+    + `{"name": "Ground", "countries": ["GB"], "standard": {"max_length": 600}},`
+    + `{"name": "Slim", "countries": ["GB"], "standard": {"max_girth": 400}},`
+    + `{"name": "Freight", "countries": ["GB"], "standard": {"max_girth": 900}, "oversize": {}}]}`
+  rod = `{"destination": {"country": "GB", "postcode": "N1 1AA"}, "parcel": {`
+    + `"box": {"name": "flat", "sides": [600, 450, 50]},`
+    + `"items": [{"name": "rod", "grams": 300, "sides": [650, 20, 20]}]}}`
+  expected = """
+    Ground: standard
+    Slim: refused
+      - girth is 1000 mm, over the limit of 400 mm
+    Freight: oversize
+      - girth is 1000 mm, over the limit of 900 mm
+    {too_large_line}
+
+    """
+  expect run_on(offered, rod) == CommandResult { stdout: expected }
+}
+
+test "nested bowls get verdicts, and a ban still says that repacking won't help" with scenarios {
+  offered =
+    `{"services": [{"name": "Light", "countries": ["GB"], "max_grams": 1000, "standard": {}},`
+      + `{"name": "Euro", "countries": ["FR"], "standard": {}}]}`
+  bowls = [`{"name": "bowl", "grams": 300, "sides": [160, 160, 70]}`; 4].join(",")
+  expected = """
+    Light: refused
+      - weighs 1320 g, over the limit of 1000 g
+    Euro: refused
+      - doesn't deliver to GB
+      Repacking won't help.
+    {too_large_line}
+
+    """
+  expect run_on(offered, small_box_to("GB", "N1 1AA", bowls))
+    == CommandResult { exit_code: 1, stdout: expected }
+}
+
+test "sides that seem too large are mentioned even if no repacking was needed" with scenarios {
+  expect run_on(with_formats(air), small_box_to("GB", "N1 1AA", paint.replace("200", "245")))
+    == CommandResult { stdout: "Air: standard\n{too_large_line}\n" }
+}
