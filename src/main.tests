@@ -457,3 +457,19 @@ test "sides that seem too large are mentioned even if no repacking was needed" w
   expect run_on(with_formats(air), small_box_to("GB", "N1 1AA", paint.replace("200", "245")))
     == CommandResult { stdout: "Air: standard\n{too_large_line}\n" }
 }
+
+fn verdicts_and_reasons(printed: Str) -> List<Str> {
+  printed.lines().filter(line => {
+    line.starts_with("  - ") or (not line.starts_with(" ") and line != too_large_line)
+  })
+}
+
+test "an item's sides never change a verdict, its reasons or the exit code" with scenarios {
+  // The inside of the example's box is 790 x 290 x 240 mm.
+  sides = "{each(1, 790, 791, 1_000_000)}, {each(1, 290, 1_000_000)}, {each(240, 241, 1_000_000)}"
+  input = shipment.utf8_lossy().replace("GB", each("GB", "JP"))
+  usual = run_on(catalog.utf8_lossy(), input)
+  resized = run_on(catalog.utf8_lossy(), input.replace("300, 220, 80", sides))
+  expect resized.exit_code == usual.exit_code
+  expect verdicts_and_reasons(resized.stdout) == verdicts_and_reasons(usual.stdout)
+}
