@@ -6,9 +6,6 @@
   if there's no other, and it says that the fit has to be tried.
 - **When is a change suggested?** The spec says both "when none will" and for "every service". Each
   service that refuses gets one, even if another service accepts the parcel.
-- **Should a parcel get verdicts when its items seem too large for its box?** It's bad input, to
-  catch a mistyped size. That also turns away nested bowls or a rod that lies diagonally, until
-  their `sides` are left out. The alternative is to give the verdicts, and no suggestion.
 - **Should the items be trusted to fit the box that they came in?** They are, if each does and their
   volumes do. So two 200 mm cubes that are said to be in a 300 mm cube may be told to move to a box
   barely larger. The alternative is to mark such a fit to be tried, unless a layout is found.
@@ -26,6 +23,8 @@
 7. A valid shipment always gets an answer.
 8. Where a country has formats, the command gives no verdict for a postcode that fits none, and
    formats never change the answer for one that fits, in a valid catalog.
+9. The items' sides never change a verdict or its reasons.
+10. No suggested parcel has a measured item, or a total volume, too large for its box.
 
 ## Other rules
 - A value exactly at a limit is within it.
@@ -53,8 +52,11 @@
   "KW15". Any other postcode is taken to be complete.
 - An item is never divided, and lies square to the walls of a tighter box. Padding belongs in its
   `sides` or the box's `wall`.
-- A parcel needs an item. It's bad input if a measured item is larger than the inside of its box, or
-  if their volumes add up to more. Otherwise they're trusted to fit the box that they came in.
+- A parcel needs an item.
+- The items seem too large if a measured one is larger than the inside of their box, or if their
+  volumes add up to more. Nothing is then suggested and no item is named, and the command's last
+  line says so, whatever the verdicts are. Otherwise they're trusted to fit the box that they came
+  in, even if no layout is found.
 - The parcel's own box and each box in stock may be used any number of times.
 - A suggestion prefers fewer parcels, then fewer oversize ones, and then smaller boxes. Where the
   fit has to be tried, it's the roomiest box that the service takes, and an unmeasured item may

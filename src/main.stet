@@ -13,7 +13,7 @@ import ./eligibility/places { Destination }
 import ./eligibility/rules
 import ./eligibility/services { Service }
 import ./labels { Labels }
-import ./report { report }
+import ./report { report, too_large_notice }
 
 // Finds which shipping services accept a parcel, and how to repack it for those that don't.
 data Options {
@@ -90,6 +90,7 @@ fn run(options: Options) -> Bool {
     io.write_stdout(report(labels.service(service, at), advice, labels, options.layout))
   }
 
+  if shipment.parcel.items_seem_too_large() { io.write_stdout(too_large_notice) }
   is_accepted
 }
 

@@ -115,6 +115,7 @@ table Change    | before: Str                 | after: Str                 | sho
   wide          | "300, 800"                  | "400, 800"                 | "- girth is 1300 mm, over the limit of 1200 mm\n"
   long          | "300, 800"                  | "300, 1901"                | "- length plus girth is 3001 mm, over the limit of 3000 mm\n"
   unmeasured    | `, "sides": [220, 120, 30]` | ""                         | "Try the fit first. No sides were given for: gloves\n"
+  small_box     | "300, 800"                  | "300, 80"                  | "Repacking won't help.\nThe items' sides seem too large"
   line_break    | "gloves"                    | `x\nAir: standard`         | "x\u{fffd}Air: standard"
 }
 
@@ -134,9 +135,6 @@ test "bad input gets a message, and no verdicts" with scenarios {
     expect run_command("catalog x") == bad_input(`"x": no such file or folder`)
     expect run_changed("1800", "-1")
       == bad_input(`in the shipment, "parcel.items[0].grams": must be 0 to 1000000000`)
-    expect run_changed("300, 800", "300, 80") == bad_input(
-      `in the shipment, "parcel": the items' sides are too large for the inside of the box`
-    )
     expect run_changed("contents", "content").exit_code == 2
     expect run_changed(`"lithium_wh": 90`, `"lithium_wh": 90, "lithium_wh": 1`).exit_code == 2
     expect run_command("empty shipment")

@@ -7,6 +7,10 @@ import ./eligibility/parcels { Item }
 import ./eligibility/verdicts { Reason, Verdict }
 import ./labels { Labels }
 
+// This is about the parcel, so it's printed once, after the last service.
+pub const too_large_notice =
+  "The items' sides seem too large for the box, so no repacking is suggested.\n"
+
 pub fn report(service_label: Str, advice: Advice, labels: Labels, shows_layout: Bool) -> Text {
   proved require if advice.suggestion is :repack(split) | :repack_if_it_fits(split) {
     every packed in split {
@@ -60,7 +64,7 @@ fn explain(reason: Reason) -> Text {
 
 fn suggestion_lines(suggestion: Suggestion, labels: Labels, shows_layout: Bool) -> List<Text> {
   match suggestion {
-    :send_as_packed => []
+    :send_as_packed | :items_seem_too_large => []
     :repack(split) | :repack_if_it_fits(split) => split_lines(split, labels, shows_layout)
     :banned => ["Repacking won't help."]
     :blocked_by(items) => ["No box will do, even alone, for: {names(items, labels)}"]

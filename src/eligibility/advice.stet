@@ -16,6 +16,7 @@ pub type Suggestion =
   | repack_if_it_fits(List<Packed>)  // The same, but the packer has to try the fit.
   | banned                           // The service won't take these goods to this destination.
   | blocked_by(List<Item>)           // These items are refused even alone, in each of the boxes.
+  | items_seem_too_large             // Their sides may be mistyped, so no repacking was tried.
 
 // The items are all there, and the service takes each new parcel at the size that's stated.
 pub spec fn is_workable(
@@ -29,6 +30,7 @@ pub spec fn is_workable(
     rules.is_acceptable(service, packed.parcel, destination)
       and packed.is_oversize == not rules.meets(service.standard, packed.parcel.box.sides)
       and boxes.has(packed.parcel.box)
+      and rules.is_large_enough(packed.parcel.box, packed.parcel.items)
       and packed.fits_as_stated(original.box)
   }
 }
@@ -52,9 +54,16 @@ pub fn advise(
 
   claim if result.suggestion is :repack(split) { split.all(packed => packed.fit is not :untried) }
 
+  // Nothing is suggested from sides that seem too large, and the caller is told so.
+  spec has_room = rules.is_large_enough(parcel.box, parcel.items)
+  claim (result.suggestion is :items_seem_too_large)
+    == (not has_room and result.verdict is not :standard and result.suggestion is not :banned)
+
   // A standard parcel is left alone, and an oversize one is only ever offered one standard box.
   claim if result.verdict is :standard { result.suggestion is :send_as_packed }
-  claim if result.verdict is :oversize(_) and result.suggestion is not :send_as_packed {
+  claim if has_room
+      and result.verdict is :oversize(_)
+      and result.suggestion is not :send_as_packed {
     result.suggestion is :repack(split) and split.size == 1 and not split[0].is_oversize
   }
 
@@ -73,7 +82,7 @@ pub fn advise(
       :repack(_) => is_sure
       :repack_if_it_fits(_) => not is_sure and hopeless.is_empty()
       :blocked_by(items) => not items.is_empty() and identical(items, hopeless)
-      :send_as_packed | :banned => true
+      :send_as_packed | :banned | :items_seem_too_large => true
     }
   }
 
@@ -84,7 +93,8 @@ pub fn advise(
   }
 
   claim every box in boxes_on_hand {
-    if result.suggestion is not :banned
+    if has_room
+        and result.suggestion is not :banned
         and rules.may_share_a_parcel(service, parcel.items)
         and rules.is_sure_box(service, box, parcel.box, parcel.items) {
       if result.verdict is :refused(_)
@@ -98,8 +108,10 @@ pub fn advise(
   boxes = [parcel.box] + stock
   suggestion: Suggestion = match verdict {
     :standard => :send_as_packed
+    :refused(_) if not bans(service, parcel.items, destination).is_empty() => :banned
+    :oversize(_) | :refused(_) if parcel.items_seem_too_large() => :items_seem_too_large
     :oversize(_) => avoid_oversize(service, parcel, boxes)
-    :refused(_) => overcome_refusal(service, parcel, destination, boxes)
+    :refused(_) => overcome_refusal(service, parcel, boxes)
   }
 
   // This step keeps the proof quick.
@@ -112,6 +124,7 @@ pub fn advise(
 
 // A split isn't suggested here, since two parcels may cost more than one that's oversize.
 fn avoid_oversize(service: Service, parcel: Parcel, boxes: [Carton]) -> Suggestion {
+  proved require rules.is_large_enough(parcel.box, parcel.items)
   claim never panics
   claim result is :send_as_packed | :repack(_)
   claim if result is :repack(split) {
@@ -133,12 +146,8 @@ fn avoid_oversize(service: Service, parcel: Parcel, boxes: [Carton]) -> Suggesti
   :send_as_packed
 }
 
-fn overcome_refusal(
-  service: Service,
-  parcel: Parcel,
-  destination: Destination,
-  boxes: [Carton],
-) -> Suggestion {
+fn overcome_refusal(service: Service, parcel: Parcel, boxes: [Carton]) -> Suggestion {
+  proved require rules.is_large_enough(parcel.box, parcel.items)
   claim never panics
   claim if result is :repack(split) | :repack_if_it_fits(split) {
     is_sound_split(
@@ -147,8 +156,6 @@ fn overcome_refusal(
       parcel.items,
     )
   }
-
-  if not bans(service, parcel.items, destination).is_empty() { return :banned }
 
   job = Job { service, boxes, original_box: parcel.box }
   if best_split(job, parcel.items) is some(split) { return :repack(split) }

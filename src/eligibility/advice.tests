@@ -9,6 +9,7 @@ fn describe(suggestion: Suggestion) -> Text {
     :repack_if_it_fits(split) => "try {describe_split(split)}"
     :banned => "banned"
     :blocked_by(items) => "blocked by {names(items)}"
+    :items_seem_too_large => "too large"
   }
 }
 
@@ -79,4 +80,11 @@ test "an unmeasured item isn't offered a box that's already full" {
   brick = Item { name: "brick", grams: each(100, 2000), sides: stock()[1].sides }
   expect suggest(carton(1600, 300, 300), [item("coat", 900), brick])
     == "try 400x200x200: brick; 400x200x200: coat"
+}
+
+test "sides that seem too large get no suggestion, and no item is named" {
+  expect suggest(carton(400, 200, 200), [cube("globe", 201)]) == "as packed"
+  expect suggest(carton(each(700, 1600), 200, 89), [cube("mug", 90)]) == "too large"
+  expect suggest(carton(1600, 200, 200), [cube("globe", 201)]) == "too large"
+  expect suggest(carton(400, 200, 200), [cube("globe", 201), holding("acid", 1)]) == "banned"
 }

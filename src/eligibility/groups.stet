@@ -82,6 +82,7 @@ internal spec fn Packed.is_sound(self, job: Job) -> Bool {
     and rules.is_acceptable_box(job.service, @parcel.box, @parcel.items.sum(item => item.grams))
     and job.boxes.has(@parcel.box)
     and @is_oversize == not rules.meets(job.service.standard, @parcel.box.sides)
+    and rules.is_large_enough(@parcel.box, @parcel.items)
     and @fits_as_stated(job.original_box)
     and (job.allows_untried or @fit is not :untried)
     and @beats_sure_boxes(job.service, job.boxes, job.original_box)

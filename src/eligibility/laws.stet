@@ -84,6 +84,7 @@ pub proof fn no_packing_sends_a_blocking_item(
   require advise(service, parcel, destination, stock).suggestion is :blocked_by(named)
     and named.count_of(item) > 0
   require ([parcel.box] + stock).has(repacked.box), repacked.items.count_of(item) > 0
+  require rules.is_large_enough(repacked.box, repacked.items)
   claim check(service, repacked, destination) is :refused(_)
 
   if rules.is_acceptable(service, repacked, destination) {
@@ -98,6 +99,7 @@ proof fn could_go_without_the_rest(
   item: Item,
 ) {
   require rules.is_acceptable(service, parcel, destination), parcel.items.count_of(item) > 0
+  require rules.is_large_enough(parcel.box, parcel.items)
   claim rules.may_share_a_parcel(service, [item])
   claim rules.is_acceptable_box(service, parcel.box, item.grams)
   claim if item.sides is some(sides) { rules.is_no_larger(sides, parcel.box.inside()) }

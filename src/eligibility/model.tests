@@ -73,13 +73,14 @@ fn draw_item(edit rng: random.Rng, name: Str) -> Item {
   Item { name, grams: rng.below(6), sides, contents }
 }
 
-fn draw_world(edit rng: random.Rng) -> World {
+// The items never seem too large for a box that's 6 mm inside.
+fn draw_world(edit rng: random.Rng, least_inside: Int) -> World {
   var items = List<Item>(), stock = List<Carton>()
   for number in 0..between(edit rng, 1, 8) { items.push(draw_item(edit rng, "{number}")) }
   for _ in 0..rng.below(4) { stock.push(draw_box(edit rng, 1)) }
   World {
     service: draw_service(edit rng),
-    parcel: Parcel { box: draw_box(edit rng, 6), items },
+    parcel: Parcel { box: draw_box(edit rng, least_inside), items },
     stock,
     postcode: ["N1", "N1", "N1", "N1", "BT1", "ZE1", "Z", ""][rng.below(8)],
   }
@@ -229,6 +230,12 @@ fn expect_same_reasons(given: [Reason], wanted: [Reason]) {
 
 fn World.boxes(self) -> List<Carton> { @stock + [@parcel.box] }
 
+fn World.seems_too_large(self) -> Bool {
+  inside = listed(@parcel.box.sides, @parcel.box.wall)
+  measured = @parcel.items.filter_map(item => item.sides).map(sides => listed(sides))
+  measured.any(sides => not goes_into(sides, inside)) or measured.sum(volume) > volume(inside)
+}
+
 fn World.is_roomy(self, box: Carton) -> Bool {
   goes_into(listed(@parcel.box.sides, @parcel.box.wall), listed(box.sides, box.wall))
 }
@@ -298,8 +305,11 @@ fn World.compare(self) -> Str {
   }
 
   expect (advice.suggestion is :banned) == @is_banned(@parcel.items)
+  expect (advice.suggestion is :items_seem_too_large)
+    == (@seems_too_large() and verdict != "standard" and not @is_banned(@parcel.items))
   match advice.suggestion {
     :banned => "banned"
+    :items_seem_too_large => "too large"
     :send_as_packed => {
       expect verdict != "refused"
       if verdict == "oversize" and @parcel.items is [item] {
@@ -329,11 +339,16 @@ fn World.compare(self) -> Str {
 
 test "the library agrees with the model" (seed: u32) {
   var rng = random.new(seed)
-  for _ in 0..10 { _ = draw_world(edit rng).compare() }
+  for _ in 0..10 {
+    for least_inside in [6, 1] { _ = draw_world(edit rng, least_inside).compare() }
+  }
 }
 
 test "the model's worlds reach every kind of suggestion" {
   var rng = random.new(1), seen = Map<Text, Int>()
-  for _ in 0..2000 { seen.increment(draw_world(edit rng).compare()) }
-  expect seen.size == 7 and seen.all((_, count) => count >= 50)
+  for _ in 0..2000 {
+    for least_inside in [6, 1] { seen.increment(draw_world(edit rng, least_inside).compare()) }
+  }
+
+  expect seen.size == 8 and seen.all((_, count) => count >= 50)
 }

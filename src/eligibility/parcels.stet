@@ -31,23 +31,23 @@ pub data Item is Json {
 
 pub data Parcel is Json { box: Carton, items: List<Item> }
   where items.size > 0, "a parcel needs at least one item",
-    items.size <= max_items, "a parcel has too many items",
-    could_hold(box, items), "the items' sides are too large for the inside of the box"
+    items.size <= max_items, "a parcel has too many items"
 
-// Catches a mistyped size, since suggestions rely on the items fitting the box that they came in.
-// It doesn't look for an arrangement, because the packer may have one that a search would miss.
-fn could_hold(box: Carton, items: [Item]) -> Bool {
-  claim result == rules.is_large_enough(box, items)
+// The items may be nested or lie diagonally, or a size may be mistyped. Suggestions can't rely on
+// such sides, and verdicts don't need them.
+// This doesn't look for an arrangement, because the packer may have one that a search would miss.
+pub fn Parcel.items_seem_too_large(self) -> Bool {
+  claim result == not rules.is_large_enough(@box, @items)
 
-  inside = box.inside()
+  inside = @box.inside()
   var free_volume = inside.volume()
-  for item in items {
+  for item in @items {
     sides = item.sides else continue
-    if not sides.fits_within(inside) or sides.volume() > free_volume { return false }
+    if not sides.fits_within(inside) or sides.volume() > free_volume { return true }
     free_volume -= sides.volume()
   }
 
-  true
+  false
 }
 
 pub fn Carton.inside(self) -> Sides {

@@ -14,7 +14,7 @@ test "a parcel has an item" {
 fn takes_two(sides: Str) -> Bool {
   item = `{"name": "b", "grams": 1, "sides": SIDES}`.replace("SIDES", sides)
   parcel = `{"box": {"name": "a", "sides": [32, 22, 12], "wall": 1}, "items": [ITEM, ITEM]}`
-  json.try_decode<Parcel>(parcel.replace("ITEM", item)) is not none
+  not json.decode<Parcel>(parcel.replace("ITEM", item)).items_seem_too_large()
 }
 
 test takes_two {
