@@ -72,6 +72,27 @@ pub proof fn more_items_never_help(
   }
 }
 
+pub proof fn sides_of_items_never_change_a_verdict(
+  service: Service,
+  destination: Destination,
+  a: Parcel,
+  b: Parcel,
+) {
+  require identical(a.box, b.box), a.items.size == b.items.size
+  require every at in 0..a.items.size {
+    identical(b.items[at], Item { ..a.items[at], sides: b.items[at].sides })
+  }
+
+  claim match check(service, a, destination) {
+    :standard => check(service, b, destination) is :standard
+    :oversize(_) => check(service, b, destination) is :oversize(_)
+    :refused(_) => check(service, b, destination) is :refused(_)
+  }
+
+  // The reasons are the same too. That's only tested, since check's claims don't describe them.
+  tested claim check(service, a, destination) == check(service, b, destination)
+}
+
 // An item is only given up on if no packer could send it, in any company and any box on hand.
 pub proof fn no_packing_sends_a_blocking_item(
   service: Service,
