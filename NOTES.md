@@ -1,16 +1,7 @@
 # Notes
 
 ## Open questions
-- **Items have no sizes in the spec, but a change of box has to be workable.** An item may give its
-  `sides`. A suggestion that depends on an unmeasured item going into a tighter box is made only
-  if there's no other, and it says that the fit has to be tried.
-- **When is a change suggested?** The spec says both "when none will" and for "every service". Each
-  service that refuses gets one, even if another service accepts the parcel.
-- **Should the items be trusted to fit the box that they came in?** They are, if each does and their
-  volumes do. So two 200 mm cubes that are said to be in a 300 mm cube may be told to move to a box
-  barely larger. The alternative is to mark such a fit to be tried, unless a layout is found.
-- **Will other projects need to `stet add` the library?** They can't, and have to copy
-  src/eligibility/. Making it a package would move the command out of src/main.stet.
+None.
 
 ## Rules that must always hold
 1. Listing a box's sides in another order never changes a verdict.
@@ -58,6 +49,9 @@
   line says so, whatever the verdicts are. Otherwise they're trusted to fit the box that they came
   in, even if no layout is found.
 - The parcel's own box and each box in stock may be used any number of times.
+- Each service that refuses gets its suggestion, even if another service accepts the parcel.
+- An item's `sides` are optional. A suggestion that depends on an unmeasured item going into a
+  tighter box is made only if there's no other, and it says that the fit has to be tried.
 - A suggestion prefers fewer parcels, then fewer oversize ones, and then smaller boxes. Where the
   fit has to be tried, it's the roomiest box that the service takes, and an unmeasured item may
   be put with measured ones that leave it very little room.
