@@ -30,16 +30,22 @@ measured from an inside corner along the box's longest, middle and shortest side
 0 if some service takes the parcel as it's packed, 1 if none does, 2 for bad input and 3 if the
 output couldn't be written.
 
+If an item's sides, or the items' total volume, seem too large for their own box, as with nested
+bowls or a rod that lies corner to corner, each service gives its usual verdict. The sizes may be
+mistyped, so nothing is suggested, and the last line is
+
+    The items' sides seem too large for the box, so no repacking is suggested.
+
 Where different items, boxes or services share a name, each is printed with what tells it apart, as
 in `battery [650 g; lithium_wh 90]` or `Ground [service 2]`. An item's name is put in quotes if it's
 blank or has a comma.
 
 ## The input
 
-A catalog has `services`, and the `boxes` in stock. A shipment has a `destination` and a `parcel`,
-which has a `box` and `items`. Numbers are whole millimeters and grams, and sides are three numbers
-in any order. A field marked ? may be left out, and a limit that's left out doesn't apply. An
-unknown field is an error.
+A catalog has `services`, the `boxes`? in stock and `postcode_formats`?. A shipment has a
+`destination` and a `parcel`, which has a `box` and `items`. Numbers are whole millimeters and
+grams, and sides are three numbers in any order. A field marked ? may be left out, and a limit
+that's left out doesn't apply. An unknown field is an error.
 
 | Object | Fields |
 |-|-|
@@ -51,7 +57,21 @@ unknown field is an error.
 | allowance | `max_per_parcel`?, `banned_areas`? |
 | area | `country`, `postcode_prefix`?, `postcode_length`? |
 
+Each banned area has to be in one of its service's `countries`.
+
+`postcode_formats` has a list for each country, as in `{"GB": ["A9 9AA", "AA9 9AA"]}`. `A` stands
+for a letter, `9` for a digit and `?` for either, and spaces and hyphens don't count. Where a country
+has formats, a postcode that fits none of them is bad input. So is a banned area, if no postcode of
+those formats has its prefix and length. In a country without formats, a mistyped postcode can get
+past a ban.
+
+Formats only check the shape. A wrong postcode or length of a valid shape isn't caught, and a ban
+with length 5 doesn't cover a ZIP+4.
+
 ## The library
+
+To use it in another project, copy the folder src/eligibility/ into that project's src/. Nothing
+else is needed.
 
 `advice.advise` returns one service's verdict and suggestion, and `verdicts.check` just the verdict.
 The types can be read from JSON, or built in code, as in this file beside src/main.stet:
@@ -77,14 +97,30 @@ fn main() {
 }
 ```
 
+Neither call looks at postcode formats. To make the command's checks, first call
+`formats.check_bans(postcode_formats, service)` for each service, and
+`formats.check_postcode(postcode_formats, destination)`. They fail with the area or the postcode
+that's at fault. A `PostcodeFormats` can be read from the same JSON as in a catalog.
+
+`parcel.items_seem_too_large()` says whether the sides are in doubt. If they are, the suggestion is
+`:items_seem_too_large`, unless the parcel is standard or banned.
+
 ## What's proved
 
 `check` and `advise` always return, for any input that the types accept, unless memory runs out.
 The command never panics either. The run-time checks in the search, and the one on each suggested
 `Parcel`, are proved to pass.
 
+Postcode formats, as they've been read from the catalog:
+
+- `check_postcode` fails exactly when the country has formats, and there's a postcode that fits
+  none. `check_bans` fails exactly when a banned area's country has formats, and no postcode of
+  those formats has its prefix and length.
+- The command prints no verdict in either case.
+
 Verdicts:
 
+- The items' sides never change whether a parcel is standard, oversize or refused.
 - Listing a box's sides in another order gives the very same value, so it can't change a verdict or
   a suggestion.
 - A parcel is refused exactly when it breaks a limit on its size, weight, goods or destination.
@@ -99,16 +135,21 @@ Suggestions:
 
 - A suggestion has every original item exactly once, and nothing else. Each of its parcels passes
   the same checks, in the original box or one from stock, and is marked oversize exactly if it is.
+- No suggested parcel has a measured item, or a total of measured volume, too large for its box.
 - Each box either has all the room of the original, or comes with a place for each item, inside the
   box and overlapping no other, or is marked to be tried. That mark is only for a tighter box with
   an unmeasured item in it, and never for one that the measured items fill. The items are trusted
   to fit the box that they came in.
-- A standard parcel is left alone. An oversize one is left alone or offered one standard box that's
-  sure to fit.
+- A standard parcel is left alone. Any other that isn't banned gets `:items_seem_too_large`, and no
+  repacking, exactly when a measured item or their total volume is too large for its own box.
+
+Where the items don't seem too large:
+
+- An oversize parcel is left alone or offered one standard box that's sure to fit.
 - A refusal that isn't a ban gets a suggestion that's sure to fit exactly when each item could be
   sent by itself, in a box that it's sure to fit. Otherwise it gets one to be tried, unless some
   items can't be sent alone in any box on hand. Then just those are named, and no other packing in
-  those boxes could send them.
+  those boxes could send them, apart from one whose items would seem too large.
 - A box with all the room of the original is never overlooked. If one would do for all the items, a
   refused parcel isn't split, and if that box is standard, an oversize parcel gets a standard box.
   No suggested parcel would be better off in such a box.
@@ -123,14 +164,18 @@ that it fits several items into a tighter box whenever that can be done.
 
 - The reasons given for a verdict, and that an item by itself gets the best of all the boxes. A plain
   model checks these, and the verdicts and suggestions too, on thousands of small cases.
+- That the items' sides never change a verdict's reasons.
+- That formats never change the command's answer for a postcode that fits one.
 - How tightly the search packs.
 - Reading JSON, and the command's wording, labels and exit codes. That includes telling apart the
   things that share a name.
 
 ## What's checked at run time
 
-A box, a parcel, an area or a service that you supply is checked as it's made, for its ranges and
-the rules on input in NOTES.md. From JSON, a bad one is an error. Built in code, it's a panic.
+A box, a parcel, an area, a service or a list of formats that you supply is checked as it's made,
+for its ranges and the rules on input in NOTES.md, such as that a service only has bans where it
+delivers. From JSON, a bad one is an error. Built in code, it's a panic. Only `check_postcode` and
+`check_bans` compare anything with the formats.
 
 ## Speed
 
