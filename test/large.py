@@ -6,8 +6,8 @@ import random
 import subprocess
 
 
-def split(service, stock, items):
-    """Returns the item names in each parcel that's suggested for a crate of these items."""
+def refusal(service, stock, items):
+    """Returns the lines that are printed for a crate of these items, which has to be refused."""
     with open("catalog.json", "w") as file:
         json.dump({"boxes": stock, "services": [{"name": "s", "countries": ["GB"], **service}]}, file)
     crate = {"name": "crate", "sides": [1_000_000] * 3}
@@ -17,7 +17,13 @@ def split(service, stock, items):
         input=json.dumps(shipment), text=True, capture_output=True, timeout=120,
     )
     assert (run.returncode, run.stderr) == (1, ""), run
-    rows = [line.split("(standard): ") for line in run.stdout.splitlines() if "(standard)" in line]
+    return run.stdout.splitlines()
+
+
+def split(service, stock, items):
+    """Returns the item names in each parcel that's suggested for a crate of these items."""
+    lines = refusal(service, stock, items)
+    rows = [line.split("(standard): ") for line in lines if "(standard)" in line]
     parcels = [names.split(", ") for _, names in rows]
     assert sorted(name for names in parcels for name in names) == sorted(i["name"] for i in items)
     return parcels
@@ -50,3 +56,11 @@ most = 1_000_000_000
 items = [{"name": str(n), "grams": most, "contents": {"x": most}} for n in range(1000)]
 service = {"standard": {}, "max_grams": most, "carries": {"x": {"max_per_parcel": most}}}
 assert len(split(service, [], items)) == 1000
+
+# These volumes add up to far more than an Int holds.
+items = [{"name": "block", "grams": 1, "sides": [1_000_000] * 3}] * 100_000
+assert refusal(limits, boxes, items) == [
+    "s: refused",
+    "  - length is 1000000 mm, over the limit of 600 mm",
+    "The items' sides seem too large for the box, so no repacking is suggested.",
+]
