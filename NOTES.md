@@ -32,7 +32,8 @@ None.
   given twice, in whatever case.
 - A postcode that fits none of its country's formats, from end to end, is bad input. The message
   gives its country, and the postcode in capitals without spaces or hyphens. One that's blank, or
-  has any other punctuation, is bad input in every country, with a message that just names the field.
+  has anything but ASCII letters, digits, spaces and hyphens, is bad input in every country, with a
+  message that just names the field.
 - An area whose `postcode_prefix` is longer than its `postcode_length` is bad input. So is a banned
   area in a country with formats, if no postcode of those formats has its prefix and length,
   wherever the shipment is going.
