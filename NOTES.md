@@ -16,6 +16,11 @@ None.
    formats never change the answer for one that fits, in a valid catalog.
 9. The items' sides never change a verdict or its reasons.
 10. No suggested parcel has a measured item, or a total volume, too large for its box.
+11. Every item is in exactly one planned parcel or is named as left out. Each planned parcel passes
+    its service's checks, is sure to fit, and costs what its card says. The total is their sum.
+12. However many items there are, a plan never costs more than the parcel as packed, or than any
+    suggestion in the usual report that's sure to fit and fully priced.
+13. Valid rates never change the usual report.
 
 ## Other rules
 - A value exactly at a limit is within it.
@@ -30,6 +35,7 @@ None.
 - A postcode format is bad input if it has anything but `A`, `9`, `?`, spaces and hyphens, even a
   small `a`, or has none of the first three. So is an empty list of formats, or a country that's
   given twice, in whatever case.
+- Formats for a country that no service serves are bad input, and the message gives that country.
 - A postcode that fits none of its country's formats, from end to end, is bad input. The message
   gives its country, and the postcode in capitals without spaces or hyphens. One that's blank, or
   has anything but ASCII letters, digits, spaces and hyphens, is bad input in every country, with a
@@ -56,7 +62,20 @@ None.
 - A suggestion prefers fewer parcels, then fewer oversize ones, and then smaller boxes. Where the
   fit has to be tried, it's the roomiest box that the service takes, and an unmeasured item may
   be put with measured ones that leave it very little room.
-- An oversize parcel is offered one standard box that's sure to fit, and never a split.
+- In the usual report, an oversize parcel is offered one standard box that's sure to fit, and never
+  a split. A plan may rebox or split any parcel.
 - Sides go up to 1,000,000 mm. A weight, an amount or a parcel's number of items goes up to
   1,000,000,000.
 - A catalog needs a service.
+- Rates are bad input if a card has no bands, if its bands' weights don't strictly rise, if a
+  country is unserved or on two of the service's cards, or if there's a surcharge on goods that the
+  service doesn't carry. The message mentions `rates`.
+- A heavier band may cost less than a lighter one. A card may list a country twice, or list none.
+- An item is left out of a plan exactly when no service has a price for it alone, in a box that it's
+  sure to fit. Such items don't count toward the eight that get the cheapest plan there is.
+- At equal prices, a plan prefers the parcel as packed, then fewer parcels, fewer oversize ones, less
+  total outer volume, and earlier services. So does the price as packed.
+- Of two plans, the one with earlier services has more parcels by the catalog's first service, or
+  failing that by its second, and so on. Of two boxes that are as good, the parcel's own is used, or
+  else the first in stock.
+- Planned parcels follow the shipment's order of their first items, and items keep that order.
