@@ -7,7 +7,7 @@ import io
 import json { Json }
 import system
 import ./eligibility/advice { advise }
-import ./eligibility/formats { PostcodeFormats, check_bans, check_postcode }
+import ./eligibility/formats { PostcodeFormats, check_bans, check_countries, check_postcode }
 import ./eligibility/parcels { Carton, Parcel }
 import ./eligibility/places { Destination }
 import ./eligibility/rules
@@ -58,11 +58,12 @@ fn in_service(at: Int, name: Str, problem: Str) -> Text { "\"services[{at}]\" ({
 
 // Returns whether any service takes the parcel as it's packed.
 fn run(options: Options) -> Bool {
-  // No verdict is printed if the postcode or a banned area can't be real.
+  // No verdict is printed if the postcode, a banned area or a country with formats can't be real.
   claim before io.write_stdout(_) {
     any load<Catalog> returned offered {
       any load<Shipment> returned sent {
         rules.is_well_formed(sent.destination, offered.postcode_formats)
+          and rules.are_all_served(offered.postcode_formats, offered.services)
           and every service in offered.services {
             rules.bans_are_possible(service, offered.postcode_formats)
           }
@@ -75,6 +76,10 @@ fn run(options: Options) -> Bool {
     check_bans(catalog.postcode_formats, service) catch e {
       fail BadInput { message: "in the catalog, {in_service(at, service.name, "{e}")}" }
     }
+  }
+
+  check_countries(catalog.postcode_formats, catalog.services) catch e {
+    fail BadInput { message: "in the catalog, {e}" }
   }
 
   shipment = load<Shipment>("shipment", options.shipment.path())

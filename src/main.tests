@@ -174,7 +174,7 @@ test "a ban whose prefix is longer than its postcodes is an error, and not a ban
 }
 
 test "the first half of a banned postcode doesn't get past the ban" with scenarios {
-  no_formats_for_gb = catalog.utf8_lossy().replace(`{"GB": [`, `{"JE": [`)
+  no_formats_for_gb = catalog.utf8_lossy().replace(`{"GB": [`, `{"FR": [`)
   one_district = no_formats_for_gb.replace(`"BT"`, `"BT1", "postcode_length": 6`)
   half_typed = shipment.utf8_lossy().replace("BT1 5GS", each("BT1", "BT"))
   scenarios.run(main, autostart: false, files: [("catalog", one_district.bytes)], () => {
@@ -409,6 +409,13 @@ test "a ban that says UK for GB is bad input, and not a ban that's lost" with sc
     "in the catalog, \"services[{at}]\" ({name}): "
       + "each banned area must be in one of the service's countries"
   )
+}
+
+test "formats that say UK for GB are bad input, and not a check that's lost" with scenarios {
+  offered = `{"postcode_formats": {"UK": ["A9 9AA", "AA9 9AA"]},`
+    + `"services": [{"name": "Post", "countries": ["GB", "IE"], "standard": {}}]}`
+  expect run_on(offered, small_box_to("GB", "N1 9GU", mug))
+    == bad_input("in the catalog, there are postcode_formats for UK, which no service serves")
 }
 
 const too_large_line = "The items' sides seem too large for the box, so no repacking is suggested."

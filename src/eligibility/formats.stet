@@ -13,6 +13,7 @@ pub type PostcodeFormat { pub readonly pattern: Text }
 
 pub data MistypedPostcode { postcode: Postcode, country: Country }
 pub data ImpossibleBan { area: Area }
+pub data UnservedCountry { country: Country }
 
 pub PostcodeFormat is Shown, FromText {
   misfit = "must be one or more of A, 9 and ?, with any spaces or hyphens"
@@ -35,6 +36,24 @@ pub MistypedPostcode is Shown {
 pub ImpossibleBan is Shown {
   fn text(self) -> Text {
     "the ban on {@area} fits none of the postcode_formats for {@area.country}"
+  }
+}
+
+pub UnservedCountry is Shown {
+  fn text(self) -> Text {
+    "there are postcode_formats for {@country}, which no service serves"
+  }
+}
+
+// Formats for "UK" would otherwise leave the postcodes of GB unchecked.
+pub fn check_countries(formats: PostcodeFormats, services: [Service]) {
+  claim never panics
+  claim succeeds == rules.are_all_served(formats, services)
+
+  for country, _ in formats {
+    if not services.any(service => service.countries.has(country)) {
+      fail UnservedCountry { country }
+    }
   }
 }
 

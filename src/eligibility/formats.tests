@@ -1,5 +1,5 @@
 import json
-import ./samples { address, area, ground }
+import ./samples { address, area, country, ground }
 
 fn can_read(formats: Str) -> Bool { json.try_decode<PostcodeFormats>(formats) is not none }
 
@@ -53,4 +53,13 @@ test "the ban that no postcode could match is named" {
   expect check_bans(formats, ground()) succeeds
   expect check_bans(formats, service) fails ImpossibleBan { area: mistyped }
   expect check_bans(Map(), service) succeeds
+}
+
+test "each country with formats needs a service, and any one will do" {
+  formats = sample_formats()
+  overseas = Service { name: "overseas", countries: [country("us")], standard: ground().standard }
+  expect check_countries(formats, [ground()]) fails UnservedCountry { country: country("US") }
+  expect check_countries(formats, [overseas]) fails UnservedCountry { country: country("GB") }
+  expect check_countries(formats, [ground(), overseas]) succeeds
+  expect check_countries(Map(), [ground()]) succeeds
 }

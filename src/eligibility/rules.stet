@@ -57,6 +57,12 @@ pub spec fn is_well_formed(destination: Destination, formats: PostcodeFormats) -
   }
 }
 
+pub spec fn are_all_served(formats: PostcodeFormats, services: [Service]) -> Bool {
+  every country, _ in formats {
+    any service in services { service.countries.has(country) }
+  }
+}
+
 pub spec fn bans_are_possible(service: Service, formats: PostcodeFormats) -> Bool {
   (every area in service.banned_areas { is_possible(area, formats) })
     and every _, allowance in service.carries {
