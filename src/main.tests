@@ -152,6 +152,10 @@ test "a misspelled limit is an error, and not a limit that's left out" with scen
     "postcode_prefix",
     "keep_apart",
     "max_load_grams",
+    "rates",
+    "volumetric_divisor",
+    "oversize_surcharge",
+    "goods_surcharges",
   )
   misspelled = catalog.utf8_lossy().replace(field, "{field}x")
   files = [("catalog", misspelled.bytes), ("shipment", shipment)]
@@ -477,4 +481,48 @@ test "an item's sides never change a verdict, its reasons or the exit code" with
   resized = run_on(catalog.utf8_lossy(), input.replace("300, 220, 80", sides))
   expect resized.exit_code == usual.exit_code
   expect verdicts_and_reasons(resized.stdout) == verdicts_and_reasons(usual.stdout)
+}
+
+const priced_post = """
+  \{"services": [\{"name": "Post", "countries": ["GB", "IE", "FR"], "standard": \{},
+    "carries": \{"wh": \{}}, "rates": [
+      \{"countries": ["IE"], "bands": [\{"up_to_grams": 5, "price": 7}]},
+      \{"countries": ["GB"], "volumetric_divisor": 5000,
+        "bands": [\{"up_to_grams": 2000, "price": 350}, \{"up_to_grams": 3000, "price": 450}],
+        "oversize_surcharge": 1200, "goods_surcharges": \{"wh": 400}}]}]}
+  """
+
+table RateChange  | before: Str                                   | after: Str           | is_valid: Bool {
+  no_bands        | `[{"up_to_grams": 5, "price": 7}]`            | "[]"                 | false
+  bands_left_out  | `, "bands": [{"up_to_grams": 5, "price": 7}]` | ""                   | false
+  rising_bands    | "3000"                                        | "2001"               | true
+  level_bands     | "3000"                                        | "2000"               | false
+  falling_bands   | "3000"                                        | "1999"               | false
+  falling_prices  | "450"                                         | "0"                  | true
+  unserved        | `["GB"]`                                      | `["UK"]`             | false
+  on_two_cards    | `["IE"]`                                      | `["IE", "gb"]`       | false
+  twice_on_a_card | `["IE"]`                                      | `["IE", "FR", "ie"]` | true
+  not_carried     | `"wh": 400`                                   | `"Wh": 400`          | false
+  highest_price   | "450"                                         | "1000000000"         | true
+  price_too_high  | "450"                                         | "1000000001"         | false
+  negative_price  | "350"                                         | "-1"                 | false
+  price_in_pounds | "350"                                         | "3.50"               | false
+  discount        | "1200"                                        | "-1"                 | false
+  huge_surcharge  | "400"                                         | "1000000001"         | false
+  least_divisor   | "5000"                                        | "1"                  | true
+  most_divisor    | "5000"                                        | "1000000000"         | true
+  zero_divisor    | "5000"                                        | "0"                  | false
+  huge_divisor    | "5000"                                        | "1000000001"         | false
+}
+
+test "a mistake in the rates is bad input, and valid ones change nothing" with scenarios {
+  change = each(RateChange.all)
+  offered = priced_post.replace(change.before, change.after)
+  expect offered != priced_post
+  result = run_on(offered, small_box_to("GB", "N1 9GU", mug))
+  if change.is_valid {
+    expect result == CommandResult { stdout: "Post: standard\n" }
+  } else {
+    expect result.exit_code == 2 and result.stdout == "" and result.stderr.contains("rates")
+  }
 }

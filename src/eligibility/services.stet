@@ -2,6 +2,7 @@
 import json { Json }
 import ./parcels { Amount, Goods, Grams }
 import ./places { Area, Country }
+import ./rates { RateCard }
 import ./sides { Millimeters, Sides }
 
 pub data Service is Json {
@@ -17,12 +18,19 @@ pub data Service is Json {
   // Goods that aren't here are refused, so a misspelled name can't get past a limit.
   carries: Map<Goods, Allowance> = Map(),
   keep_apart: List<(Goods, Goods)> = [],
+  rates: List<RateCard> = [],
 }
   where keep_apart.all(((a, b)) => a != b and carries.has(a) and carries.has(b)),
     "each pair in keep_apart must be two different goods that are in carries",
     are_in(banned_areas, countries)
       and carries.all((_, allowance) => are_in(allowance.banned_areas, countries)),
-    "each banned area must be in one of the service's countries"
+    "each banned area must be in one of the service's countries",
+    rates.all(card => card.countries.all(country => countries.has(country))),
+    "each country in rates must be one of the service's countries",
+    countries.all(country => rates.count(card => card.countries.has(country)) <= 1),
+    "no country may be on two of the cards in rates",
+    rates.all(card => card.goods_surcharges.all((goods, _) => carries.has(goods))),
+    "each surcharge in rates must be on goods that are in carries"
 
 pub data Allowance is Json { max_per_parcel: Amount? = none, banned_areas: List<Area> = [] }
 
