@@ -1,6 +1,7 @@
 // Short ways for tests to make their inputs.
 import ./parcels { Amount, Carton, Grams, Item, Parcel }
 import ./places { Area, Country, Destination, Postcode }
+import ./rates { Band, Pence, RateCard }
 import ./services { Allowance, Service, SizeLimits }
 import ./sides { Millimeters, Sides }
 
@@ -53,4 +54,16 @@ pub fn ground() -> Service {
     ]),
     keep_apart: [("lithium", "aerosol")],
   }
+}
+
+// Makes a card for GB from each band's weight and price.
+pub fn card(bands: [(Grams, Pence)]) -> RateCard {
+  RateCard {
+    countries: [country("GB")],
+    bands: bands.map(((up_to_grams, price)) => Band { up_to_grams, price }),
+  }
+}
+
+pub fn flat_rate(price: Pence) -> Service {
+  Service { ..ground(), rates: [card([(20_000, price)])] }
 }
