@@ -136,6 +136,25 @@ fn add_to_first(edit groups: [Group], job: Job, item: Item) -> Bool {
   false
 }
 
+// Returns none if no order gets all the items into one parcel.
+internal fn one_parcel(job: Job, items: [Item]) -> Packed? {
+  for order in Order.all {
+    sorted = items.sorted_by(item => -order.difficulty(job.service, item))
+    if pack_together(job, sorted) is some(packed) { return packed }
+  }
+
+  none
+}
+
+fn pack_together(job: Job, items: [Item]) -> Packed? {
+  var group = try Group.start(job, items[0])
+  for at in 1..items.size {
+    if not group.add(job, items[at]) { return none }
+  }
+
+  group.packed(job)
+}
+
 fn Order.difficulty(self, service: Service, item: Item) -> Int {
   match self {
     :bulkiest => item.sides?.volume() else 0
