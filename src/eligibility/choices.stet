@@ -44,3 +44,17 @@ fn rank(quote: Quote, box: Carton) -> (Price, Bool, Int, Size) {
 fn Planned.rank(self) -> (Price, Bool, Int, Size) {
   (@price, @packed.is_oversize, @packed.parcel.box.sides.volume(), @service_at)
 }
+
+internal fn total_price(parcels: [Planned]) -> i128 { parcels.sum(planned => i128(planned.price)) }
+
+// A lower price is better, then fewer parcels, fewer oversize ones, smaller boxes, and earlier
+// services.
+internal fn cost(parcels: [Planned]) -> (i128, Int, Int, i128, List<Size>) {
+  (
+    total_price(parcels),
+    parcels.size,
+    parcels.count(planned => planned.packed.is_oversize),
+    parcels.sum(planned => i128(planned.packed.parcel.box.sides.volume())),
+    parcels.map(planned => planned.service_at).sorted(),
+  )
+}

@@ -1,0 +1,64 @@
+import ./samples { card, carton, cube, flat_rate, ground, holding, item, london, parcel }
+import ./services { SizeLimits }
+import ./sides { Millimeters, Sides }
+
+// Returns each parcel's service, box and items, and then the total and any items left out.
+fn plan_for(services: [Service], box: Carton, stock: [Carton], items: [Item]) -> Text {
+  plan = cheapest_plan(services, parcel(box, items), london(), stock) else return "none"
+  parcels = plan.parcels.map(planned => {
+    "{planned.service_at} {planned.packed.parcel.box.name} {names(planned.packed.parcel.items)}"
+  })
+
+  (parcels + ["{plan.total()} {names(plan.left_out)}"]).join("; ").trim()
+}
+
+fn names(items: [Item]) -> Text { items.map(each => each.name).join(",") }
+
+fn bar(name: Str, length: Millimeters) -> Item {
+  Item { name, grams: 100, sides: Sides(length, 100, 100) }
+}
+
+test "a standard parcel is split if that's cheaper, and not if it's the same" {
+  (price, expected) =
+    each((601, "0 200x100x100 a; 0 200x100x100 b; 600"), (600, "0 200x100x100 a,b; 600"))
+  service = Service { ..ground(), rates: [card([(100, 300), (200, price)])] }
+  expect plan_for([service], carton(200, 100, 100), [], [item("a", 100), item("b", 100)])
+    == expected
+}
+
+test "the parcel as packed wins a tie, even with a smaller box that's standard" {
+  expect plan_for([flat_rate(5)], carton(900, 100, 100), [carton(200, 100, 100)], [cube("a", 10)])
+    == "0 900x100x100 a; 5"
+}
+
+test "at equal prices it's fewer parcels, then fewer oversize ones, and then less volume" {
+  crate = carton(2000, 300, 300)
+  bars = [bar("a", 400), bar("b", 400)]
+  short = carton(400, 100, 100)
+  long = carton(800, 100, 100)
+  wide = carton(400, 200, 200)
+  expect plan_for([flat_rate(0)], crate, [short, long], bars) == "0 800x100x100 a,b; 0"
+  expect plan_for([flat_rate(0)], crate, [short, long, wide], bars) == "0 400x200x200 a,b; 0"
+  expect plan_for([flat_rate(0)], crate, [wide, carton(400, 200, 100)], bars)
+    == "0 400x200x100 a,b; 0"
+}
+
+test "each parcel goes by its own service" {
+  cheap = Service { ..flat_rate(1), carries: Map(), keep_apart: [] }
+  items = [item("a", 1), holding("aerosol", 1), item("b", 20_000)]
+  expect plan_for([flat_rate(9), cheap], carton(200, 100, 100), [], items)
+    == "0 200x100x100 a,aerosol; 1 200x100x100 b; 10"
+}
+
+test "items with no price are left out, and the rest are still planned" {
+  items = [holding("acid", 1), cube("a", 10), item("scarf", 1), cube("b", 10)]
+  crate = carton(2000, 300, 300)
+  stock = [carton(200, 100, 100)]
+  expect plan_for([flat_rate(5)], crate, stock, items) == "0 200x100x100 a,b; 5 acid,scarf"
+  expect plan_for([ground()], crate, stock, items) == "0 acid,a,scarf,b"
+  expect plan_for([], crate, stock, items) == "0 acid,a,scarf,b"
+}
+
+test "there's no plan if the items seem too large" {
+  expect plan_for([flat_rate(5)], carton(200, 100, 100), [], [bar("a", 201)]) == "none"
+}
