@@ -12,11 +12,11 @@ import ./verdicts { Reason }
 const all_goods: List<Text> = ["a", "b", "c"]
 const turns = [[0, 1, 2], [0, 2, 1], [1, 0, 2], [1, 2, 0], [2, 0, 1], [2, 1, 0]]
 
-data World { service: Service, parcel: Parcel, stock: List<Carton>, postcode: Text }
+pub data World { service: Service, parcel: Parcel, stock: List<Carton>, postcode: Text }
 
-fn between(edit rng: random.Rng, low: Int, high: Int) -> Int { low + rng.below(high - low + 1) }
+pub fn between(edit rng: random.Rng, low: Int, high: Int) -> Int { low + rng.below(high - low + 1) }
 
-fn perhaps(edit rng: random.Rng, low: Int, high: Int) -> Int? {
+pub fn perhaps(edit rng: random.Rng, low: Int, high: Int) -> Int? {
   if rng.below(2) == 0 { between(edit rng, low, high) } else { none }
 }
 
@@ -24,7 +24,7 @@ fn draw_sides(edit rng: random.Rng, low: Int, high: Int) -> Sides {
   Sides(between(edit rng, low, high), between(edit rng, low, high), between(edit rng, low, high))
 }
 
-fn draw_box(edit rng: random.Rng, least_inside: Int) -> Carton {
+pub fn draw_box(edit rng: random.Rng, least_inside: Int) -> Carton {
   wall = rng.below(2)
   sides = draw_sides(edit rng, least_inside + 2 * wall, 11)
   Carton { name: "box", sides, wall, grams: rng.below(3), max_load_grams: perhaps(edit rng, 4, 20) }
@@ -39,7 +39,7 @@ fn draw_limits(edit rng: random.Rng, slack: Int) -> SizeLimits {
   }
 }
 
-fn draw_service(edit rng: random.Rng) -> Service {
+pub fn draw_service(edit rng: random.Rng) -> Service {
   served: Str = if rng.below(20) == 0 { "FR" } else { "GB" }
   var carries = Map<Goods, Allowance>()
   for goods in all_goods {
@@ -63,7 +63,7 @@ fn draw_service(edit rng: random.Rng) -> Service {
   }
 }
 
-fn draw_item(edit rng: random.Rng, name: Str) -> Item {
+pub fn draw_item(edit rng: random.Rng, name: Str) -> Item {
   var contents = Map<Goods, Amount>()
   for goods in all_goods {
     if rng.below(6) == 0 { contents[goods] = between(edit rng, 1, 3) }
@@ -74,7 +74,7 @@ fn draw_item(edit rng: random.Rng, name: Str) -> Item {
 }
 
 // The items never seem too large for a box that's 6 mm inside.
-fn draw_world(edit rng: random.Rng, least_inside: Int) -> World {
+pub fn draw_world(edit rng: random.Rng, least_inside: Int) -> World {
   var items = List<Item>(), stock = List<Carton>()
   for number in 0..between(edit rng, 1, 8) { items.push(draw_item(edit rng, "{number}")) }
   for _ in 0..rng.below(4) { stock.push(draw_box(edit rng, 1)) }
@@ -86,11 +86,11 @@ fn draw_world(edit rng: random.Rng, least_inside: Int) -> World {
   }
 }
 
-fn listed(sides: Sides, wall: Int = 0) -> [Int; 3] {
+pub fn listed(sides: Sides, wall: Int = 0) -> [Int; 3] {
   [sides.middle - 2 * wall, sides.shortest - 2 * wall, sides.longest - 2 * wall]
 }
 
-fn volume(box: [Int; 3]) -> Int { box[0] * box[1] * box[2] }
+pub fn volume(box: [Int; 3]) -> Int { box[0] * box[1] * box[2] }
 
 fn goes_into(a: [Int; 3], b: [Int; 3]) -> Bool {
   turns.any(turn => a[turn[0]] <= b[0] and a[turn[1]] <= b[1] and a[turn[2]] <= b[2])
@@ -121,7 +121,7 @@ fn World.is_banned(self, items: [Item]) -> Bool {
   false
 }
 
-fn World.verdict(self, box: Carton, items: [Item]) -> Str {
+pub fn World.verdict(self, box: Carton, items: [Item]) -> Str {
   if @is_banned(items) { return "refused" }
   var totals = Map<Text, Int>(), load = 0
   for item in items {
@@ -228,19 +228,19 @@ fn expect_same_reasons(given: [Reason], wanted: [Reason]) {
   expect given.size == wanted.size and wanted.all(reason => given.has(reason))
 }
 
-fn World.boxes(self) -> List<Carton> { @stock + [@parcel.box] }
+pub fn World.boxes(self) -> List<Carton> { @stock + [@parcel.box] }
 
-fn World.seems_too_large(self) -> Bool {
+pub fn World.seems_too_large(self) -> Bool {
   inside = listed(@parcel.box.sides, @parcel.box.wall)
   measured = @parcel.items.filter_map(item => item.sides).map(sides => listed(sides))
   measured.any(sides => not goes_into(sides, inside)) or measured.sum(volume) > volume(inside)
 }
 
-fn World.is_roomy(self, box: Carton) -> Bool {
+pub fn World.is_roomy(self, box: Carton) -> Bool {
   goes_into(listed(@parcel.box.sides, @parcel.box.wall), listed(box.sides, box.wall))
 }
 
-fn World.fits(self, item: Item, box: Carton, allows_untried: Bool) -> Bool {
+pub fn World.fits(self, item: Item, box: Carton, allows_untried: Bool) -> Bool {
   sides = item.sides else return allows_untried or @is_roomy(box)
   goes_into(listed(sides), listed(box.sides, box.wall))
 }
