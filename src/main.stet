@@ -1,7 +1,7 @@
 // eligibility CATALOG SHIPMENT
 //
 // Reads the boxes and services in one JSON file and a shipment in another, and prints each
-// service's verdict.
+// service's verdict, or with --cheapest, the cheapest way to send the items.
 import cli
 import io
 import json { Json }
@@ -10,16 +10,19 @@ import ./eligibility/advice { advise }
 import ./eligibility/formats { PostcodeFormats, check_bans, check_countries, check_postcode }
 import ./eligibility/parcels { Carton, Parcel }
 import ./eligibility/places { Destination }
+import ./eligibility/plans { cheapest_plan }
+import ./eligibility/prices { cheapest_quote }
 import ./eligibility/rules
 import ./eligibility/services { Service }
 import ./labels { Labels }
-import ./report { report, too_large_notice }
+import ./report { as_packed_report, plan_report, report, too_large_notice }
 
 // Finds which shipping services accept a parcel, and how to repack it for those that don't.
 data Options {
-  catalog: cli.File,         // the boxes in stock and the services, as JSON
+  catalog: cli.File,  // the boxes in stock and the services, as JSON
   shipment: cli.FileOrDash,  // the parcel and its destination, as JSON, or - for standard input
-  layout: Bool,              // show where each item goes in a tighter box
+  layout: Bool,  // show where each item goes in a tighter box
+  cheapest: Bool,  // print the price as packed and the cheapest plan, in place of verdicts
 }
 
 Options is cli.Cli { catalog as "CATALOG", shipment as "SHIPMENT" }
@@ -56,7 +59,7 @@ fn explain_unserved_ban(error: json.Error, source: [u8]) -> Text? {
 
 fn in_service(at: Int, name: Str, problem: Str) -> Text { "\"services[{at}]\" ({name}): {problem}" }
 
-// Returns whether any service takes the parcel as it's packed.
+// Returns whether the parcel can be sent: as it's packed, or with --cheapest, as it's planned.
 fn run(options: Options) -> Bool {
   // No verdict is printed if the postcode, a banned area or a country with formats can't be real.
   claim before io.write_stdout(_) {
@@ -88,27 +91,55 @@ fn run(options: Options) -> Bool {
   }
 
   labels = Labels(shipment.parcel.items, [shipment.parcel.box] + catalog.boxes, catalog.services)
+  if options.cheapest {
+    print_plan(catalog, shipment, labels, options.layout)
+  } else {
+    print_verdicts(catalog, shipment, labels, options.layout)
+  }
+}
+
+// Returns whether any service takes the parcel as it's packed.
+fn print_verdicts(
+  catalog: Catalog,
+  shipment: Shipment,
+  labels: Labels,
+  shows_layout: Bool,
+) -> Bool {
   var is_accepted = false
   for at, service in catalog.services {
     advice = advise(service, shipment.parcel, shipment.destination, catalog.boxes)
     if advice.verdict is not :refused(_) { is_accepted = true }
-    io.write_stdout(report(labels.service(service, at), advice, labels, options.layout))
+    io.write_stdout(report(labels.service(service, at), advice, labels, shows_layout))
   }
 
   if shipment.parcel.items_seem_too_large() { io.write_stdout(too_large_notice) }
   is_accepted
 }
 
+// Returns whether every item has a price.
+fn print_plan(catalog: Catalog, shipment: Shipment, labels: Labels, shows_layout: Bool) -> Bool {
+  services = catalog.services
+  quote = cheapest_quote(services, shipment.parcel, shipment.destination)
+  io.write_stdout(as_packed_report(quote, services, labels))
+  plan = cheapest_plan(services, shipment.parcel, shipment.destination, catalog.boxes) else {
+    io.write_stdout(too_large_notice)
+    return quote is not none
+  }
+
+  io.write_stdout(plan_report(plan, services, labels, shows_layout))
+  plan.left_out.is_empty()
+}
+
 fn main() -> u8 {
   claim never panics
 
   options = cli.read<Options>("eligibility") catch e { return cli.report(e) }
-  is_accepted = run(options) catch e {
+  can_be_sent = run(options) catch e {
     return match e {
       BadInput(bad) => io.report(2, "eligibility: {system.unquoted_line(bad.message)}")
       io.Error(reason) => io.report(3, "eligibility: the output is incomplete: {reason}")
     }
   }
 
-  if is_accepted { 0 } else { 1 }
+  if can_be_sent { 0 } else { 1 }
 }

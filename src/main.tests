@@ -274,10 +274,10 @@ test "a name with a comma, or a blank one, still reads as one item" with scenari
 }
 
 // Runs the command on the JSON of a catalog and a shipment.
-fn run_on(offered: Str, input: Str) -> CommandResult {
+fn run_on(offered: Str, input: Str, flags: Str = "") -> CommandResult {
   var result = CommandResult {}
   scenarios.run(main, autostart: false, files: [("catalog", offered.bytes)], () => {
-    result = run_command("catalog -", input: input)
+    result = run_command("catalog - {flags}", input: input)
   })
 
   result
@@ -318,7 +318,7 @@ test "a mistake in the postcode formats is bad input" with scenarios {
 test "a mistyped postcode is bad input, and doesn't lift a ban" with scenarios {
   (typed, shown) = each(("GB-BT1 5GS", "GBBT15GS"), ("8T1 5GS", "8T15GS"), ("unknown", "UNKNOWN"))
   offered = each(catalog.utf8_lossy(), with_formats(air))
-  expect run_on(offered, small_box_to("GB", typed, paint))
+  expect run_on(offered, small_box_to("GB", typed, paint), each("", "--cheapest"))
     == bad_input("in the shipment, the postcode {shown} fits none of the postcode_formats for GB")
 }
 
@@ -418,7 +418,7 @@ test "a ban that says UK for GB is bad input, and not a ban that's lost" with sc
 test "formats that say UK for GB are bad input, and not a check that's lost" with scenarios {
   offered = `{"postcode_formats": {"UK": ["A9 9AA", "AA9 9AA"]},`
     + `"services": [{"name": "Post", "countries": ["GB", "IE"], "standard": {}}]}`
-  expect run_on(offered, small_box_to("GB", "N1 9GU", mug))
+  expect run_on(offered, small_box_to("GB", "N1 9GU", mug), each("", "--cheapest"))
     == bad_input("in the catalog, there are postcode_formats for UK, which no service serves")
 }
 
@@ -524,5 +524,169 @@ test "a mistake in the rates is bad input, and valid ones change nothing" with s
     expect result == CommandResult { stdout: "Post: standard\n" }
   } else {
     expect result.exit_code == 2 and result.stdout == "" and result.stderr.contains("rates")
+    expect run_on(offered, small_box_to("GB", "N1 9GU", mug), "--cheapest") == result
   }
+}
+
+// Runs --cheapest on a parcel to GB. The box and the items are pieces of JSON.
+fn cheapest(offered: Str, postcode: Str, box: Str, items: [Str], flags: Str = "") -> CommandResult {
+  input = """
+    \{"destination": \{"country": "GB", "postcode": "{postcode}"},
+      "parcel": \{"box": {box}, "items": [{items.join(", ")}]}}
+    """
+  run_on(offered, input, "--cheapest {flags}")
+}
+
+fn printing(lines: [Str], exit_code: u8 = 0) -> CommandResult {
+  CommandResult { exit_code, stdout: lines.join("\n") + "\n" }
+}
+
+fn plan_for_tools(flags: Str) -> CommandResult {
+  long = `{"name": "long", "sides": [300, 800, 250], "wall": 5, "grams": 700}`
+  items = [
+    `{"name": "drill", "grams": 1800, "sides": [300, 220, 80], "contents": {"lithium_wh": 72}}`,
+    paint,
+    `{"name": "battery", "grams": 650, "sides": [120, 80, 70], "contents": {"lithium_wh": 90}}`,
+  ]
+  cheapest(catalog.utf8_lossy(), "BT1 5GS", long, items, flags)
+}
+
+test "a spray can that's banned by air goes by another service" with scenarios {
+  expect plan_for_tools("") == printing([
+    "As packed: Ground (oversize), 27.50",
+    "Plan: 2 parcels, 13.60",
+    "  Air, medium (standard), 8.40: drill, battery",
+    "  Ground, small (standard), 5.20: paint",
+  ])
+}
+
+test "--layout shows where each planned item goes" with scenarios {
+  expect plan_for_tools("--layout").stdout.lines()[2..] == [
+    "  Air, medium (standard), 8.40: drill, battery",
+    "    drill: 0-220 x 0-300 x 0-80 mm",
+    "    battery: 220-290 x 0-80 x 0-120 mm",
+    "  Ground, small (standard), 5.20: paint",
+    "    paint: 0-200 x 0-65 x 0-65 mm",
+  ]
+}
+
+const small_box =
+  `{"name": "small", "sides": [250, 180, 120], "wall": 3, "grams": 120, "max_load_grams": 5000}`
+
+const medium_box =
+  `{"name": "medium", "sides": [450, 350, 160], "wall": 4, "grams": 350, "max_load_grams": 15000}`
+
+test "two standard parcels beat one that's oversize" with scenarios {
+  offered = """
+    \{"boxes": [{medium_box}], "services": [
+      \{"name": "Ground", "countries": ["GB", "IE"], "standard": \{"max_length": 600},
+        "oversize": \{}, "rates": [\{"countries": ["GB"], "oversize_surcharge": 1200,
+          "bands": [\{"up_to_grams": 10000, "price": 650}]}]}]}
+    """
+  long = `{"name": "long", "sides": [900, 360, 170], "wall": 4, "grams": 600}`
+  items = [
+    `{"name": "printer", "grams": 5200, "sides": [430, 330, 150]}`,
+    `{"name": "scanner", "grams": 3100, "sides": [420, 320, 140]}`,
+  ]
+  expect cheapest(offered, "N1 9GU", long, items) == printing([
+    "As packed: Ground (oversize), 18.50",
+    "Plan: 2 parcels, 13.00",
+    "  Ground, medium (standard), 6.50: printer",
+    "  Ground, medium (standard), 6.50: scanner",
+  ])
+}
+
+// Air charges for 1210 g. Post and Van cost the same, and so does the small box.
+test "a tie goes to the parcel as packed, by the earlier service" with scenarios {
+  offered = """
+    \{"boxes": [{small_box}], "services": [
+      \{"name": "Air", "countries": ["GB", "IE"], "standard": \{}, "min_sides": [300, 100, 100],
+        "carries": \{"lithium_wh": \{}}, "rates": [\{"countries": ["GB"],
+          "bands": [\{"up_to_grams": 1209, "price": 100}, \{"up_to_grams": 5000, "price": 900}],
+          "volumetric_divisor": 5000}]},
+      \{"name": "Post", "countries": ["GB", "IE"], "standard": \{},
+        "carries": \{"lithium_wh": \{}, "aerosol_ml": \{}}, "rates": [\{"countries": ["GB"],
+          "bands": [\{"up_to_grams": 1000, "price": 305}, \{"up_to_grams": 5000, "price": 700}],
+          "goods_surcharges": \{"lithium_wh": 100, "aerosol_ml": 250}}]},
+      \{"name": "Van", "countries": ["GB", "IE"], "standard": \{}, "carries": \{"lithium_wh": \{}},
+        "rates": [\{"countries": ["GB"], "bands": [\{"up_to_grams": 5000, "price": 405}]}]}]}
+    """
+  own = `{"name": "own", "sides": [301, 199, 101], "grams": 120}`
+  items = [
+    `{"name": "phone", "grams": 440, "sides": [160, 80, 20], "contents": {"lithium_wh": 15}}`,
+    `{"name": "charger", "grams": 440, "sides": [120, 70, 30], "contents": {"lithium_wh": 40}}`,
+  ]
+  expect cheapest(offered, "N1 9GU", own, items) == printing([
+    "As packed: Post (standard), 4.05",
+    "Plan: 1 parcel, 4.05",
+    "  Post, own (standard), 4.05: phone, charger",
+  ])
+}
+
+test "items that no priced service is sure to take are named, and it exits with 1" with scenarios {
+  offered = """
+    \{"boxes": [{small_box}, {medium_box}], "services": [
+      \{"name": "Air", "countries": ["GB", "IE"], "standard": \{},
+        "carries": \{"aerosol_ml": \{"banned_areas": [\{"country": "GB", "postcode_prefix": "BT"}]}},
+        "rates": [\{"countries": ["GB"], "volumetric_divisor": 5000,
+          "bands": [\{"up_to_grams": 2000, "price": 600}, \{"up_to_grams": 6000, "price": 840}]}]},
+      \{"name": "Ground", "countries": ["GB", "IE"], "standard": \{}, "carries": \{"aerosol_ml": \{}},
+        "rates": [\{"countries": ["IE"], "bands": [\{"up_to_grams": 30000, "price": 2400}]}]}]}
+    """
+  large = `{"name": "large", "sides": [600, 400, 400], "wall": 6, "grams": 900}`
+  book = `{"name": "book", "grams": 700, "sides": [230, 150, 40]}`
+  duvet = `{"name": "duvet", "grams": 1500}`
+  no_price = "As packed: no price"
+  left_out = "No priced service is sure to take: paint, duvet"
+  expect cheapest(offered, "BT1 5GS", large, [paint, book, duvet]) == printing(
+    [no_price, "Plan: 1 parcel, 6.00", "  Air, small (standard), 6.00: book", left_out],
+    exit_code: 1,
+  )
+  expect cheapest(offered, "BT1 5GS", large, [paint, duvet])
+    == printing([no_price, "Plan: 0 parcels, 0.00", left_out], exit_code: 1)
+}
+
+const flat_post = """
+  \{"name": "Post", "countries": ["GB", "IE"], "standard": \{}, "max_grams": 20000,
+    "rates": [\{"countries": ["GB"], "bands": [\{"up_to_grams": 20000, "price": 900}]}]}
+  """
+
+const crate = `{"name": "crate", "sides": [500, 400, 300], "grams": 500}`
+
+test "the plan finds two full parcels where first fit needs three" with scenarios {
+  items = [
+    `{"name": "tiles", "grams": 4500}`,
+    `{"name": "grout", "grams": 9500}`,
+    `{"name": "screws", "grams": 4000}`,
+    `{"name": "saw", "grams": 8500}`,
+    `{"name": "clamps", "grams": 6500}`,
+    `{"name": "nails", "grams": 6000}`,
+  ]
+  expect cheapest("\{\"services\": [{flat_post}]}", "N1 9GU", crate, items) == printing([
+    "As packed: no price",
+    "Plan: 2 parcels, 18.00",
+    "  Post, crate (standard), 9.00: tiles, saw, clamps",
+    "  Post, crate (standard), 9.00: grout, screws, nails",
+  ])
+}
+
+test "items that seem too large get the price as packed, and no plan" with scenarios {
+  flat = `{"name": "flat", "sides": [600, 450, 50], "grams": 400}`
+  rod = `{"name": "rod", "grams": 300, "sides": [650, 20, 20]}`
+  expect cheapest(catalog.utf8_lossy(), "N1 9GU", flat, [rod])
+    == printing(["As packed: Ground (standard), 5.20", too_large_line])
+  expect cheapest(with_formats(air), "N1 9GU", flat, [rod])
+    == printing(["As packed: no price", too_large_line], exit_code: 1)
+}
+
+test "a plan tells names apart, and keeps each on its line" with scenarios {
+  services = "{flat_post}, {flat_post.replace("900", "7")}".replace("Post", `Po\nst`)
+  offered = "\{\"boxes\": [{crate.replace("400", "401")}], \"services\": [{services}]}"
+  service = "Po\u{fffd}st [service 2]"
+  expect cheapest(offered, "N1 9GU", crate, [mug, mug.replace("300", "1"), mug]) == printing([
+    "As packed: {service} (standard), 0.07",
+    "Plan: 1 parcel, 0.07",
+    "  {service}, crate [500 x 400 x 300 mm; 500 g] (standard), 0.07: "
+      + "mug [300 g], mug [1 g], mug [300 g]",
+  ])
 }

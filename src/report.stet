@@ -1,9 +1,13 @@
-// Puts the library's advice into words for the packing staff.
+// Puts the library's advice and plans into words for the packing staff.
 import printf { replace_control_chars }
 import ./eligibility/advice { Advice, Suggestion }
+import ./eligibility/choices { Planned }
 import ./eligibility/groups { Packed }
 import ./eligibility/layout { Block }
 import ./eligibility/parcels { Item }
+import ./eligibility/plans { Plan }
+import ./eligibility/prices { Quote }
+import ./eligibility/services { Service }
 import ./eligibility/verdicts { Reason, Verdict }
 import ./labels { Labels }
 
@@ -22,9 +26,11 @@ pub fn report(service_label: Str, advice: Advice, labels: Labels, shows_layout: 
 
   details =
     verdict_lines(advice.verdict) + suggestion_lines(advice.suggestion, labels, shows_layout)
-  lines = ["{service_label}: {verdict_word(advice.verdict)}"] + details.map(line => "  {line}")
+  printed(["{service_label}: {verdict_word(advice.verdict)}"] + details.map(line => "  {line}"))
+}
 
-  // Names come from the input, and a line break in one could pass for another service's verdict.
+// Names come from the input, and a line break in one could pass for another service's verdict.
+fn printed(lines: [Text]) -> Text {
   lines.map(line => "{replace_control_chars(line)}\n").join("")
 }
 
@@ -77,23 +83,63 @@ fn split_lines(split: [Packed], labels: Labels, shows_layout: Bool) -> List<Text
   ]
   for packed in split {
     parcel = packed.parcel
-    tier = if packed.is_oversize { "oversize" } else { "standard" }
-    lines.push("  {labels.box(parcel.box)} ({tier}): {names(parcel.items, labels)}")
-    match packed.fit {
-      :as_before => {}
-      :placed(blocks) => if shows_layout {
-        for at, block in blocks {
-          lines.push("    {labels.item(parcel.items[at])}: {position(block)}")
-        }
+    lines.push(
+      "  {labels.box(parcel.box)} ({tier(packed.is_oversize)}): {names(parcel.items, labels)}"
+    )
+    lines += fit_lines(packed, labels, shows_layout)
+  }
+
+  lines
+}
+
+fn fit_lines(packed: Packed, labels: Labels, shows_layout: Bool) -> List<Text> {
+  items = packed.parcel.items
+  var lines = List<Text>()
+  match packed.fit {
+    :as_before => {}
+    :placed(blocks) => if shows_layout {
+      for at, block in blocks {
+        lines.push("    {labels.item(items[at])}: {position(block)}")
       }
-      :untried => {
-        unmeasured = parcel.items.filter(item => item.sides is none)
-        lines.push("    Try the fit first. No sides were given for: {names(unmeasured, labels)}")
-      }
+    }
+    :untried => {
+      unmeasured = items.filter(item => item.sides is none)
+      lines.push("    Try the fit first. No sides were given for: {names(unmeasured, labels)}")
     }
   }
 
   lines
+}
+
+pub fn as_packed_report(cheapest: Quote?, services: [Service], labels: Labels) -> Text {
+  quote = cheapest else return "As packed: no price\n"
+  service = labels.service(services[quote.service_at], quote.service_at)
+  printed(["As packed: {service} ({tier(quote.is_oversize)}), {pounds(quote.price)}"])
+}
+
+pub fn plan_report(plan: Plan, services: [Service], labels: Labels, shows_layout: Bool) -> Text {
+  count = plan.parcels.size
+  var lines: List<Text> = [
+    "Plan: {count} {if count == 1 { "parcel" } else { "parcels" }}, {pounds(plan.total())}",
+  ]
+  for Planned { packed, service_at, price } in plan.parcels {
+    service = labels.service(services[service_at], service_at)
+    box = "{labels.box(packed.parcel.box)} ({tier(packed.is_oversize)})"
+    lines.push("  {service}, {box}, {pounds(price)}: {names(packed.parcel.items, labels)}")
+    lines += fit_lines(packed, labels, shows_layout)
+  }
+
+  if not plan.left_out.is_empty() {
+    lines.push("No priced service is sure to take: {names(plan.left_out, labels)}")
+  }
+
+  printed(lines)
+}
+
+fn pounds(pence: i128) -> Text { "{pence / 100}.{Int(pence % 100).zero_pad(2)}" }
+
+fn tier(is_oversize: Bool) -> Str {
+  if is_oversize { "oversize" } else { "standard" }
 }
 
 fn position(block: Block) -> Text {

@@ -59,3 +59,10 @@ test "every item that's in the way is named" {
   expect refusal(:blocked_by([item("anvil", 1), item("pole", 1)])).lines()[2]
     == "  No box will do, even alone, for: anvil, pole"
 }
+
+test pounds {
+  0             => "0.00"
+  5             => "0.05"
+  1360          => "13.60"
+  1_000_000_000 => "10000000.00"
+}
