@@ -17,8 +17,9 @@ internal data Choices {
   destination: read Destination,
 }
 
-// Returns none if no service has a price for the items in a box that they're found to fit.
-internal fn Choices.cheapest_parcel(self, items: [Item]) -> Planned? {
+// Returns none if no service has a price for the items in a box that they're found to fit, or if
+// it would be more than `most`.
+internal fn Choices.cheapest_parcel(self, items: [Item], most: i128? = none) -> Planned? {
   var trial = Parcel { box: @original_box, items }
   var best: Planned? = none
   for box in @boxes {
@@ -27,6 +28,7 @@ internal fn Choices.cheapest_parcel(self, items: [Item]) -> Planned? {
     quote = cheapest_quote(@services, trial, @destination) else continue
 
     // Laying the items out takes the longest, so it's only done where it would pay.
+    if most is some(limit) and quote.price > limit { continue }
     if best is some(known) and known.rank() <= rank(quote, box) { continue }
     job = Job { service: @services[quote.service_at], boxes: [box], original_box: @original_box }
     packed = one_parcel(job, items) else continue

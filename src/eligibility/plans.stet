@@ -2,6 +2,7 @@
 import ./advice { advise }
 import ./choices { Choices, Planned, cost, total_price }
 import ./divisions { cheapest_division, max_divided }
+import ./fills { quick_division }
 import ./groups { Packed }
 import ./ordering { in_order_of }
 import ./parcels { Carton, Item, Parcel }
@@ -47,7 +48,7 @@ fn search(choices: Choices, alone: [Planned]) -> List<Planned> {
     return parcels
   }
 
-  alone
+  quick_division(choices, alone)
 }
 
 // The search may miss a layout or a split, so it has to compete with each service's suggestion,

@@ -1,3 +1,5 @@
+import ./parcels { Grams }
+import ./rates { RateCard }
 import ./samples { card, carton, cube, flat_rate, ground, holding, item, london, parcel }
 import ./services { SizeLimits }
 import ./sides { Millimeters, Sides }
@@ -61,4 +63,49 @@ test "items with no price are left out, and the rest are still planned" {
 
 test "there's no plan if the items seem too large" {
   expect plan_for([flat_rate(5)], carton(200, 100, 100), [], [bar("a", 201)]) == "none"
+}
+
+// Makes unmeasured items that are named by a letter.
+fn many(letter: Str, count: Int, grams: Grams) -> List<Item> {
+  List.filled(count, item(letter, grams))
+}
+
+fn in_own_box(services: [Service], items: [Item]) -> Text {
+  plan_for(services, carton(200, 100, 100), [], items).replace(" 200x100x100", "").replace(",", "")
+}
+
+test "beyond eight items, goods that the cheap service bans or surcharges go by another" {
+  plain = card([(20_000, 300)])
+  surcharged = RateCard { ..plain, goods_surcharges: Map.of_pairs([("food", 1000)]) }
+  cheap = each(
+    Service { ..flat_rate(300), carries: Map(), keep_apart: [] },
+    Service { ..ground(), rates: [surcharged] },
+  )
+  light = Service { ..ground(), rates: [card([(100, 500)])] }
+  expect in_own_box([light, cheap], many("a", 9, 1000) + [holding("food", 1)])
+    == "1 aaaaaaaaa; 0 food; 800"
+}
+
+test "beyond eight items, parcels are filled to the band that's the best value" {
+  service = Service { ..ground(), rates: [card([(1000, 300), (5000, 1000), (20_000, 9000)])] }
+  expect in_own_box([service], many("a", 11, 1000)) == "0 aaaaa; 0 aaaaa; 0 a; 2300"
+}
+
+test "beyond eight items, a heavy one is left by itself if the light ones then share a low band" {
+  service = Service { ..ground(), rates: [card([(2000, 520), (10_000, 1150)])] }
+  expect in_own_box([service], many("b", 1, 1900) + many("a", 9, 200)) == "0 b; 0 aaaaaaaaa; 1040"
+}
+
+test "beyond eight items, heavy ones are paired with those that fill the band" {
+  service = Service { ..ground(), rates: [card([(2000, 500)])] }
+  expect in_own_box([service], many("a", 5, 800) + many("b", 5, 1200))
+    == "0 ab; 0 ab; 0 ab; 0 ab; 0 ab; 2500"
+}
+
+test "items that are left out don't count toward the eight" {
+  // These only make two parcels one way, which filling them in order of weight misses.
+  weights: List<Grams> = [4500, 9500, 4000, 8500, 6500, 6000]
+  service = Service { ..ground(), rates: [card([(19_500, 900)])] }
+  items = weights.map(grams => item("{grams / 1000}", grams)) + many("x", 3, 20_000)
+  expect in_own_box([service], items) == "0 486; 0 946; 1800 xxx"
 }

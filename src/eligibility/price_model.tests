@@ -52,6 +52,15 @@ fn draw_market(edit rng: random.Rng, least_inside: Int) -> Market {
   Market { worlds }
 }
 
+// This has too many items to try every division.
+fn draw_large_market(edit rng: random.Rng) -> Market {
+  var market = draw_market(edit rng, 8)
+  var items = List<Item>()
+  for at in 0..between(edit rng, 9, 30) { items.push(draw_item(edit rng, "{Char(u8(at) + '0')}")) }
+  for edit world in market.worlds { world.parcel = Parcel { ..world.parcel, items } }
+  market
+}
+
 fn model_price(world: World, box: Carton, items: [Item]) -> Int? {
   verdict = world.verdict(box, items)
   [card] = world.service.rates else return none
@@ -106,7 +115,7 @@ fn Market.best_parcel(self, items: [Item]) -> Score? {
 }
 
 // Each item in turn joins one of the parcels so far, or starts another. Items are named by one
-// digit, and a parcel by its items.
+// character, and a parcel by its items.
 fn divisions(names: [Text]) -> List<List<Text>> {
   last = names.last() else return [[]]
   var all = List<List<Text>>()
@@ -156,7 +165,7 @@ fn expect_places(blocks: [Block], parcel: Parcel) {
   }
 }
 
-fn number(item: Item) -> Int { item.name.to_int() else panic("items are named by number") }
+fn number(item: Item) -> Int { item.name[0] }
 
 // Returns the plan's score.
 fn Market.expect_sound(self, plan: Plan) -> Score {
@@ -218,6 +227,8 @@ fn Market.compare(self) -> Text {
   @expect_no_dearer_than_suggestions(plan)
 
   sent = parcel.items.filter(item => not plan.left_out.has(item))
+  expect score.0 <= sent.filter_map(item => @best_parcel([item])).sum(each => each.0)
+  if @best_parcel(sent) is some(together) and not sent.is_empty() { expect score.0 <= together.0 }
   best = if sent.size <= 8 { @best_plan(sent) } else { none }
   if as_packed is some(untouched) and untouched.0 <= score.0 {
     expect score == untouched and plan.parcels[0].packed.parcel == parcel
@@ -240,7 +251,9 @@ fn compare_markets(edit rng: random.Rng) -> List<Text> {
     for at in 0..world.parcel.items.size { world.parcel.items[at].sides = Sides(3, 3, 3) }
   }
 
-  [of_cubes.compare(), draw_market(edit rng, 6).compare(), draw_market(edit rng, 1).compare()]
+  [of_cubes, draw_market(edit rng, 6), draw_market(edit rng, 1), draw_large_market(edit rng)].map(
+    market => market.compare()
+  )
 }
 
 test "prices and plans agree with the model" (seed: u32) {

@@ -14,7 +14,7 @@ pub data Quote { service_at: Size, is_oversize: Bool, price: Price }
 // Returns none if the service refuses the parcel, has no card for the country, or has no band for
 // its weight.
 pub fn price(service: Service, parcel: Parcel, destination: Destination) -> Price? {
-  card = try service.rates.first_where(each => each.countries.has(destination.country))
+  card = try service.card_for(destination.country)
   grams = charged_grams(card, parcel)
   band = try card.bands.first_where(each => grams <= each.up_to_grams)
   verdict = check(service, parcel, destination)

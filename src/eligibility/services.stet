@@ -42,6 +42,10 @@ pub data SizeLimits is Json {
   max_length_plus_girth: Millimeters? = none,
 }
 
+pub fn Service.card_for(self, country: Country) -> read RateCard? {
+  @rates.first_where(card => card.countries.has(country))
+}
+
 fn are_in(areas: [Area], countries: [Country]) -> Bool {
   areas.all(area => countries.has(area.country))
 }
