@@ -3,7 +3,7 @@
 import ./choices { Choices, Planned, cost, total_price }
 import ./groups { Group, Job }
 import ./parcels { Carton, Grams, Item, Parcel }
-import ./prices { price }
+import ./prices { Price, price }
 import ./services { Service }
 import ./verdicts { bans }
 
@@ -112,15 +112,18 @@ fn Route.fill(self, choices: Choices, waiting: [Planned]) -> Fill? {
       positions.push(at)
       spare_grams -= item.grams
       spare_volume -= volume
-      price_alone += F64(planned.price)
+      price_alone += weighed(planned.price)
     }
   }
 
   pence = try price(@service, Parcel { box: @box, items: (try group).items }, choices.destination)
 
-  // The extra penny gives items that go for free a share too.
-  Fill { positions, share: (F64(pence) + 1.0) / (price_alone + 1.0), is_limited_by_band }
+  Fill { positions, share: weighed(pence) / price_alone, is_limited_by_band }
 }
+
+// A parcel counts for a sliver more than its price, so the fuller fill wins a tie, and no share
+// divides by zero.
+fn weighed(pence: Price) -> F64 { F64(pence) + 0.001 }
 
 fn add_to(edit group: Group?, job: Job, item: Item) -> Bool {
   if edit group is some(started) { return started.add(job, item) }
