@@ -2,6 +2,7 @@
 import ./parcels { Carton, Item, Parcel, contain, total_grams }
 import ./places { Destination }
 import ./rates { RateCard }
+import ./rules
 import ./services { Service }
 import ./verdicts { check, is_standard_size }
 
@@ -14,29 +15,85 @@ pub data Quote { service_at: Size, is_oversize: Bool, price: Price }
 // Returns none if the service refuses the parcel, has no card for the country, or has no band for
 // its weight.
 pub fn price(service: Service, parcel: Parcel, destination: Destination) -> Price? {
+  claim never panics
+  claim terminates
+  claim (result is not none) == rules.has_price(service, parcel.box, parcel.items, destination)
+  claim if result is some(pence) {
+    pence == rules.price(service, parcel.box, parcel.items, destination)
+  }
+
   card = try service.card_for(destination.country)
   grams = charged_grams(card, parcel)
   band = try card.bands.first_where(each => grams <= each.up_to_grams)
   verdict = check(service, parcel, destination)
   if verdict is :refused(_) { return none }
 
-  var total = i128(band.price)
+  var total = goods_surcharges(card, parcel.items) + band.price
   if verdict is :oversize(_) { total += card.oversize_surcharge }
+  total
+}
+
+fn goods_surcharges(card: RateCard, items: [Item]) -> i128 {
+  claim never panics
+  claim result == rules.goods_surcharges(card, items)
+  claim 0 <= result <= card.goods_surcharges.size * 1_000_000_000
+
+  var total: i128 = 0
   for goods, surcharge in card.goods_surcharges {
-    if contain(parcel.items, goods) { total += surcharge }
+    if contain(items, goods) { total += surcharge }
   }
 
   total
 }
 
 fn charged_grams(card: RateCard, parcel: Parcel) -> Int {
+  claim never panics
+  claim every band in card.bands {
+    (result <= band.up_to_grams)
+      == rules.is_within_band(card, band, parcel.box, parcel.items.sum(item => item.grams))
+  }
+
   grams = parcel.box.grams + total_grams(parcel.items)
   divisor = card.volumetric_divisor else return grams
   max(grams, parcel.box.sides.volume().ceil_div(divisor))
 }
 
+pub spec fn Quote.is_true_of(
+  self,
+  services: [Service],
+  parcel: Parcel,
+  destination: Destination,
+) -> Bool {
+  services.get(@service_at) is some(service)
+    and rules.has_price(service, parcel.box, parcel.items, destination)
+    and @price == rules.price(service, parcel.box, parcel.items, destination)
+    and @is_oversize == not rules.meets(service.standard, parcel.box.sides)
+}
+
+spec fn Quote.is_no_worse_than(
+  self,
+  service: Service,
+  at: Int,
+  parcel: Parcel,
+  destination: Destination,
+) -> Bool {
+  other = rules.price(service, parcel.box, parcel.items, destination)
+  if @price != other { return @price < other }
+  if @is_oversize == rules.meets(service.standard, parcel.box.sides) { return not @is_oversize }
+  @service_at <= at
+}
+
 // At equal prices, a service that calls the parcel standard is preferred, and then an earlier one.
 pub fn cheapest_quote(services: [Service], parcel: Parcel, destination: Destination) -> Quote? {
+  claim never panics
+  claim terminates
+  claim if result is some(quote) { quote.is_true_of(services, parcel, destination) }
+  claim every at, service in services {
+    if rules.has_price(service, parcel.box, parcel.items, destination) {
+      result is some(quote) and quote.is_no_worse_than(service, at, parcel, destination)
+    }
+  }
+
   var best: Quote? = none
   for service_at, service in services {
     pence = price(service, parcel, destination) else continue

@@ -1,8 +1,9 @@
-// What it means for a parcel to meet a service's limits. Only claims use these definitions, and
-// they're written apart from the code that they judge.
+// What it means for a parcel to meet a service's limits, and what it costs. Only claims use these
+// definitions, and they're written apart from the code that they judge.
 import ./formats { PostcodeFormats }
 import ./parcels { Carton, Item, Parcel }
 import ./places { Area, Destination, Postcode }
+import ./rates { Band, RateCard }
 import ./services { Service, SizeLimits }
 import ./sides { Sides }
 
@@ -164,6 +165,51 @@ pub spec fn known_volume(item: Item) -> Int {
 // Whatever an unmeasured item's sides turn out to be, each is at least a millimeter.
 pub spec fn least_volume(item: Item) -> Int {
   if item.sides is some(sides) { volume(sides) } else { 1 }
+}
+
+pub spec fn has_price(
+  service: Service,
+  box: Carton,
+  items: [Item],
+  destination: Destination,
+) -> Bool {
+  not is_banned(service, items, destination)
+    and may_share_a_parcel(service, items)
+    and is_acceptable_box(service, box, items.sum(item => item.grams))
+    and card_for(service, destination) is some(card)
+    and any band in card.bands {
+      is_within_band(card, band, box, items.sum(item => item.grams))
+    }
+}
+
+// This only means something if the parcel has a price.
+pub spec fn price(service: Service, box: Carton, items: [Item], destination: Destination) -> Int {
+  card = card_for(service, destination) else return 0
+  band_price(card, box, items.sum(item => item.grams))
+    + (if meets(service.standard, box.sides) { 0 } else { card.oversize_surcharge })
+    + goods_surcharges(card, items)
+}
+
+pub spec fn card_for(service: Service, destination: Destination) -> RateCard? {
+  service.rates.first_where(card => card.countries.has(destination.country))
+}
+
+pub spec fn band_price(card: RateCard, box: Carton, load_grams: Int) -> Int {
+  card.bands.first_where(band => is_within_band(card, band, box, load_grams))?.price else 0
+}
+
+// Neither the parcel's weight nor its volumetric weight is over the band's.
+pub spec fn is_within_band(card: RateCard, band: Band, box: Carton, load_grams: Int) -> Bool {
+  box.grams + load_grams <= band.up_to_grams
+    and if card.volumetric_divisor is some(divisor) {
+      volume(box.sides) <= band.up_to_grams * divisor
+    }
+}
+
+pub spec fn goods_surcharges(card: RateCard, items: [Item]) -> Int {
+  card.goods_surcharges.entry_list().sum(entry => {
+    if items.any(item => item.contents.has(entry.key)) { entry.value } else { 0 }
+  })
 }
 
 // A standard box is better than an oversize one, and otherwise the smaller is.
