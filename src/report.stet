@@ -112,12 +112,21 @@ fn fit_lines(packed: Packed, labels: Labels, shows_layout: Bool) -> List<Text> {
 }
 
 pub fn as_packed_report(cheapest: Quote?, services: [Service], labels: Labels) -> Text {
+  proved require if cheapest is some(quote) { quote.service_at < services.size }
+  claim never panics
+
   quote = cheapest else return "As packed: no price\n"
   service = labels.service(services[quote.service_at], quote.service_at)
   printed(["As packed: {service} ({tier(quote.is_oversize)}), {pounds(quote.price)}"])
 }
 
 pub fn plan_report(plan: Plan, services: [Service], labels: Labels, shows_layout: Bool) -> Text {
+  proved require every planned in plan.parcels {
+    planned.service_at < services.size and planned.packed.has_a_place_for_each_item()
+  }
+
+  claim never panics
+
   count = plan.parcels.size
   var lines: List<Text> = [
     "Plan: {count} {if count == 1 { "parcel" } else { "parcels" }}, {pounds(plan.total())}",

@@ -1,13 +1,13 @@
-import ./samples { card, carton, cube, flat_rate, ground, holding, item, london }
+import ./samples { card, carton, cube, flat_rate, ground, holding, item, london, parcel }
 import ./services { SizeLimits }
 
 // Returns the service's position, the box and the price, for items that came in a 900 mm tube.
 fn choice(services: [Service], stock: [Carton], items: [Item]) -> Text {
-  original_box = carton(900, 100, 100)
+  original = parcel(carton(900, 100, 100), items)
   destination = london()
-  boxes = [original_box] + stock
+  boxes = [original.box] + stock
   planned =
-    Choices { services, boxes, original_box, destination }.cheapest_parcel(items) else return "none"
+    Choices { services, boxes, original, destination }.cheapest_parcel(items) else return "none"
   "{planned.service_at} {planned.packed.parcel.box.name} {planned.price}"
 }
 

@@ -1,10 +1,12 @@
 // A quick search for a cheap plan, for when there are too many items to try every division. It
 // starts with a parcel for each item, and keeps taking the fill that saves the most for its price.
-import ./choices { Choices, Planned, cost, total_price }
+import ./choices { Choices, Planned, copies, cost, have_same_items, items_of, total_price }
 import ./groups { Group, Job }
-import ./parcels { Carton, Grams, Item, Parcel }
+import ./parcels { Carton, Grams, Item, Parcel, max_items }
+import ./places { Destination }
 import ./prices { Price, price }
 import ./services { Service }
+import ./splits { part_is_no_larger }
 import ./verdicts { bans }
 
 // One box, filled up to one of a service's bands. `share` is that of its latest fill.
@@ -15,6 +17,10 @@ data Fill { positions: List<Size>, share: F64, is_limited_by_band: Bool }
 
 // `alone` has a parcel for each item.
 internal fn quick_division(choices: Choices, alone: [Planned]) -> List<Planned> {
+  proved require choices.can_regroup(alone)
+  claim never panics
+  claim choices.allow_all(result) and have_same_items(result, alone)
+
   lightest = alone.sorted_by(planned => only_item(planned).grams)
   heaviest = alone.sorted_by(planned => -only_item(planned).grams)
   var best = join_pairs(choices, fill_with_goods_apart(choices, alone))
@@ -30,8 +36,18 @@ fn only_item(planned: Planned) -> read Item { planned.packed.parcel.items[0] }
 
 // Restricted goods that are spread among the parcels could bring a surcharge on each.
 fn fill_with_goods_apart(choices: Choices, alone: [Planned]) -> List<Planned> {
+  proved require choices.can_regroup(alone)
+  claim never panics
+  claim choices.allow_all(result) and have_same_items(result, alone)
+
   var restricted = List<Planned>(), ordinary = List<Planned>()
-  for planned in alone.sorted_by(each => -(only_item(each).sides?.volume() else 0)) {
+  bulkiest = alone.sorted_by(each => -(only_item(each).sides?.volume() else 0))
+  for at, planned in bulkiest {
+    invariant choices.allow_all(restricted) and choices.allow_all(ordinary)
+    invariant every item: Item {
+      copies(restricted, item) + copies(ordinary, item) == copies(bulkiest[..at], item)
+    }
+
     if only_item(planned).contents.is_empty() {
       ordinary.push(planned)
     } else {
@@ -43,11 +59,31 @@ fn fill_with_goods_apart(choices: Choices, alone: [Planned]) -> List<Planned> {
 }
 
 fn take_best_fills(choices: Choices, alone: [Planned]) -> List<Planned> {
+  proved require choices.can_regroup(alone)
+  claim never panics
+  claim choices.allow_all(result) and have_same_items(result, alone)
+
+  proof are_few_enough(choices, alone)
   var routes = all_routes(choices, alone)
   var parcels = List<Planned>(), waiting = copy alone
   while best_fill(choices, edit routes, waiting) is some(fill) {
+    invariant choices.allow_all(parcels) and choices.allow_all(waiting)
+    invariant every item: Item {
+      copies(parcels, item) + copies(waiting, item) == copies(alone, item)
+    }
+
+    invariant waiting.size <= alone.size
+    decreases waiting.size
+
     var chosen = List<Planned>(), rest = List<Planned>()
     for at, planned in waiting {
+      invariant choices.allow_all(chosen)
+        and choices.allow_all(rest)
+        and chosen.size + rest.size == at
+      invariant every item: Item {
+        copies(chosen, item) + copies(rest, item) == copies(waiting[..at], item)
+      }
+
       if fill.positions.has(at) { chosen.push(planned) } else { rest.push(planned) }
     }
 
@@ -59,6 +95,9 @@ fn take_best_fills(choices: Choices, alone: [Planned]) -> List<Planned> {
 }
 
 fn all_routes(choices: Choices, alone: [Planned]) -> List<Route> {
+  proved require alone.size <= max_items
+  claim never panics
+
   var routes = List<Route>()
   for service in choices.services {
     card = service.card_for(choices.destination.country) else continue
@@ -66,7 +105,7 @@ fn all_routes(choices: Choices, alone: [Planned]) -> List<Route> {
       for band in card.bands {
         // Laying items out is slow, so the first share is a guess, as if they'd come in this box.
         route = Route { service, box, up_to_grams: band.up_to_grams }
-        guess = route.fill(Choices { ..choices, original_box: box }, alone) else continue
+        guess = route.fill(alone, box, choices.destination) else continue
         routes.push(Route { ..route, share: guess.share })
         if not guess.is_limited_by_band { break }
       }
@@ -79,11 +118,14 @@ fn all_routes(choices: Choices, alone: [Planned]) -> List<Route> {
 // A route seldom does better once there are fewer items to choose from, so it's only filled again
 // if its latest fill would beat the best so far.
 fn best_fill(choices: Choices, edit routes: [Route], waiting: [Planned]) -> Fill? {
+  proved require waiting.size <= max_items
+  claim never panics
+
   routes.sort_by(route => route.share)
   var best: Fill? = none
   for edit route in routes {
     if best is some(known) and known.share <= route.share { break }
-    fill = route.fill(choices, waiting)
+    fill = route.fill(waiting, choices.original.box, choices.destination)
     route.share = fill?.share else F64.infinity()
     if best is not some(known) or route.share < known.share { best = fill }
   }
@@ -92,13 +134,18 @@ fn best_fill(choices: Choices, edit routes: [Route], waiting: [Planned]) -> Fill
 }
 
 // Puts in each item that can still go in. Returns none if that makes no parcel with a price.
-fn Route.fill(self, choices: Choices, waiting: [Planned]) -> Fill? {
-  job = Job { service: @service, boxes: [@box], original_box: choices.original_box }
+fn Route.fill(self, waiting: [Planned], original_box: Carton, destination: Destination) -> Fill? {
+  proved require waiting.size <= max_items
+  claim never panics
+
+  job = Job { service: @service, boxes: [@box], original_box }
   inside = @box.inside()
   var group: Group? = none
   var spare_grams = @up_to_grams - @box.grams, spare_volume = inside.volume()
   var positions = List<Size>(), price_alone = 0.0, is_limited_by_band = false
   for at, planned in waiting {
+    invariant if group is some(started) { started.is_sound(job) and started.items.size <= at }
+
     item = only_item(planned)
     volume = item.sides?.volume() else 0
     if volume > spare_volume or (item.sides is some(sides) and not sides.fits_within(inside)) {
@@ -107,8 +154,7 @@ fn Route.fill(self, choices: Choices, waiting: [Planned]) -> Fill? {
 
     if item.grams > spare_grams {
       is_limited_by_band = true
-    } else if bans(@service, [item], choices.destination).is_empty()
-        and add_to(edit group, job, item) {
+    } else if bans(@service, [item], destination).is_empty() and add_to(edit group, job, item) {
       positions.push(at)
       spare_grams -= item.grams
       spare_volume -= volume
@@ -116,7 +162,7 @@ fn Route.fill(self, choices: Choices, waiting: [Planned]) -> Fill? {
     }
   }
 
-  pence = try price(@service, Parcel { box: @box, items: (try group).items }, choices.destination)
+  pence = try price(@service, Parcel { box: @box, items: (try group).items }, destination)
 
   Fill { positions, share: weighed(pence) / price_alone, is_limited_by_band }
 }
@@ -126,6 +172,15 @@ fn Route.fill(self, choices: Choices, waiting: [Planned]) -> Fill? {
 fn weighed(pence: Price) -> F64 { F64(pence) + 0.001 }
 
 fn add_to(edit group: Group?, job: Job, item: Item) -> Bool {
+  proved require if group is some(started) {
+    started.is_sound(job) and started.items.size < max_items
+  }
+
+  claim never panics
+  claim if group is some(started) {
+    started.is_sound(job) and started.items.size <= ((old group)?.items.size else 0) + 1
+  }
+
   if edit group is some(started) { return started.add(job, item) }
   group = Group.start(job, item)
   group is not none
@@ -133,8 +188,14 @@ fn add_to(edit group: Group?, job: Job, item: Item) -> Bool {
 
 // Two parcels become one wherever that costs no more, as it often does for the last small fills.
 fn join_pairs(choices: Choices, parcels: [Planned]) -> List<Planned> {
+  proved require choices.can_regroup(parcels)
+  claim never panics
+  claim choices.allow_all(result) and have_same_items(result, parcels)
+
   var joined = List<Planned>()
-  for next in parcels {
+  for at, next in parcels {
+    invariant choices.allow_all(joined) and have_same_items(joined, parcels[..at])
+
     if not join_to_first(choices, edit joined, next) { joined.push(next) }
   }
 
@@ -142,6 +203,15 @@ fn join_pairs(choices: Choices, parcels: [Planned]) -> List<Planned> {
 }
 
 fn join_to_first(choices: Choices, edit parcels: [Planned], next: Planned) -> Bool {
+  proved require choices.can_regroup(parcels + [next])
+  claim never panics
+  claim choices.allow_all(parcels)
+  claim if result {
+    have_same_items(parcels, old parcels + [next])
+  } else {
+    identical(parcels, old parcels)
+  }
+
   for edit planned in parcels {
     planned = join(choices, [copy planned, copy next]) else continue
     return true
@@ -152,9 +222,27 @@ fn join_to_first(choices: Choices, edit parcels: [Planned], next: Planned) -> Bo
 
 // Returns none if one parcel for them all would cost more.
 fn join(choices: Choices, parcels: [Planned]) -> Planned? {
+  proved require choices.can_regroup(parcels)
+  claim never panics
+  claim if result is some(planned) {
+    choices.allow(planned) and have_same_items([planned], parcels) and not parcels.is_empty()
+  }
+
   if parcels.is_empty() { return none }
-  choices.cheapest_parcel(
-    parcels.flat_map(planned => planned.packed.parcel.items),
-    most: total_price(parcels),
-  )
+  choices.cheapest_parcel(items_of(parcels), most: total_price(parcels))
+}
+
+spec fn first_items(parcels: [Planned]) -> [Item] {
+  claim result.size == parcels.size
+  claim every item: Item { result.count_of(item) <= copies(parcels, item) }
+
+  last = parcels.last() else return []
+  first_items(parcels[..parcels.size - 1]) + [last.packed.parcel.items[0]]
+}
+
+proof fn are_few_enough(choices: Choices, parcels: [Planned]) {
+  require choices.can_regroup(parcels)
+  claim parcels.size <= max_items
+
+  part_is_no_larger(first_items(parcels), choices.original.items)
 }

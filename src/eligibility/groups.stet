@@ -56,6 +56,10 @@ pub spec fn Packed.fits_as_stated(self, original_box: Carton) -> Bool {
   }
 }
 
+pub spec fn Packed.has_a_place_for_each_item(self) -> Bool {
+  if @fit is :placed(blocks) { blocks.size == @parcel.items.size }
+}
+
 // No box with all the room of the original would have been a better choice.
 pub spec fn Packed.beats_sure_boxes(
   self,
@@ -280,7 +284,7 @@ proof fn Candidate.is_large_enough(self, job: Job, items: [Item]) {
   }
 }
 
-proof fn no_larger_has_no_more_volume(a: Sides, b: Sides) {
+internal proof fn no_larger_has_no_more_volume(a: Sides, b: Sides) {
   require rules.is_no_larger(a, b)
   claim rules.volume(a) <= rules.volume(b)
 }

@@ -182,6 +182,20 @@ pub spec fn has_price(
     }
 }
 
+// Some service has a price for this item by itself, in a box that it's sure to fit.
+pub spec fn has_price_alone(
+  services: [Service],
+  item: Item,
+  boxes: [Carton],
+  original_box: Carton,
+  destination: Destination,
+) -> Bool {
+  any box in boxes {
+    may_fit(item, box, original_box, false)
+      and any service in services { has_price(service, box, [item], destination) }
+  }
+}
+
 // This only means something if the parcel has a price.
 pub spec fn price(service: Service, box: Carton, items: [Item], destination: Destination) -> Int {
   card = card_for(service, destination) else return 0

@@ -138,6 +138,14 @@ fn add_to_first(edit groups: [Group], job: Job, item: Item) -> Bool {
 
 // Returns none if no order gets all the items into one parcel.
 internal fn one_parcel(job: Job, items: [Item]) -> Packed? {
+  proved require not items.is_empty(), job.could_have_held(items)
+  claim never panics
+  claim if result is some(packed) {
+    packed.is_sound(job) and is_permutation(packed.parcel.items, items)
+  }
+
+  claim if items.size == 1 and job.can_send_alone(items[0]) { result is not none }
+
   for order in Order.all {
     sorted = items.sorted_by(item => -order.difficulty(job.service, item))
     if pack_together(job, sorted) is some(packed) { return packed }
@@ -147,8 +155,18 @@ internal fn one_parcel(job: Job, items: [Item]) -> Packed? {
 }
 
 fn pack_together(job: Job, items: [Item]) -> Packed? {
+  proved require not items.is_empty(), job.could_have_held(items)
+  claim never panics
+  claim if result is some(packed) {
+    packed.is_sound(job) and identical(packed.parcel.items, items)
+  }
+
+  claim if items.size == 1 and job.can_send_alone(items[0]) { result is not none }
+
   var group = try Group.start(job, items[0])
   for at in 1..items.size {
+    invariant group.is_sound(job) and identical(group.items, items[..at])
+
     if not group.add(job, items[at]) { return none }
   }
 
@@ -192,7 +210,7 @@ proof fn group_is_part(groups: [Group], group: Group, job: Job, items: [Item]) {
   part_is_no_larger(group.items, items)
 }
 
-proof fn part_is_no_larger(part: [Item], whole: [Item]) {
+internal proof fn part_is_no_larger(part: [Item], whole: [Item]) {
   require every item: Item { part.count_of(item) <= whole.count_of(item) }
   claim part.size <= whole.size
   claim part.sum(item => rules.known_volume(item)) <= whole.sum(item => rules.known_volume(item))

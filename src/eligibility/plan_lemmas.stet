@@ -1,0 +1,72 @@
+// Shows that a parcel's price doesn't depend on the order of its items, and that an item with a
+// price in company has one by itself.
+part of plans
+
+spec fn has_price_alone(choices: Choices, item: Item) -> Bool {
+  rules.has_price_alone(
+    choices.services, item, choices.boxes, choices.original.box, choices.destination,
+  )
+}
+
+proof fn reordering_is_allowed(choices: Choices, planned: Planned, parcels: [Planned]) {
+  require choices.allow_all(parcels), any before in parcels { is_reordering(planned, before) }
+  claim choices.allow(planned)
+
+  if parcels.first_where(before => is_reordering(planned, before)) is some(before)
+      and choices.services.get(planned.service_at) is some(service) {
+    price_ignores_order(
+      service, planned.packed.parcel.box, planned.packed.parcel.items, before.packed.parcel.items,
+      choices.destination,
+    )
+  }
+}
+
+proof fn fewer_items_have_a_price(
+  service: Service,
+  box: Carton,
+  items: [Item],
+  item: Item,
+  destination: Destination,
+) {
+  require rules.has_price(service, box, items, destination), items.count_of(item) > 0
+  claim rules.has_price(service, box, [item], destination)
+
+  prove item.grams <= items.sum(each => each.grams)
+  prove rules.may_share_a_parcel(service, [item])
+}
+
+proof fn each_has_a_price_alone(choices: Choices, service: Service, parcel: Parcel) {
+  require any each in choices.services { identical(each, service) }
+  require choices.boxes.has(parcel.box),
+    every item in parcel.items { rules.may_fit(item, parcel.box, choices.original.box, false) }
+  claim if rules.has_price(service, parcel.box, parcel.items, choices.destination) {
+    every item in parcel.items { has_price_alone(choices, item) }
+  }
+
+  if rules.has_price(service, parcel.box, parcel.items, choices.destination) {
+    prove every item in parcel.items {
+      rules.has_price(service, parcel.box, [item], choices.destination)
+    } by {
+      fewer_items_have_a_price(service, parcel.box, parcel.items, item, choices.destination)
+    }
+  }
+}
+
+proof fn priced_split_leaves_nothing_out(choices: Choices, service: Service, split: [Packed]) {
+  require any each in choices.services { identical(each, service) }
+  require has_same_items(split, choices.original.items),
+    every packed in split { is_sure_to_fit(choices, packed) }
+  claim if is_fully_priced(split, service, choices.destination) {
+    every item in choices.original.items { has_price_alone(choices, item) }
+  }
+
+  if is_fully_priced(split, service, choices.destination) {
+    prove every item in choices.original.items { has_price_alone(choices, item) } by {
+      prove split.sum(packed => packed.parcel.items.count_of(item)) > 0
+      prove any packed in split { packed.parcel.items.count_of(item) > 0 }
+      if split.first_where(packed => packed.parcel.items.count_of(item) > 0) is some(holder) {
+        each_has_a_price_alone(choices, service, holder.parcel)
+      }
+    }
+  }
+}
