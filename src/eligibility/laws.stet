@@ -2,6 +2,7 @@
 import ./advice { advise }
 import ./parcels { Carton, Goods, Item, Parcel }
 import ./places { Area, Destination, Postcode }
+import ./plans { cheapest_plan }
 import ./rules
 import ./services { Service }
 import ./verdicts { check }
@@ -91,6 +92,34 @@ pub proof fn sides_of_items_never_change_a_verdict(
 
   // The reasons are the same too. That's only tested, since check's claims don't describe them.
   tested claim check(service, a, destination) == check(service, b, destination)
+}
+
+pub proof fn rates_never_change_a_verdict(
+  a: Service,
+  b: Service,
+  destination: Destination,
+  parcel: Parcel,
+) {
+  require identical(b, Service { ..a, rates: b.rates })
+  claim match check(a, parcel, destination) {
+    :standard => check(b, parcel, destination) is :standard
+    :oversize(_) => check(b, parcel, destination) is :oversize(_)
+    :refused(_) => check(b, parcel, destination) is :refused(_)
+  }
+}
+
+// However cheap a service is, it's never handed a parcel that it would turn away.
+pub proof fn no_planned_parcel_is_refused(
+  services: [Service],
+  destination: Destination,
+  parcel: Parcel,
+  stock: [Carton],
+) {
+  claim if cheapest_plan(services, parcel, destination, stock) is some(plan) {
+    every planned in plan.parcels {
+      check(services[planned.service_at], planned.packed.parcel, destination) is not :refused(_)
+    }
+  }
 }
 
 // An item is only given up on if no packer could send it, in any company and any box on hand.
