@@ -149,12 +149,7 @@ internal fn items_of(parcels: [Planned]) -> List<Item> {
   claim every item: Item { result.count_of(item) == copies(parcels, item) }
 
   var items = List<Item>()
-  for at, planned in parcels {
-    invariant items.size >= at
-    invariant every item: Item { items.count_of(item) == copies(parcels[..at], item) }
-
-    items.extend(planned.packed.parcel.items)
-  }
+  for planned in parcels { items.extend(planned.packed.parcel.items) }
 
   items
 }

@@ -21,7 +21,6 @@ internal fn cheapest_division(choices: Choices, items: [Item]) -> List<Planned>?
   claim never panics
   claim if result is some(parcels) { choices.is_division(parcels, items) }
 
-  proof no_bits_is_no_items(items)
   proof all_bits_is_all_items(items, (1 << items.size) - 1)
 
   // Both lists have an entry for each set so far. A set's subsets all come before it.
@@ -65,15 +64,11 @@ fn members(items: [Item], set: Int) -> List<Item> {
 
   var found = List<Item>()
   for at, item in items {
-    invariant identical(found, items_in(items[..at], set))
-
     if ((set >> at) & 1) == 1 { found.push(item) }
   }
 
   found
 }
-
-proof fn no_bits_is_no_items(items: [Item]) { claim items_in(items, 0).is_empty() }
 
 proof fn all_bits_is_all_items(items: [Item], set: Int) {
   require items.size <= max_divided, every at in 0..items.size { has_bit(set, at) }

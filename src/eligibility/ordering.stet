@@ -54,9 +54,6 @@ fn sort_items(edit packed: Packed, listed: [Item], edit is_taken: [Bool]) -> Siz
 
   var sorted: Size = 0, first: Size = 0
   for position, item in listed {
-    invariant sorted <= packed.parcel.items.size and packed.has_a_place_for_each_item()
-    invariant is_shuffled(packed, old packed)
-
     if is_taken[position] { continue }
     offset = packed.parcel.items[sorted..].find(item) else continue
     swap_items(edit packed, sorted, sorted + offset)

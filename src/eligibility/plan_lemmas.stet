@@ -31,7 +31,6 @@ proof fn fewer_items_have_a_price(
   require rules.has_price(service, box, items, destination), items.count_of(item) > 0
   claim rules.has_price(service, box, [item], destination)
 
-  prove item.grams <= items.sum(each => each.grams)
   prove rules.may_share_a_parcel(service, [item])
 }
 

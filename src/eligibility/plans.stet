@@ -237,7 +237,6 @@ fn priced(choices: Choices, split: [Packed]) -> List<Planned>? {
 
   var parcels = List<Planned>()
   for at, packed in split {
-    invariant choices.allow_all(parcels)
     invariant every item: Item {
       copies(parcels, item) == split[..at].sum(each => each.parcel.items.count_of(item))
     }
