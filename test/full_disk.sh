@@ -9,5 +9,7 @@ echo '{"services": [{"name": "Post", "countries": ["GB"], "standard": {}}]}' > c
 echo '{"destination": {"country": "GB"}, "parcel": {
   "box": {"name": "box", "sides": [1, 1, 1]}, "items": [{"name": "pin", "grams": 1}]}}' > shipment.json
 
-"$PROGRAM" catalog.json shipment.json > /dev/full 2> errors
-[ $? -eq 3 ] && grep -q "the output is incomplete" errors
+for option in "" --cheapest; do
+  "$PROGRAM" catalog.json shipment.json $option > /dev/full 2> errors
+  [ $? -eq 3 ] && grep -q "the output is incomplete" errors || exit 1
+done
