@@ -1,7 +1,8 @@
 # Notes
 
 ## Open questions
-None.
+- Which plan has "earlier services", where two of several parcels tie on all else? It's taken to be
+  the one with more parcels by the catalog's first service, or failing that by its second, and so on.
 
 ## Rules that must always hold
 1. Listing a box's sides in another order never changes a verdict.
@@ -75,7 +76,6 @@ None.
   sure to fit. Such items don't count toward the eight that get the cheapest plan there is.
 - At equal prices, a plan prefers the parcel as packed, then fewer parcels, fewer oversize ones, less
   total outer volume, and earlier services. So does the price as packed.
-- Of two plans, the one with earlier services has more parcels by the catalog's first service, or
-  failing that by its second, and so on. Of two boxes that are as good, the parcel's own is used, or
-  else the first in stock.
+- Of two boxes that are as good for a planned parcel, the original is used, or else the first in
+  stock.
 - Planned parcels follow the shipment's order of their first items, and items keep that order.

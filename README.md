@@ -2,7 +2,8 @@
 
 Finds which shipping services accept a parcel, by its shape, weight, contents and destination. Each
 service answers standard, oversize or refused, with its reasons, and with another box or a split
-where one is found. It's a library (src/eligibility/) and a small command.
+where one is found. Given their rates, it also finds the cheapest plan across services. It's a
+library (src/eligibility/) and a small command.
 
 ## The command
 
@@ -40,6 +41,35 @@ Where different items, boxes or services share a name, each is printed with what
 in `battery [650 g; lithium_wh 90]` or `Ground [service 2]`. An item's name is put in quotes if it's
 blank or has a comma.
 
+## The cheapest plan
+
+    tmp/main examples/catalog.json examples/shipment.json --cheapest
+
+prints this in place of the verdicts:
+
+    As packed: Ground (oversize), 27.50
+    Plan: 2 parcels, 13.60
+      Air, medium (standard), 8.40: drill, battery, gloves
+      Ground, small (standard), 5.20: paint
+
+The first line is the cheapest service for the parcel untouched, or `As packed: no price`. Each
+planned parcel has its own service, and the original box or one from stock. Any parcel may be
+reboxed or split, but no fit is left to be tried, so an item without `sides` only goes in a box with
+all the room of the original. `--layout` works here too.
+
+If no service has a price for an item alone, in a box that it's sure to fit, the rest are still
+planned. The exit code is then 1 and not 0, and the last line is
+
+    No priced service is sure to take: paint, duvet
+
+If the items seem too large, there's only the first line and the line that says so. The exit code is
+0 if there's a price, and 1 if not.
+
+With up to eight items, the plan is the cheapest there is, except that the search may miss a way to
+lay several items in a tighter box. Beyond eight it's a quick search, which still mixes services but
+may miss a cheaper plan. A hundred items take about a second at most, unless the catalog is very
+large (see Speed). NOTES.md says how ties are settled.
+
 ## The input
 
 A catalog has `services`, the `boxes`? in stock and `postcode_formats`?. A shipment has a
@@ -52,18 +82,26 @@ that's left out doesn't apply. An unknown field is an error.
 | box | `name`, outer `sides`, `wall`? thickness, its own `grams`?, `max_load_grams`? |
 | item | `name`, `grams`, `sides`?, and restricted `contents`?, as in `{"lithium_wh": 72}` |
 | destination | two-letter `country`, `postcode`? |
-| service | `name`, `countries` served, `banned_areas`?, `max_grams`?, `min_sides`?, `standard` and `oversize`? size limits, `carries`? (an allowance for each class of goods), `keep_apart`? (pairs of goods) |
+| service | `name`, `countries` served, `banned_areas`?, `max_grams`?, `min_sides`?, `standard` and `oversize`? size limits, `carries`? (an allowance for each class of goods), `keep_apart`? (pairs of goods), `rates`? (a list of cards) |
 | size limits | `max_sides`?, `max_length`?, `max_girth`?, `max_length_plus_girth`? |
 | allowance | `max_per_parcel`?, `banned_areas`? |
 | area | `country`, `postcode_prefix`?, `postcode_length`? |
+| card | `countries` covered, `bands`, `volumetric_divisor`?, `oversize_surcharge`?, `goods_surcharges`?, as in `{"lithium_wh": 400}` |
+| band | `up_to_grams`, `price` |
 
 Each banned area has to be in one of its service's `countries`.
+
+Prices are whole pence, from 0 to 1,000,000,000. A parcel pays for the first band that its charged
+weight doesn't exceed, and once for each surcharge that applies. The charged weight is the parcel's,
+with its box, or if greater, its outer cubic millimeters divided by `volumetric_divisor` (1 to
+1,000,000,000) and rounded up. A service has no price for a parcel that it refuses, that no card
+covers, or that's beyond the last band.
 
 `postcode_formats` has a list for each country, as in `{"GB": ["A9 9AA", "AA9 9AA"]}`. `A` stands
 for a letter, `9` for a digit and `?` for either, and spaces and hyphens don't count. Where a country
 has formats, a postcode that fits none of them is bad input. So is a banned area, if no postcode of
-those formats has its prefix and length. In a country without formats, a mistyped postcode can get
-past a ban.
+those formats has its prefix and length. So are formats for a country that no service serves, such
+as "UK". In a country without formats, a mistyped postcode can get past a ban.
 
 Formats only check the shape. A wrong postcode or length of a valid shape isn't caught, and a ban
 with length 5 doesn't cover a ZIP+4.
@@ -97,26 +135,37 @@ fn main() {
 }
 ```
 
-Neither call looks at postcode formats. To make the command's checks, first call
-`formats.check_bans(postcode_formats, service)` for each service, and
-`formats.check_postcode(postcode_formats, destination)`. They fail with the area or the postcode
-that's at fault. A `PostcodeFormats` can be read from the same JSON as in a catalog.
+These give the command's prices, in pence. A quote and a planned parcel name their service by its
+position, `service_at`.
+
+| Call | Returns |
+|-|-|
+| `prices.price(service, parcel, destination)` | one service's price for the parcel as packed, or none |
+| `prices.cheapest_quote(services, parcel, destination)` | the cheapest of those, or none |
+| `plans.cheapest_plan(services, parcel, destination, stock)` | the plan's `parcels`, the items `left_out` and the `total()`, or none if the items seem too large |
+
+None of these calls looks at postcode formats. To make the command's checks, first call
+`formats.check_bans(postcode_formats, service)` for each service,
+`formats.check_countries(postcode_formats, services)` and
+`formats.check_postcode(postcode_formats, destination)`. They fail with the area, the country or the
+postcode that's at fault. A `PostcodeFormats` can be read from the same JSON as in a catalog.
 
 `parcel.items_seem_too_large()` says whether the sides are in doubt. If they are, the suggestion is
 `:items_seem_too_large`, unless the parcel is standard or banned.
 
 ## What's proved
 
-`check` and `advise` always return, for any input that the types accept, unless memory runs out.
-The command never panics either. The run-time checks in the search, and the one on each suggested
-`Parcel`, are proved to pass.
+`check`, `advise`, `price`, `cheapest_quote` and `cheapest_plan` always return, for any input that
+the types accept, unless memory runs out. The command never panics either. The run-time checks in
+the searches, and the one on each suggested or planned `Parcel`, are proved to pass.
 
 Postcode formats, as they've been read from the catalog:
 
 - `check_postcode` fails exactly when the country has formats, and there's a postcode that fits
   none. `check_bans` fails exactly when a banned area's country has formats, and no postcode of
-  those formats has its prefix and length.
-- The command prints no verdict in either case.
+  those formats has its prefix and length. `check_countries` fails exactly when no service serves a
+  country that has formats.
+- The command prints no verdict or price in any of those cases.
 
 Verdicts:
 
@@ -157,8 +206,24 @@ Where the items don't seem too large:
   oversize ones, and then the least volume. Of the boxes that it finds for a parcel, it picks a
   standard one first and then the smallest, or the roomiest if all of them have to be tried.
 
-The proofs stop at the library's values. They don't say that the search finds the fewest parcels, or
-that it fits several items into a tighter box whenever that can be done.
+Prices and plans:
+
+- A service has a price exactly when it accepts the parcel, a card covers the country and a band
+  covers the charged weight. The price is that of the first such band, with each surcharge once.
+- The quote as packed is the lowest price there is. A tie goes to a service that calls the parcel
+  standard, and then to the earliest.
+- There's a plan exactly when the items don't seem too large. Every item is in exactly one of its
+  parcels or is left out, and it's left out exactly when no service has a price for it alone, in a
+  box that it's sure to fit.
+- Each planned parcel passes its service's checks, in the original box or one from stock, is marked
+  oversize exactly if it is, and costs what its card says. The total is their sum. Its box has all
+  the room of the original, or comes with a place for each item.
+- If a service has a price for the parcel as packed, or for each parcel of its own suggestion that's
+  sure to fit, the plan leaves nothing out and costs no more, however many items there are.
+- Rates never change whether a parcel is standard, oversize or refused.
+
+The proofs stop at the library's values. They don't say that a search finds the fewest parcels or the
+cheapest plan, or that it fits several items into a tighter box whenever that can be done.
 
 ## What's only tested
 
@@ -166,16 +231,21 @@ that it fits several items into a tighter box whenever that can be done.
   model checks these, and the verdicts and suggestions too, on thousands of small cases.
 - That the items' sides never change a verdict's reasons.
 - That formats never change the command's answer for a postcode that fits one.
-- How tightly the search packs.
+- That a plan for up to eight items is the cheapest, and how it settles ties. A plain model tries
+  every division of the items. The plan has to match it where they're equal cubes. For other shapes
+  it has to be at least as good as a model that never puts several items in a tighter box.
+- The order of a plan's parcels and items.
+- That rates never change a verdict's reasons or a suggestion.
+- How tightly the search packs, and how cheap a plan is beyond eight items.
 - Reading JSON, and the command's wording, labels and exit codes. That includes telling apart the
   things that share a name.
 
 ## What's checked at run time
 
-A box, a parcel, an area, a service or a list of formats that you supply is checked as it's made,
-for its ranges and the rules on input in NOTES.md, such as that a service only has bans where it
-delivers. From JSON, a bad one is an error. Built in code, it's a panic. Only `check_postcode` and
-`check_bans` compare anything with the formats.
+A box, a parcel, an area, a service, a rate card or a list of formats that you supply is checked as
+it's made, for its ranges and the rules on input in NOTES.md, such as that a service only has bans
+where it delivers. From JSON, a bad one is an error. Built in code, it's a panic. Only
+`check_postcode`, `check_bans` and `check_countries` compare anything with the formats.
 
 ## Speed
 
@@ -185,3 +255,9 @@ it has placed, so it can miss a fit even of two items, as it did for 2% of rando
 A hundred items take a few hundredths of a second. The slow case is many tiny measured items in one
 box, where a thousand take about a quarter of a second for each service and each box in stock. Time
 grows with the square of the number of items, so ten thousand of any kind can take seconds or more.
+
+A plan has to beat each service's suggestion, so it takes as long as the verdicts do, and then its
+own search. A hundred items take under a tenth of a second with the example catalog, and up to 0.8 s
+with 10 services and 20 boxes. With 20 services and 50 boxes, a hundred small measured items can take
+5 s, most of it for the suggestions.
+A card with a band for every gram up to 30 kg makes a hundred items take over ten seconds.
