@@ -2,7 +2,8 @@
 
 ## Open questions
 - Which plan has "earlier services", where two of several parcels tie on all else? It's taken to be
-  the one with more parcels by the catalog's first service, or failing that by its second, and so on.
+  the one with more parcels by the catalog's first service, or failing that by its second, and so
+  on.
 
 ## Rules that must always hold
 1. Listing a box's sides in another order never changes a verdict.
@@ -74,8 +75,8 @@
 - A heavier band may cost less than a lighter one. A card may list a country twice, or list none.
 - An item is left out of a plan exactly when no service has a price for it alone, in a box that it's
   sure to fit. Such items don't count toward the eight that get the cheapest plan there is.
-- At equal prices, a plan prefers the parcel as packed, then fewer parcels, fewer oversize ones, less
-  total outer volume, and earlier services. So does the price as packed.
+- At equal prices, a plan prefers the parcel as packed, then fewer parcels, fewer oversize ones,
+  less total outer volume, and earlier services. So does the price as packed.
 - Of two boxes that are as good for a planned parcel, the original is used, or else the first in
   stock.
 - Planned parcels follow the shipment's order of their first items, and items keep that order.

@@ -98,10 +98,10 @@ with its box, or if greater, its outer cubic millimeters divided by `volumetric_
 covers, or that's beyond the last band.
 
 `postcode_formats` has a list for each country, as in `{"GB": ["A9 9AA", "AA9 9AA"]}`. `A` stands
-for a letter, `9` for a digit and `?` for either, and spaces and hyphens don't count. Where a country
-has formats, a postcode that fits none of them is bad input. So is a banned area, if no postcode of
-those formats has its prefix and length. So are formats for a country that no service serves, such
-as "UK". In a country without formats, a mistyped postcode can get past a ban.
+for a letter, `9` for a digit and `?` for either, and spaces and hyphens don't count. Where a
+country has formats, a postcode that fits none of them is bad input. So is a banned area, if no
+postcode of those formats has its prefix and length. So are formats for a country that no service
+serves, such as "UK". In a country without formats, a mistyped postcode can get past a ban.
 
 Formats only check the shape. A wrong postcode or length of a valid shape isn't caught, and a ban
 with length 5 doesn't cover a ZIP+4.
@@ -222,13 +222,13 @@ Prices and plans:
   sure to fit, the plan leaves nothing out and costs no more, however many items there are.
 - Rates never change whether a parcel is standard, oversize or refused.
 
-The proofs stop at the library's values. They don't say that a search finds the fewest parcels or the
-cheapest plan, or that it fits several items into a tighter box whenever that can be done.
+The proofs stop at the library's values. They don't say that a search finds the fewest parcels or
+the cheapest plan, or that it fits several items into a tighter box whenever that can be done.
 
 ## What's only tested
 
-- The reasons given for a verdict, and that an item by itself gets the best of all the boxes. A plain
-  model checks these, and the verdicts and suggestions too, on thousands of small cases.
+- The reasons given for a verdict, and that an item by itself gets the best of all the boxes. A
+  plain model checks these, and the verdicts and suggestions too, on thousands of small cases.
 - That the items' sides never change a verdict's reasons.
 - That formats never change the command's answer for a postcode that fits one.
 - That a plan for up to eight items is the cheapest, and how it settles ties. A plain model tries
@@ -258,6 +258,6 @@ grows with the square of the number of items, so ten thousand of any kind can ta
 
 A plan has to beat each service's suggestion, so it takes as long as the verdicts do, and then its
 own search. A hundred items take under a tenth of a second with the example catalog, and up to 0.8 s
-with 10 services and 20 boxes. With 20 services and 50 boxes, a hundred small measured items can take
-5 s, most of it for the suggestions.
-A card with a band for every gram up to 30 kg makes a hundred items take over ten seconds.
+with 10 services and 20 boxes. With 20 services and 50 boxes, a hundred small measured items can
+take 5 s, most of it for the suggestions. A card with a band for every gram up to 30 kg makes a
+hundred items take over ten seconds.
