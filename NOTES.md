@@ -1,9 +1,10 @@
 # Notes
 
 ## Open questions
-- Which plan has "earlier services", where two of several parcels tie on all else? It's taken to be
-  the one with more parcels by the catalog's first service, or failing that by its second, and so
-  on.
+- May a parcel that's over an `exempt_up_to` be split to get under it? Two 30 ml sprays are banned
+  together under an exemption of 50, though each would pass alone. Rule 5 says that repacking can't
+  overcome a ban, so it's taken that they may not. The report says "Repacking won't help", and a
+  plan sends none of those goods by that service, not even one of the sprays.
 
 ## Rules that must always hold
 1. Listing a box's sides in another order never changes a verdict.
@@ -23,6 +24,8 @@
 12. However many items there are, a plan never costs more than the parcel as packed, or than any
     suggestion in the usual report that's sure to fit and fully priced.
 13. Valid rates never change the usual report.
+14. A catalog without `exempt_up_to` gives every answer as it did before there were exemptions.
+15. An exemption lifts only its own allowance's banned areas, and no other limit.
 
 ## Other rules
 - A value exactly at a limit is within it.
@@ -32,6 +35,10 @@
 - A parcel that's heavier than its own box's `max_load_grams` is refused by every service.
 - Goods that a service doesn't list in `carries` are refused. Their names have to match exactly.
 - Each pair in `keep_apart` has to be two different goods that the service carries.
+- An allowance's banned areas don't apply, and ask for no postcode, if the parcel's total of those
+  goods is at most its `exempt_up_to`. For a suggestion or a plan, that's the total in the original
+  parcel, including any items that go by another service or are left out.
+- An `exempt_up_to` of `null` counts as left out, as it does for the other limits.
 - Countries and postcodes ignore case. Postcodes also ignore spaces and hyphens, which
   `postcode_length` doesn't count.
 - A postcode format is bad input if it has anything but `A`, `9`, `?`, spaces and hyphens, even a
@@ -74,9 +81,12 @@
   service doesn't carry. The message mentions `rates`.
 - A heavier band may cost less than a lighter one. A card may list a country twice, or list none.
 - An item is left out of a plan exactly when no service has a price for it alone, in a box that it's
-  sure to fit. Such items don't count toward the eight that get the cheapest plan there is.
+  sure to fit, apart from services that ban its goods in the original parcel. Such items don't count
+  toward the eight that get the cheapest plan there is.
 - At equal prices, a plan prefers the parcel as packed, then fewer parcels, fewer oversize ones,
   less total outer volume, and earlier services. So does the price as packed.
+- Of plans that tie on all else, the one with earlier services has more parcels by the catalog's
+  first service, or failing that by its second, and so on.
 - Of two boxes that are as good for a planned parcel, the original is used, or else the first in
   stock.
 - Planned parcels follow the shipment's order of their first items, and items keep that order.
