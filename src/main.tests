@@ -690,3 +690,84 @@ test "a plan tells names apart, and keeps each on its line" with scenarios {
       + "mug [300 g], mug [1 g], mug [300 g]",
   ])
 }
+
+const exempting_air = """
+  \{"name": "Air", "countries": ["GB"], "standard": \{"max_length": 600},
+    "banned_areas": [\{"country": "GB", "postcode_prefix": "ZE"}],
+    "carries": \{"lithium_wh": \{}, "aerosol_ml": \{
+      "banned_areas": [\{"country": "GB", "postcode_prefix": "BT"}], "exempt_up_to": 50}},
+    "rates": [\{"countries": ["GB"], "bands": [\{"up_to_grams": 2000, "price": 600}],
+      "goods_surcharges": \{"aerosol_ml": 150}}]}
+  """
+
+const plain_book = `{"name": "book", "grams": 400}`
+const torch = `{"name": "torch", "grams": 200, "contents": {"lithium_wh": 10}}`
+
+fn aerosol(name: Str, ml: Int) -> Text {
+  "\{\"name\": \"{name}\", \"grams\": 100, \"contents\": \{\"aerosol_ml\": {ml}}}"
+}
+
+// An empty postcode is left out.
+fn send_by(services: Str, postcode: Str, items: [Str], flags: Str = "") -> CommandResult {
+  input = small_box_to("GB", postcode, items.join(", ")).replace(`, "postcode": ""`, "")
+  run_on("\{\"services\": [{services}]}", input, flags)
+}
+
+fn banned_by_air(reason: Str) -> CommandResult {
+  printing(["Air: refused", "  - {reason}", "  Repacking won't help."], exit_code: 1)
+}
+
+test "goods go to their banned area if their total is exempt" with scenarios {
+  accepted = printing(["Air: standard"])
+  expect send_by(exempting_air, "BT1 5GS", [aerosol("spray", 50), plain_book]) == accepted
+  expect send_by(exempting_air, "BT1 5GS", [aerosol("spray", 20), aerosol("mist", 30)]) == accepted
+  expect send_by(exempting_air, "BT1 5GS", [aerosol("spray", 51), plain_book])
+    == banned_by_air("doesn't carry aerosol_ml to GB BT*")
+}
+
+test "no split is suggested to get under an exemption" with scenarios {
+  expect send_by(exempting_air, "BT1 5GS", [aerosol("spray", 30), aerosol("mist", 30)])
+    == banned_by_air("doesn't carry aerosol_ml to GB BT*")
+}
+
+test "exempt goods need no postcode, and are still kept apart" with scenarios {
+  apart = exempting_air
+    .replace(`[{"country": "GB", "postcode_prefix": "ZE"}]`, "[]")
+    .replace(`"rates"`, `"keep_apart": [["lithium_wh", "aerosol_ml"]], "rates"`)
+  expect send_by(apart, "", [aerosol("spray", 51)])
+    == banned_by_air("needs a postcode, because of a ban on GB BT*")
+  expect send_by(apart, "", [torch, aerosol("spray", 40)]) == printing(
+    [
+      "Air: refused",
+      "  - lithium_wh and aerosol_ml can't travel together",
+      "  Split into 2 parcels:",
+      "    small (standard): torch",
+      "    small (standard): spray",
+    ],
+    exit_code: 1,
+  )
+}
+
+test "an exemption lifts neither the service's bans nor those on other goods" with scenarios {
+  spray = aerosol("spray", 20)
+  no_lithium = exempting_air.replace(
+    `"lithium_wh": {}`,
+    `"lithium_wh": {"banned_areas": [{"country": "GB", "postcode_prefix": "BT"}]}`,
+  )
+  expect send_by(exempting_air, "ZE1 0AA", [spray]) == banned_by_air("doesn't deliver to GB ZE*")
+  expect send_by(no_lithium, "BT1 5GS", [spray, torch])
+    == banned_by_air("doesn't carry lithium_wh to GB BT*")
+}
+
+test "an exemption is a whole amount from 1 to a billion" with scenarios {
+  exempting = exempting_air.replace(`"exempt_up_to": 50`, `"exempt_up_to": AMOUNT`)
+  for amount in ["1", "1000000000", "null"] {
+    expect send_by(exempting.replace("AMOUNT", amount), "BT1 5GS", [plain_book])
+      == printing(["Air: standard"])
+  }
+
+  for amount in ["0", "-1", "1000000001", "99999999999999999999", "2.5", `"50"`, "true", "[50]"] {
+    result = send_by(exempting.replace("AMOUNT", amount), "BT1 5GS", [plain_book])
+    expect result.exit_code == 2 and result.stdout == "" and result.stderr.contains("exempt_up_to")
+  }
+}

@@ -26,7 +26,7 @@ pub proof fn nothing_goes_to_an_unlisted_country(
   claim check(service, parcel, destination) is :refused(_)
 }
 
-pub proof fn no_amount_of_banned_goods_gets_through(
+pub proof fn only_an_exempt_amount_of_banned_goods_gets_through(
   service: Service,
   goods: Goods,
   area: Area,
@@ -35,7 +35,8 @@ pub proof fn no_amount_of_banned_goods_gets_through(
 ) {
   require service.carries.get(goods) is some(allowance) and allowance.banned_areas.has(area)
   require rules.may_lie_in(destination, area)
-  require parcel.items.any(item => item.contents.has(goods))
+  require parcel.items.sum(item => item.contents.get(goods) else 0)
+    > (service.carries.get(goods)?.exempt_up_to else 0)
   claim check(service, parcel, destination) is :refused(_)
 }
 

@@ -46,6 +46,7 @@ pub fn draw_service(edit rng: random.Rng) -> Service {
     carries[goods] = Allowance {
       max_per_parcel: perhaps(edit rng, 2, 5),
       banned_areas: if rng.below(4) == 0 { [area(served, "BT")] } else { [] },
+      exempt_up_to: perhaps(edit rng, 1, 4),
     }
   }
 
@@ -110,11 +111,16 @@ fn is_within(limits: SizeLimits, box: [Int; 3]) -> Bool {
   })
 }
 
+fn total_of(goods: Goods, items: [Item]) -> Int {
+  items.sum(item => item.contents.get(goods) else 0)
+}
+
 fn World.is_banned(self, items: [Item]) -> Bool {
   if @service.countries != [country("GB")] { return true }
   if @service.banned_areas.size > 0 and @postcode is "ZE1" | "Z" | "" { return true }
   for goods in items.flat_map(item => item.contents.keys()) {
     allowance = @service.carries.get(goods) else return true
+    if total_of(goods, items) <= (allowance.exempt_up_to else 0) { continue }
     if allowance.banned_areas.size > 0 and @postcode is "BT1" | "" { return true }
   }
 
@@ -172,7 +178,7 @@ fn size_reasons(limits: SizeLimits, box: [Int; 3]) -> List<Reason> {
 fn World.goods_reasons(self) -> List<Reason> {
   var reasons = List<Reason>(), present = List<Text>()
   for goods in all_goods {
-    total = @parcel.items.sum(item => item.contents.get(goods) else 0)
+    total = total_of(goods, @parcel.items)
     if total == 0 { continue }
     present.push(goods)
     allowance = @service.carries.get(goods) else {
@@ -184,6 +190,7 @@ fn World.goods_reasons(self) -> List<Reason> {
       reasons.push(:too_much(goods, total, most))
     }
 
+    if total <= (allowance.exempt_up_to else 0) { continue }
     for banned in allowance.banned_areas {
       if banned.country != country("GB") { continue }
       if @postcode == "BT1" { reasons.push(:goods_banned_in_area(goods, banned)) }

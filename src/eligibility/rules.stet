@@ -1,7 +1,7 @@
 // What it means for a parcel to meet a service's limits, and what it costs. Only claims use these
 // definitions, and they're written apart from the code that they judge.
 import ./formats { PostcodeFormats }
-import ./parcels { Carton, Item, Parcel }
+import ./parcels { Carton, Goods, Item, Parcel }
 import ./places { Area, Destination, Postcode }
 import ./rates { Band, RateCard }
 import ./services { Service, SizeLimits }
@@ -15,7 +15,7 @@ pub spec fn is_acceptable(service: Service, parcel: Parcel, destination: Destina
 
 pub spec fn is_banned(service: Service, items: [Item], destination: Destination) -> Bool {
   not delivers_to(service, destination)
-    or any item in items { not carries_to(service, item, destination) }
+    or any item in items { not carries_to(service, item, items, destination) }
 }
 
 pub spec fn delivers_to(service: Service, destination: Destination) -> Bool {
@@ -23,11 +23,31 @@ pub spec fn delivers_to(service: Service, destination: Destination) -> Bool {
     and every area in service.banned_areas { not may_lie_in(destination, area) }
 }
 
-pub spec fn carries_to(service: Service, item: Item, destination: Destination) -> Bool {
+// `whole` is all the items of the parcel that this one is in.
+pub spec fn carries_to(
+  service: Service,
+  item: Item,
+  whole: [Item],
+  destination: Destination,
+) -> Bool {
   every goods, _ in item.contents {
-    service.carries.get(goods) is some(allowance)
-      and every area in allowance.banned_areas { not may_lie_in(destination, area) }
+    is_exempt(service, goods, whole) or carries_any_amount_to(service, goods, destination)
   }
+}
+
+pub spec fn is_exempt(service: Service, goods: Goods, items: [Item]) -> Bool {
+  service.carries.get(goods) is some(allowance)
+    and allowance.exempt_up_to is some(most)
+    and items.sum(item => item.contents.get(goods) else 0) <= most
+}
+
+pub spec fn carries_any_amount_to(
+  service: Service,
+  goods: Goods,
+  destination: Destination,
+) -> Bool {
+  service.carries.get(goods) is some(allowance)
+    and every area in allowance.banned_areas { not may_lie_in(destination, area) }
 }
 
 // An area rules a destination out only by what's known of it, so a missing postcode never does.

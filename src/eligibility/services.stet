@@ -1,6 +1,6 @@
 // A shipping service's limits, as its carrier publishes them. A value at a limit is within it.
 import json { Json }
-import ./parcels { Amount, Goods, Grams }
+import ./parcels { Amount, Goods, Grams, Item, total_amount }
 import ./places { Area, Country }
 import ./rates { RateCard }
 import ./sides { Millimeters, Sides }
@@ -32,7 +32,12 @@ pub data Service is Json {
     rates.all(card => card.goods_surcharges.all((goods, _) => carries.has(goods))),
     "each surcharge in rates must be on goods that are in carries"
 
-pub data Allowance is Json { max_per_parcel: Amount? = none, banned_areas: List<Area> = [] }
+pub data Allowance is Json {
+  max_per_parcel: Amount? = none,
+  banned_areas: List<Area> = [],
+  // A parcel with no more than this of the goods may go to the banned areas.
+  exempt_up_to: Amount? = none,
+}
 
 // A limit that's none doesn't apply.
 pub data SizeLimits is Json {
@@ -44,6 +49,10 @@ pub data SizeLimits is Json {
 
 pub fn Service.card_for(self, country: Country) -> read RateCard? {
   @rates.first_where(card => card.countries.has(country))
+}
+
+internal fn Allowance.exempts(self, goods: Goods, items: [Item]) -> Bool {
+  @exempt_up_to is some(limit) and total_amount(items, goods) <= limit
 }
 
 fn are_in(areas: [Area], countries: [Country]) -> Bool {

@@ -43,13 +43,23 @@ pub fn check(service: Service, parcel: Parcel, destination: Destination) -> Verd
   if excesses.is_empty() { :standard } else { :oversize(excesses) }
 }
 
-// Lists the reasons that hold however these items are packed.
+// Lists the reasons that no repacking of these items may overcome.
 internal fn bans(service: Service, items: [Item], destination: Destination) -> List<Reason> {
   claim result.is_empty() == not rules.is_banned(service, items, destination)
 
+  exempt = exempt_goods(service, items)
   all = destination_bans(service, destination)
-    + items.flat_map(item => item_bans(service, item, destination))
+    + items.flat_map(item => item_bans(service, item, exempt, destination))
   without_repeats(all)
+}
+
+fn exempt_goods(service: Service, items: [Item]) -> Set<Goods> {
+  var exempt = Set<Goods>()
+  for goods, allowance in service.carries {
+    if allowance.exempts(goods, items) { exempt.add(goods) }
+  }
+
+  exempt
 }
 
 fn without_repeats(reasons: [Reason]) -> List<Reason> {
@@ -75,11 +85,21 @@ fn destination_bans(service: Service, destination: Destination) -> List<Reason> 
   reasons
 }
 
-fn item_bans(service: Service, item: Item, destination: Destination) -> List<Reason> {
-  claim result.is_empty() == rules.carries_to(service, item, destination)
+fn item_bans(
+  service: Service,
+  item: Item,
+  exempt: Set<Goods>,
+  destination: Destination,
+) -> List<Reason> {
+  claim result.is_empty() == every goods, _ in item.contents {
+    exempt.has(goods) or rules.carries_any_amount_to(service, goods, destination)
+  }
 
   var reasons = List<Reason>()
-  for goods, _ in item.contents { reasons += goods_bans(service, goods, destination) }
+  for goods, _ in item.contents {
+    if not exempt.has(goods) { reasons += goods_bans(service, goods, destination) }
+  }
+
   reasons
 }
 
