@@ -771,3 +771,31 @@ test "an exemption is a whole amount from 1 to a billion" with scenarios {
     expect result.exit_code == 2 and result.stdout == "" and result.stderr.contains("exempt_up_to")
   }
 }
+
+const dear_ground = """
+  \{"name": "Ground", "countries": ["GB"], "standard": \{"max_length": 600},
+    "carries": \{"aerosol_ml": \{}},
+    "rates": [\{"countries": ["GB"], "bands": [\{"up_to_grams": 2000, "price": 950}]}]}
+  """
+
+test "exempt goods go by the cheaper service, and pay their surcharge" with scenarios {
+  items = [aerosol("spray", 50), plain_book]
+  expect send_by("{dear_ground}, {exempting_air}", "BT1 5GS", items, "--cheapest") == printing([
+    "As packed: Air (standard), 7.50",
+    "Plan: 1 parcel, 7.50",
+    "  Air, small (standard), 7.50: spray, book",
+  ])
+}
+
+test "no split is planned to get under an exemption" with scenarios {
+  items = [aerosol("spray", 30), aerosol("mist", 30), plain_book]
+  expect send_by(exempting_air, "BT1 5GS", items, "--cheapest") == printing(
+    [
+      "As packed: no price",
+      "Plan: 1 parcel, 6.00",
+      "  Air, small (standard), 6.00: book",
+      "No priced service is sure to take: spray, mist",
+    ],
+    exit_code: 1,
+  )
+}

@@ -115,12 +115,13 @@ fn total_of(goods: Goods, items: [Item]) -> Int {
   items.sum(item => item.contents.get(goods) else 0)
 }
 
-fn World.is_banned(self, items: [Item]) -> Bool {
+// The items are, or were, in a parcel that holds `whole`.
+pub fn World.is_banned(self, items: [Item], whole: [Item]) -> Bool {
   if @service.countries != [country("GB")] { return true }
   if @service.banned_areas.size > 0 and @postcode is "ZE1" | "Z" | "" { return true }
   for goods in items.flat_map(item => item.contents.keys()) {
     allowance = @service.carries.get(goods) else return true
-    if total_of(goods, items) <= (allowance.exempt_up_to else 0) { continue }
+    if total_of(goods, whole) <= (allowance.exempt_up_to else 0) { continue }
     if allowance.banned_areas.size > 0 and @postcode is "BT1" | "" { return true }
   }
 
@@ -128,7 +129,7 @@ fn World.is_banned(self, items: [Item]) -> Bool {
 }
 
 pub fn World.verdict(self, box: Carton, items: [Item]) -> Str {
-  if @is_banned(items) { return "refused" }
+  if @is_banned(items, items) { return "refused" }
   var totals = Map<Text, Int>(), load = 0
   for item in items {
     load += item.grams
@@ -311,9 +312,10 @@ fn World.compare(self) -> Str {
     :refused(reasons) => expect_same_reasons(reasons, @refusal_reasons())
   }
 
-  expect (advice.suggestion is :banned) == @is_banned(@parcel.items)
+  is_banned = @is_banned(@parcel.items, @parcel.items)
+  expect (advice.suggestion is :banned) == is_banned
   expect (advice.suggestion is :items_seem_too_large)
-    == (@seems_too_large() and verdict != "standard" and not @is_banned(@parcel.items))
+    == (@seems_too_large() and verdict != "standard" and not is_banned)
   match advice.suggestion {
     :banned => "banned"
     :items_seem_too_large => "too large"

@@ -16,7 +16,8 @@ import ./rules
 import ./services { Service }
 import ./splits { has_same_items }
 
-// An item is left out if no service has a price for it alone, in a box that it's sure to fit.
+// An item is left out if no service has a price for it alone, in a box that it's sure to fit. A
+// service that bans its goods in the original parcel doesn't count.
 pub data Plan { parcels: List<Planned>, left_out: List<Item> }
 
 // Returns the total in pence.
@@ -79,9 +80,18 @@ pub fn cheapest_plan(
     identical(
       plan.left_out,
       parcel.items.filter(
-        item => not rules.has_price_alone(services, item, boxes_on_hand, parcel.box, destination)
+        item => not rules.can_be_planned(services, item, boxes_on_hand, parcel, destination)
       ),
     )
+  }
+
+  // Goods that a service bans in the original parcel never go by it, however they're divided.
+  claim if result is some(plan) {
+    every planned in plan.parcels {
+      every item in planned.packed.parcel.items {
+        rules.carries_to(services[planned.service_at], item, parcel.items, destination)
+      }
+    }
   }
 
   // Neither the parcel as packed nor a suggestion that's sure to fit is cheaper.
@@ -107,7 +117,8 @@ pub fn cheapest_plan(
   if parcel.items_seem_too_large() { return none }
 
   boxes = [parcel.box] + stock
-  choices = Choices { services, boxes, original: parcel, destination }
+  for_parts = services.map(service => service.for_parts_of(parcel.items))
+  choices = Choices { services: for_parts, boxes, original: parcel, destination }
   var alone = List<Planned>(), left_out = List<Item>()
   for at, item in parcel.items {
     invariant choices.allow_all(alone)
@@ -118,7 +129,7 @@ pub fn cheapest_plan(
     invariant identical(
       left_out,
       parcel.items[..at].filter(
-        other => not rules.has_price_alone(services, other, boxes, parcel.box, destination)
+        other => not rules.has_price_alone(for_parts, other, boxes, parcel.box, destination)
       ),
     )
 

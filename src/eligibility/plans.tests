@@ -1,7 +1,7 @@
-import ./parcels { Grams }
-import ./rates { RateCard }
-import ./samples { card, carton, cube, flat_rate, ground, holding, item, london, parcel }
-import ./services { SizeLimits }
+import ./parcels { Amount, Grams }
+import ./rates { Pence, RateCard }
+import ./samples { area, card, carton, cube, flat_rate, ground, holding, item, london, parcel }
+import ./services { Allowance, SizeLimits }
 import ./sides { Millimeters, Sides }
 
 // Returns each parcel's service, box and items, and then the total and any items left out.
@@ -108,4 +108,39 @@ test "items that are left out don't count toward the eight" {
   service = Service { ..ground(), rates: [card([(19_500, 900)])] }
   items = weights.map(grams => item("{grams / 1000}", grams)) + many("x", 3, 20_000)
   expect in_own_box([service], items) == "0 486; 0 946; 1800 xxx"
+}
+
+// It bans aerosol in London, apart from an exempt amount.
+fn exempting(exempt_up_to: Amount, price: Pence) -> Service {
+  var service = flat_rate(price)
+  service.carries["aerosol"] = Allowance { banned_areas: [area("GB", "N")], exempt_up_to }
+  service
+}
+
+fn services_used(services: [Service], items: [Item]) -> List<Size>? {
+  cheapest_plan(services, parcel(carton(200, 100, 100), items), london(), [])?.parcels
+    .map(planned => planned.service_at)
+}
+
+test "however many items there are, an exemption is judged by the original parcel's total" {
+  count = each(2, 8, 9, 30)
+  sprays = List.filled(count, holding("aerosol", 10))
+  expect services_used([exempting(10 * count, 1), flat_rate(900)], sprays) == [0]
+  expect services_used([exempting(10 * count - 1, 1), flat_rate(900)], sprays) == [1]
+}
+
+test "one service's split isn't handed to another to get under its exemption" {
+  var one_each = flat_rate(900)
+  one_each.carries["aerosol"] = Allowance { max_per_parcel: 30 }
+  sprays = List.filled(2, holding("aerosol", 30))
+  expect services_used([exempting(50, 1), one_each], sprays) == [1, 1]
+}
+
+test "goods that are over their exemption don't cost other goods theirs" {
+  var service = exempting(50, 1)
+  service.carries["food"] = Allowance { banned_areas: [area("GB", "N")], exempt_up_to: 50 }
+  expect in_own_box(
+    [service],
+    [holding("aerosol", 30), holding("food", 50), holding("aerosol", 30)],
+  ) == "0 food; 1 aerosolaerosol"
 }

@@ -84,6 +84,7 @@ fn Market.services(self) -> List<Service> { @worlds.map(world => world.service) 
 fn Market.destination(self) -> Destination { address("GB", @first().postcode) }
 
 fn Market.score(self, at: Int, box: Carton, items: [Item]) -> Score? {
+  if @worlds[at].is_banned(items, @first().parcel.items) { return none }
   pence = try model_price(@worlds[at], box, items)
   oversize = if @worlds[at].verdict(box, items) == "oversize" { 1 } else { 0 }
   score: Score = (pence, 1, oversize, volume(listed(box.sides)), [at])

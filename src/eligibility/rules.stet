@@ -216,6 +216,22 @@ pub spec fn has_price_alone(
   }
 }
 
+// The same, by a service that doesn't ban the item's goods in the parcel that it came in.
+pub spec fn can_be_planned(
+  services: [Service],
+  item: Item,
+  boxes: [Carton],
+  original: Parcel,
+  destination: Destination,
+) -> Bool {
+  any box in boxes {
+    may_fit(item, box, original.box, false) and any service in services {
+      has_price(service, box, [item], destination)
+        and carries_to(service, item, original.items, destination)
+    }
+  }
+}
+
 // This only means something if the parcel has a price.
 pub spec fn price(service: Service, box: Carton, items: [Item], destination: Destination) -> Int {
   card = card_for(service, destination) else return 0

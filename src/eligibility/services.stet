@@ -55,6 +55,16 @@ internal fn Allowance.exempts(self, goods: Goods, items: [Item]) -> Bool {
   @exempt_up_to is some(limit) and total_amount(items, goods) <= limit
 }
 
+// Drops each exemption that these items are over, so that dividing them can't overcome a ban.
+internal fn Service.for_parts_of(self, items: [Item]) -> Service {
+  var carries = @carries
+  for goods, edit allowance in carries {
+    if not allowance.exempts(goods, items) { allowance.exempt_up_to = none }
+  }
+
+  Service { ..self, carries }
+}
+
 fn are_in(areas: [Area], countries: [Country]) -> Bool {
   areas.all(area => countries.has(area.country))
 }
