@@ -5,7 +5,7 @@ import ./parcels { Carton, Item, Parcel }
 import ./places { Destination }
 import ./rules
 import ./services { Service }
-import ./splits { best_split, has_same_items, is_sound_split }
+import ./splits { best_split, has_same_items, is_sound_split, part_keeps_exemptions }
 import ./verdicts { Verdict, bans, check }
 
 pub data Advice { verdict: Verdict, suggestion: Suggestion }
@@ -174,5 +174,11 @@ proof fn splitting_brings_no_ban(
   require has_same_items(split, items), not rules.is_banned(service, items, destination)
   claim every packed in split {
     not rules.is_banned(service, packed.parcel.items, destination)
+  }
+
+  prove every packed in split {
+    not rules.is_banned(service, packed.parcel.items, destination)
+  } by {
+    part_keeps_exemptions(service, packed.parcel.items, items)
   }
 }

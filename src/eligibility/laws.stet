@@ -40,6 +40,38 @@ pub proof fn only_an_exempt_amount_of_banned_goods_gets_through(
   claim check(service, parcel, destination) is :refused(_)
 }
 
+// `a` and `b` differ only in one allowance, and `b` has no exemption there. Up to the exempt amount
+// it has no banned areas there either. Above it, it has the same ones.
+pub proof fn an_exemption_lifts_only_its_own_banned_areas(
+  a: Service,
+  b: Service,
+  goods: Goods,
+  destination: Destination,
+  parcel: Parcel,
+) {
+  require b.has_all_but_allowances_of(a)
+  require every other: Goods {
+    other == goods or identical(b.carries.get(other), a.carries.get(other))
+  }
+
+  require a.carries.get(goods) is some(exempting)
+    and exempting.exempt_up_to is some(most)
+    and b.carries.get(goods) is some(plain)
+    and plain.exempt_up_to is none
+    and plain.max_per_parcel == exempting.max_per_parcel
+    and if parcel.items.sum(item => item.contents.get(goods) else 0) <= most {
+      plain.banned_areas.is_empty()
+    } else {
+      identical(plain.banned_areas, exempting.banned_areas)
+    }
+
+  claim match check(a, parcel, destination) {
+    :standard => check(b, parcel, destination) is :standard
+    :oversize(_) => check(b, parcel, destination) is :oversize(_)
+    :refused(_) => check(b, parcel, destination) is :refused(_)
+  }
+}
+
 pub proof fn leaving_out_the_postcode_never_helps(
   service: Service,
   destination: Destination,
@@ -119,6 +151,29 @@ pub proof fn no_planned_parcel_is_refused(
   claim if cheapest_plan(services, parcel, destination, stock) is some(plan) {
     every planned in plan.parcels {
       check(services[planned.service_at], planned.packed.parcel, destination) is not :refused(_)
+    }
+  }
+}
+
+// Dividing goods that are over their exemption never gets any of them to a banned area.
+pub proof fn no_plan_gets_under_an_exemption(
+  services: [Service],
+  at: Size,
+  goods: Goods,
+  area: Area,
+  destination: Destination,
+  parcel: Parcel,
+  stock: [Carton],
+) {
+  require services.get(at) is some(service)
+    and service.carries.get(goods) is some(allowance)
+    and allowance.banned_areas.has(area)
+    and parcel.items.sum(item => item.contents.get(goods) else 0) > (allowance.exempt_up_to else 0)
+  require rules.may_lie_in(destination, area)
+  claim if cheapest_plan(services, parcel, destination, stock) is some(plan) {
+    every planned in plan.parcels {
+      planned.service_at != at
+        or planned.packed.parcel.items.all(item => not item.contents.has(goods))
     }
   }
 }

@@ -2,10 +2,8 @@
 // price in company has one by itself.
 part of plans
 
-spec fn has_price_alone(choices: Choices, item: Item) -> Bool {
-  rules.has_price_alone(
-    choices.services, item, choices.boxes, choices.original.box, choices.destination,
-  )
+spec fn can_be_planned(choices: Choices, services: [Service], item: Item) -> Bool {
+  rules.can_be_planned(services, item, choices.boxes, choices.original, choices.destination)
 }
 
 proof fn reordering_is_allowed(choices: Choices, planned: Planned, parcels: [Planned]) {
@@ -31,15 +29,22 @@ proof fn fewer_items_have_a_price(
   require rules.has_price(service, box, items, destination), items.count_of(item) > 0
   claim rules.has_price(service, box, [item], destination)
 
+  part_keeps_exemptions(service, [item], items)
   prove rules.may_share_a_parcel(service, [item])
 }
 
-proof fn each_has_a_price_alone(choices: Choices, service: Service, parcel: Parcel) {
-  require any each in choices.services { identical(each, service) }
+proof fn each_has_a_price_alone(
+  choices: Choices,
+  services: [Service],
+  service: Service,
+  parcel: Parcel,
+) {
+  require any each in services { identical(each, service) }
   require choices.boxes.has(parcel.box),
     every item in parcel.items { rules.may_fit(item, parcel.box, choices.original.box, false) }
-  claim if rules.has_price(service, parcel.box, parcel.items, choices.destination) {
-    every item in parcel.items { has_price_alone(choices, item) }
+  claim if rules.has_price(service, parcel.box, parcel.items, choices.destination)
+      and are_carried(service, parcel.items, choices.original, choices.destination) {
+    every item in parcel.items { can_be_planned(choices, services, item) }
   }
 
   if rules.has_price(service, parcel.box, parcel.items, choices.destination) {
@@ -51,21 +56,37 @@ proof fn each_has_a_price_alone(choices: Choices, service: Service, parcel: Parc
   }
 }
 
-proof fn priced_split_leaves_nothing_out(choices: Choices, service: Service, split: [Packed]) {
-  require any each in choices.services { identical(each, service) }
+proof fn priced_split_leaves_nothing_out(
+  choices: Choices,
+  services: [Service],
+  service: Service,
+  split: [Packed],
+) {
+  require any each in services { identical(each, service) }
   require has_same_items(split, choices.original.items),
     every packed in split { is_sure_to_fit(choices, packed) }
-  claim if is_fully_priced(split, service, choices.destination) {
-    every item in choices.original.items { has_price_alone(choices, item) }
+  claim if is_fully_priced(split, service, choices.destination)
+      and not rules.is_banned(service, choices.original.items, choices.destination) {
+    every item in choices.original.items { can_be_planned(choices, services, item) }
   }
 
-  if is_fully_priced(split, service, choices.destination) {
-    prove every item in choices.original.items { has_price_alone(choices, item) } by {
+  if is_fully_priced(split, service, choices.destination)
+      and not rules.is_banned(service, choices.original.items, choices.destination) {
+    prove every item in choices.original.items { can_be_planned(choices, services, item) } by {
       prove split.sum(packed => packed.parcel.items.count_of(item)) > 0
       prove any packed in split { packed.parcel.items.count_of(item) > 0 }
       if split.first_where(packed => packed.parcel.items.count_of(item) > 0) is some(holder) {
-        each_has_a_price_alone(choices, service, holder.parcel)
+        each_item_may_fit(choices, holder)
+        prove are_carried(service, holder.parcel.items, choices.original, choices.destination)
+        each_has_a_price_alone(choices, services, service, holder.parcel)
       }
     }
+  }
+}
+
+proof fn each_item_may_fit(choices: Choices, packed: Packed) {
+  require is_sure_to_fit(choices, packed)
+  claim every item in packed.parcel.items {
+    rules.may_fit(item, packed.parcel.box, choices.original.box, false)
   }
 }

@@ -1,5 +1,5 @@
 // The library's call for prices: the cheapest way to send a parcel's items, by any mix of services.
-part plan_lemmas
+part exemption_lemmas, plan_lemmas
 
 import ./advice { advise }
 import ./choices {
@@ -9,12 +9,12 @@ import ./divisions { cheapest_division, max_divided }
 import ./fills { quick_division }
 import ./groups { Packed }
 import ./ordering { in_order_of, is_reordering }
-import ./parcels { Carton, Item, Parcel }
+import ./parcels { Carton, Goods, Item, Parcel }
 import ./places { Destination }
 import ./prices { cheapest_quote }
 import ./rules
 import ./services { Service }
-import ./splits { has_same_items }
+import ./splits { has_same_items, part_keeps_exemptions }
 
 // An item is left out if no service has a price for it alone, in a box that it's sure to fit. A
 // service that bans its goods in the original parcel doesn't count.
@@ -48,6 +48,16 @@ pub spec fn is_fully_priced(split: [Packed], service: Service, destination: Dest
 
 pub spec fn price_of(split: [Packed], service: Service, destination: Destination) -> Int {
   split.sum(packed => rules.price(service, packed.parcel.box, packed.parcel.items, destination))
+}
+
+// The service bans none of these items' goods, in the amounts that the original parcel has.
+pub spec fn are_carried(
+  service: Service,
+  items: [Item],
+  original: Parcel,
+  destination: Destination,
+) -> Bool {
+  every item in items { rules.carries_to(service, item, original.items, destination) }
 }
 
 // `stock` lists the boxes that may be used, besides the parcel's own. Returns none if the items
@@ -88,9 +98,7 @@ pub fn cheapest_plan(
   // Goods that a service bans in the original parcel never go by it, however they're divided.
   claim if result is some(plan) {
     every planned in plan.parcels {
-      every item in planned.packed.parcel.items {
-        rules.carries_to(services[planned.service_at], item, parcel.items, destination)
-      }
+      are_carried(services[planned.service_at], planned.packed.parcel.items, parcel, destination)
     }
   }
 
@@ -129,10 +137,11 @@ pub fn cheapest_plan(
     invariant identical(
       left_out,
       parcel.items[..at].filter(
-        other => not rules.has_price_alone(for_parts, other, boxes, parcel.box, destination)
+        other => not rules.can_be_planned(services, other, boxes, parcel, destination)
       ),
     )
 
+    proof choices_price_just_what_can_be_planned(choices, services, item)
     match choices.cheapest_parcel([item]) {
       some(planned) => alone.push(planned)
       none => left_out.push(item)
@@ -140,28 +149,30 @@ pub fn cheapest_plan(
   }
 
   var best = search(choices, alone)
-  if left_out.is_empty() { best = weigh_known_packings(choices, stock, best) }
+  if left_out.is_empty() { best = weigh_known_packings(choices, services, stock, best) }
   parcels = in_order_of(parcel.items, best)
   prove every planned in parcels { choices.allow(planned) } by {
     reordering_is_allowed(choices, planned, best)
   }
 
+  proof real_services_take_them(choices, services, parcels)
   prove every service in services {
     if rules.has_price(service, parcel.box, parcel.items, destination) { left_out.is_empty() }
   } by {
-    each_has_a_price_alone(choices, service, parcel)
+    each_has_a_price_alone(choices, services, service, parcel)
   }
 
   prove every service in services {
     every split: [Packed] {
       if has_same_items(split, parcel.items)
+          and not rules.is_banned(service, parcel.items, destination)
           and (every packed in split { is_sure_to_fit(choices, packed) })
           and is_fully_priced(split, service, destination) {
         left_out.is_empty()
       }
     }
   } by {
-    priced_split_leaves_nothing_out(choices, service, split)
+    priced_split_leaves_nothing_out(choices, services, service, split)
   }
 
   Plan { parcels, left_out }
@@ -185,22 +196,24 @@ fn search(choices: Choices, alone: [Planned]) -> List<Planned> {
 // and with the parcel as packed, which wins a tie.
 fn weigh_known_packings(
   choices: Choices,
+  services: [Service],
   stock: [Carton],
   take found: List<Planned>,
 ) -> List<Planned> {
+  proved require are_made_from(choices, services)
   proved require identical(choices.boxes, [choices.original.box] + stock)
   proved require rules.is_large_enough(choices.original.box, choices.original.items)
   proved require choices.is_division(found, choices.original.items)
   claim never panics
   claim choices.is_division(result, choices.original.items)
-  claim every service in choices.services {
+  claim every service in services {
     if rules.has_price(service, choices.original.box, choices.original.items, choices.destination) {
       result.sum(planned => planned.price)
         <= rules.price(service, choices.original.box, choices.original.items, choices.destination)
     }
   }
 
-  claim every service in choices.services {
+  claim every service in services {
     if advise(service, choices.original, choices.destination, stock).suggestion is :repack(split) {
       is_no_dearer(result, split, service, choices.destination)
     }
@@ -208,20 +221,38 @@ fn weigh_known_packings(
 
   parcel = choices.original
   var best = found
-  for at, service in choices.services {
+  for at, service in services {
     invariant choices.is_division(best, parcel.items)
-    invariant every tried in choices.services[..at] {
+    invariant every tried in services[..at] {
       if advise(tried, parcel, choices.destination, stock).suggestion is :repack(split) {
         is_no_dearer(best, split, tried, choices.destination)
       }
     }
 
     :repack(split) = advise(service, parcel, choices.destination, stock).suggestion else continue
+    proof split_keeps_its_price(choices.services[at], service, parcel, split, choices.destination)
     if priced(choices, split) is some(parcels) and cost(parcels) < cost(best) { best = parcels }
   }
 
   // `priced` works out whether it's oversize.
   untouched = Packed { parcel, is_oversize: false, fit: :as_before }
+  prove every at, service in services {
+    if rules.has_price(service, parcel.box, parcel.items, choices.destination) {
+      is_fully_priced([untouched], choices.services[at], choices.destination)
+        and price_of([untouched], choices.services[at], choices.destination)
+          == rules.price(service, parcel.box, parcel.items, choices.destination)
+    }
+  } by {
+    part_keeps_its_price(
+      choices.services[at],
+      service,
+      parcel,
+      parcel.box,
+      parcel.items,
+      choices.destination,
+    )
+  }
+
   if priced(choices, [untouched]) is some(parcels) and total_price(parcels) <= total_price(best) {
     return parcels
   }

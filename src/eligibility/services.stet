@@ -1,8 +1,9 @@
 // A shipping service's limits, as its carrier publishes them. A value at a limit is within it.
 import json { Json }
-import ./parcels { Amount, Goods, Grams, Item, total_amount }
+import ./parcels { Amount, Goods, Grams, Item, max_items, total_amount }
 import ./places { Area, Country }
 import ./rates { RateCard }
+import ./rules
 import ./sides { Millimeters, Sides }
 
 pub data Service is Json {
@@ -57,12 +58,54 @@ internal fn Allowance.exempts(self, goods: Goods, items: [Item]) -> Bool {
 
 // Drops each exemption that these items are over, so that dividing them can't overcome a ban.
 internal fn Service.for_parts_of(self, items: [Item]) -> Service {
+  proved require items.size <= max_items
+  claim never panics
+  claim result.is_for_parts_of(self, items)
+
   var carries = @carries
-  for goods, edit allowance in carries {
-    if not allowance.exempts(goods, items) { allowance.exempt_up_to = none }
+  for goods, allowance in @carries {
+    invariant every other: Goods {
+      identical(
+        carries.get(other),
+        if _rest.has(other) { @carries.get(other) } else { @allowance_for_parts(other, items) },
+      )
+    }
+
+    if not allowance.exempts(goods, items) { carries[goods].exempt_up_to = none }
   }
 
   Service { ..self, carries }
+}
+
+internal spec fn Service.is_for_parts_of(self, service: Service, items: [Item]) -> Bool {
+  @has_all_but_allowances_of(service) and every goods: Goods {
+    identical(@carries.get(goods), service.allowance_for_parts(goods, items))
+  }
+}
+
+spec fn Service.allowance_for_parts(self, goods: Goods, items: [Item]) -> Allowance? {
+  allowance = @carries.get(goods) else return none
+  if rules.is_exempt(self, goods, items) {
+    allowance
+  } else {
+    Allowance { ..allowance, exempt_up_to: none }
+  }
+}
+
+internal spec fn Service.has_all_but_allowances_of(self, other: Service) -> Bool {
+  identical(
+    (@countries, @banned_areas, @max_grams, @min_sides, @standard, @oversize, @keep_apart, @rates),
+    (
+      other.countries,
+      other.banned_areas,
+      other.max_grams,
+      other.min_sides,
+      other.standard,
+      other.oversize,
+      other.keep_apart,
+      other.rates,
+    ),
+  )
 }
 
 fn are_in(areas: [Area], countries: [Country]) -> Bool {

@@ -1,6 +1,6 @@
 // Divides items among as few parcels as a quick search can find.
 import ./groups { Group, Job, Packed }
-import ./parcels { Item, max_items }
+import ./parcels { Goods, Item, max_items }
 import ./rules
 import ./services { Service }
 
@@ -223,6 +223,28 @@ internal proof fn part_is_no_larger(part: [Item], whole: [Item]) {
   if part.last() is some(last) {
     if whole.find_where(item => identical(item, last)) is some(at) {
       part_is_no_larger(part[..part.size - 1], whole.without(at))
+    }
+  }
+}
+
+internal proof fn part_keeps_exemptions(service: Service, part: [Item], whole: [Item]) {
+  require every item: Item { part.count_of(item) <= whole.count_of(item) }
+  claim every goods: Goods {
+    if rules.is_exempt(service, goods, whole) { rules.is_exempt(service, goods, part) }
+  } by {
+    part_has_no_more_goods(goods, part, whole)
+  }
+}
+
+proof fn part_has_no_more_goods(goods: Goods, part: [Item], whole: [Item]) {
+  require every item: Item { part.count_of(item) <= whole.count_of(item) }
+  claim part.sum(item => item.contents.get(goods) else 0)
+    <= whole.sum(item => item.contents.get(goods) else 0)
+  decreases part.size
+
+  if part.last() is some(last) {
+    if whole.find_where(item => identical(item, last)) is some(at) {
+      part_has_no_more_goods(goods, part[..part.size - 1], whole.without(at))
     }
   }
 }

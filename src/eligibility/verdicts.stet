@@ -54,6 +54,8 @@ internal fn bans(service: Service, items: [Item], destination: Destination) -> L
 }
 
 fn exempt_goods(service: Service, items: [Item]) -> Set<Goods> {
+  claim every goods: Goods { result.has(goods) == rules.is_exempt(service, goods, items) }
+
   var exempt = Set<Goods>()
   for goods, allowance in service.carries {
     if allowance.exempts(goods, items) { exempt.add(goods) }
