@@ -144,3 +144,18 @@ test "goods that are over their exemption don't cost other goods theirs" {
     [holding("aerosol", 30), holding("food", 50), holding("aerosol", 30)],
   ) == "0 food; 1 aerosolaerosol"
 }
+
+// The second and third services could take the same items for the same price.
+test "of plans that tie on all else, the one with more parcels by the first service is chosen" {
+  carrying: List<List<Text>> = [["a", "b"], ["a", "c"], ["b", "d"], ["c", "d"]]
+  services = carrying.map(pair => {
+    Service {
+      ..flat_rate(5),
+      carries: Map.of(pair, goods => (goods, Allowance {})),
+      keep_apart: [],
+    }
+  })
+
+  items = ["a", "b", "c", "d"].map(goods => holding(goods, 1))
+  expect in_own_box(services, items) == "0 ab; 3 cd; 10"
+}
