@@ -57,6 +57,21 @@ items = [{"name": str(n), "grams": most, "contents": {"x": most}} for n in range
 service = {"standard": {}, "max_grams": most, "carries": {"x": {"max_per_parcel": most}}}
 assert len(split(service, [], items)) == 1000
 
+# The goods are totaled once, and not for each item. No postcode is needed until they're over.
+items = [{"name": "spray", "grams": 1, "contents": {"x": 5000}}] * 200_000
+allowance = {"banned_areas": [{"country": "GB", "postcode_prefix": "BT"}], "exempt_up_to": most}
+service = {"standard": {}, "carries": {"x": allowance}}
+assert refusal(service, [], items + [{"name": "acid", "grams": 1, "contents": {"y": 1}}]) == [
+    "s: refused",
+    "  - doesn't carry y",
+    "  Repacking won't help.",
+]
+assert refusal(service, [], items + [{"name": "drop", "grams": 1, "contents": {"x": 1}}]) == [
+    "s: refused",
+    "  - needs a postcode, because of a ban on GB BT*",
+    "  Repacking won't help.",
+]
+
 # These volumes add up to far more than an Int holds.
 items = [{"name": "block", "grams": 1, "sides": [1_000_000] * 3}] * 100_000
 assert refusal(limits, boxes, items) == [
