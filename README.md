@@ -58,7 +58,8 @@ reboxed or split, but no fit is left to be tried, so an item without `sides` onl
 all the room of the original. `--layout` works here too.
 
 If no service has a price for an item alone, in a box that it's sure to fit, the rest are still
-planned. The exit code is then 1 and not 0, and the last line is
+planned. A service that bans the item's goods in the original parcel doesn't count. The exit code is
+then 1 and not 0, and the last line is
 
     No priced service is sure to take: paint, duvet
 
@@ -84,12 +85,26 @@ that's left out doesn't apply. An unknown field is an error.
 | destination | two-letter `country`, `postcode`? |
 | service | `name`, `countries` served, `banned_areas`?, `max_grams`?, `min_sides`?, `standard` and `oversize`? size limits, `carries`? (an allowance for each class of goods), `keep_apart`? (pairs of goods), `rates`? (a list of cards) |
 | size limits | `max_sides`?, `max_length`?, `max_girth`?, `max_length_plus_girth`? |
-| allowance | `max_per_parcel`?, `banned_areas`? |
+| allowance | `max_per_parcel`?, `banned_areas`?, `exempt_up_to`? |
 | area | `country`, `postcode_prefix`?, `postcode_length`? |
 | card | `countries` covered, `bands`, `volumetric_divisor`?, `oversize_surcharge`?, `goods_surcharges`?, as in `{"lithium_wh": 400}` |
 | band | `up_to_grams`, `price` |
 
 Each banned area has to be in one of its service's `countries`.
+
+`exempt_up_to` lets a small amount of goods through to their banned areas. It's a whole amount from
+1 to 1,000,000,000, in the same unit as the goods:
+
+    "aerosol_ml": {"banned_areas": [{"country": "GB", "postcode_prefix": "BT"}], "exempt_up_to": 50}
+
+If the parcel's total of those goods is no more than this, that allowance's `banned_areas` don't
+apply, and no postcode is asked for on their account. Exempt goods still count for `max_per_parcel`
+and `keep_apart`, and pay their surcharge. The service's own `countries` and `banned_areas` still
+apply, as do the bans on other goods. With no banned areas, it has no effect.
+
+A parcel is never split to get under an exemption, since repacking can't overcome a ban. So with the
+allowance above, two 30 ml sprays for Belfast get "Repacking won't help", and a plan sends neither
+of them by that service.
 
 Prices are whole pence, from 0 to 1,000,000,000. A parcel pays for the first band that its charged
 weight doesn't exceed, and once for each surcharge that applies. The charged weight is the parcel's,
@@ -174,7 +189,10 @@ Verdicts:
   a suggestion.
 - A parcel is refused exactly when it breaks a limit on its size, weight, goods or destination.
   Otherwise it's standard if it meets the standard size limits, and oversize if not.
-- When a destination ban applies, every packing is refused and nothing is suggested.
+- When a destination ban applies, the parcel is refused in any box and nothing is suggested, even if
+  each part of a split would be exempt.
+- Up to its `exempt_up_to`, an allowance gives the verdict that it would with no banned areas. Above
+  it, it gives the one that it would with no exemption.
 - A banned area covers a postcode in its country exactly when any prefix and length match, or the
   postcode stops within the prefix. Case, spaces and hyphens don't count.
 - Leaving the postcode out never lifts a ban. Nor does cutting it short, unless the ban has a length
@@ -214,7 +232,9 @@ Prices and plans:
   standard, and then to the earliest.
 - There's a plan exactly when the items don't seem too large. Every item is in exactly one of its
   parcels or is left out, and it's left out exactly when no service has a price for it alone, in a
-  box that it's sure to fit.
+  box that it's sure to fit, apart from services that ban its goods in the original parcel.
+- Goods that a service bans in the original parcel never go by that service in a plan, however
+  they're divided.
 - Each planned parcel passes its service's checks, in the original box or one from stock, is marked
   oversize exactly if it is, and costs what its card says. The total is their sum. Its box has all
   the room of the original, or comes with a place for each item.
@@ -230,6 +250,8 @@ the cheapest plan, or that it fits several items into a tighter box whenever tha
 - The reasons given for a verdict, and that an item by itself gets the best of all the boxes. A
   plain model checks these, and the verdicts and suggestions too, on thousands of small cases.
 - That the items' sides never change a verdict's reasons.
+- That an exemption takes away only its own allowance's reasons, and that a catalog without one
+  gives the same reasons, suggestions and plans as before there were exemptions.
 - That formats never change the command's answer for a postcode that fits one.
 - That a plan for up to eight items is the cheapest, and how it settles ties. A plain model tries
   every division of the items. The plan has to match it where they're equal cubes. For other shapes
