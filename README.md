@@ -171,8 +171,17 @@ postcode that's at fault. A `PostcodeFormats` can be read from the same JSON as 
 ## What's proved
 
 `check`, `advise`, `price`, `cheapest_quote` and `cheapest_plan` always return, for any input that
-the types accept, unless memory runs out. The command never panics either. The run-time checks in
-the searches, and the one on each suggested or planned `Parcel`, are proved to pass.
+the types accept, unless memory runs out. The command never panics either.
+
+The rules below use these words:
+
+- A parcel is *banned* if the service doesn't deliver to its destination, or doesn't carry some of
+  its goods, either there or at all.
+- The items *seem too large* for a box if a measured one is larger than its inside, or their total
+  volume is.
+- Items are *sure to fit* a box that has all the room of the original, or that comes with a place
+  for each of them, inside the box and overlapping no other. They're trusted to fit the box that
+  they came in, so that part is never proved.
 
 Postcode formats, as they've been read from the catalog:
 
@@ -189,12 +198,13 @@ Verdicts:
   a suggestion.
 - A parcel is refused exactly when it breaks a limit on its size, weight, goods or destination.
   Otherwise it's standard if it meets the standard size limits, and oversize if not.
-- When a destination ban applies, the parcel is refused in any box and nothing is suggested, even if
-  each part of a split would be exempt.
-- Up to its `exempt_up_to`, an allowance gives the verdict that it would with no banned areas. Above
-  it, it gives the one that it would with no exemption.
-- A banned area covers a postcode in its country exactly when any prefix and length match, or the
-  postcode stops within the prefix. Case, spaces and hyphens don't count.
+- A banned parcel is refused in any box and nothing is suggested, even if each part of a split would
+  be exempt.
+- If a parcel's total of some goods is within their `exempt_up_to`, the verdict is as if those goods
+  had no banned areas. If it's over, the verdict is as if they had no exemption.
+- A banned area covers a postcode in its country exactly when the postcode has the area's prefix and
+  length, where those are given, or is just the start of that prefix. Case, spaces and hyphens don't
+  count.
 - Leaving the postcode out never lifts a ban. Nor does cutting it short, unless the ban has a length
   and what's left goes past its prefix.
 
@@ -202,27 +212,28 @@ Suggestions:
 
 - A suggestion has every original item exactly once, and nothing else. Each of its parcels passes
   the same checks, in the original box or one from stock, and is marked oversize exactly if it is.
-- No suggested parcel has a measured item, or a total of measured volume, too large for its box.
-- Each box either has all the room of the original, or comes with a place for each item, inside the
-  box and overlapping no other, or is marked to be tried. That mark is only for a tighter box with
-  an unmeasured item in it, and never for one that the measured items fill. The items are trusted
-  to fit the box that they came in.
+- A suggested parcel's items never seem too large for its box.
+- Its items are either sure to fit, or marked to be tried. That mark is only for a tighter box with
+  an unmeasured item in it, and never for one that the measured items fill, though they may leave
+  almost no room.
 - A standard parcel is left alone. Any other that isn't banned gets `:items_seem_too_large`, and no
-  repacking, exactly when a measured item or their total volume is too large for its own box.
+  repacking, exactly when its items seem too large for its own box.
 
 Where the items don't seem too large:
 
 - An oversize parcel is left alone or offered one standard box that's sure to fit.
-- A refusal that isn't a ban gets a suggestion that's sure to fit exactly when each item could be
-  sent by itself, in a box that it's sure to fit. Otherwise it gets one to be tried, unless some
-  items can't be sent alone in any box on hand. Then just those are named, and no other packing in
-  those boxes could send them, apart from one whose items would seem too large.
+- A refused parcel that isn't banned gets a suggestion that's sure to fit exactly when each item
+  could be sent by itself, in a box that it's sure to fit.
+- Failing that, it gets one to be tried, unless some items can't be sent alone in any box on hand.
+  Then just those are named. No other packing in those boxes could send them, unless its items would
+  seem too large.
 - A box with all the room of the original is never overlooked. If one would do for all the items, a
   refused parcel isn't split, and if that box is standard, an oversize parcel gets a standard box.
-  No suggested parcel would be better off in such a box.
 - Of the splits that the search finds, it picks the one with the fewest parcels, then the fewest
-  oversize ones, and then the least volume. Of the boxes that it finds for a parcel, it picks a
-  standard one first and then the smallest, or the roomiest if all of them have to be tried.
+  oversize ones, and then the least volume.
+- Of the boxes that it finds for a parcel, it picks one that's sure to fit, then a standard one, and
+  then the smallest. If all of them have to be tried, it picks the roomiest, even if that's
+  oversize. The boxes that it compares include each usable one with all the room of the original.
 
 Prices and plans:
 
@@ -230,20 +241,22 @@ Prices and plans:
   covers the charged weight. The price is that of the first such band, with each surcharge once.
 - The quote as packed is the lowest price there is. A tie goes to a service that calls the parcel
   standard, and then to the earliest.
-- There's a plan exactly when the items don't seem too large. Every item is in exactly one of its
-  parcels or is left out, and it's left out exactly when no service has a price for it alone, in a
-  box that it's sure to fit, apart from services that ban its goods in the original parcel.
+- There's a plan exactly when the items don't seem too large for their own box.
+- Every item is in exactly one planned parcel or is left out. It's left out exactly when no service
+  has a price for it alone, in a box that it's sure to fit. A service that bans its goods in the
+  original parcel doesn't count.
 - Goods that a service bans in the original parcel never go by that service in a plan, however
   they're divided.
 - Each planned parcel passes its service's checks, in the original box or one from stock, is marked
-  oversize exactly if it is, and costs what its card says. The total is their sum. Its box has all
-  the room of the original, or comes with a place for each item.
+  oversize exactly if it is, and costs what its card says. Its items are sure to fit. The plan's
+  total is the sum of those prices.
 - If a service has a price for the parcel as packed, or for each parcel of its own suggestion that's
   sure to fit, the plan leaves nothing out and costs no more, however many items there are.
 - Rates never change whether a parcel is standard, oversize or refused.
 
-The proofs stop at the library's values. They don't say that a search finds the fewest parcels or
-the cheapest plan, or that it fits several items into a tighter box whenever that can be done.
+These rules are about what the library returns. That the command prints it faithfully is only
+tested. Nor do the proofs say that a search finds the fewest parcels or the cheapest plan, that it
+fits several items into a tighter box whenever that can be done, or how long it takes.
 
 ## What's only tested
 
