@@ -68,3 +68,79 @@ README.md or NOTES.md names each of these, so they aren't counted as bugs.
    services and 20 boxes, and only warns of a band for every gram. With a band for every 500 g up to
    30 kg, 100 items took up to 3.6 s, against 0.9 s with three bands. A thousand items with sides of
    5 to 41 mm took 54 s, against 4 s. With another such catalog they took 184 s.
+
+## 2027-01-07, a second look, at 6cbc2b9
+
+The code is the same as in the review above, so its bug still stands. This one looked elsewhere, and
+found no wrong verdict, suggestion or price. There's a second bug of speed, and a rule in NOTES.md
+that the program doesn't follow.
+
+### What was tried
+- The library, copied into a new project as README.md says. Its example runs, and its tests and
+  proofs pass there. A caller of my own tried the price and format calls, no services, writing the
+  types to JSON and reading them back, planning a planned parcel again, and an invalid edit.
+- 2,195 changes of one value in the example files, to a wrong type, `null`, a list too long or too
+  short, an unknown field, or a number that would wrap. No bad input was accepted.
+- Links, pipes, a folder, a slow or closed standard input, swapped files, the program piped into
+  itself, a byte order mark, UTF-16, Latin-1, and odd characters in names and postcodes.
+- Inputs with a known answer: 3,000 cases of like items that fit a box in a plain grid, of which one
+  was missed, and 3,998 small orders repeated two to six times, and then shuffled.
+- Times for 4,000 like items, 400 thin rods or sheets, and 3,000 classes of goods, all under 3 s.
+  Then long lists of bans with a full postcode.
+
+### Bug 1: `--cheapest` takes minutes with long lists of bans, even with a postcode outside them
+The review above found that a postcode made such a plan quick. That doesn't hold for a larger order
+and cards with a band for every 500 g. Here 10 services each ban 5,000 ZIP codes, there are 20
+boxes, and 100 items go to a ZIP code that nobody bans:
+
+```python
+import json
+bands = [{"up_to_grams": 500 * i, "price": 470 + 30 * i} for i in range(1, 61)]
+bans = [{"country": "US", "postcode_prefix": str(50000 + i)} for i in range(5000)]
+services = [{"name": f"s{i}", "countries": ["US"], "standard": {}, "banned_areas": bans,
+             "rates": [{"countries": ["US"], "bands": bands}]} for i in range(10)]
+boxes = [{"name": f"b{i}", "sides": [200 + 20 * i] * 3} for i in range(20)]
+json.dump({"boxes": boxes, "services": services}, open("catalog.json", "w"))
+items = [{"name": f"i{i}", "grams": 250, "sides": [50, 50, 50]} for i in range(100)]
+parcel = {"box": {"name": "own", "sides": [600, 400, 400]}, "items": items}
+destination = {"country": "US", "postcode": "10001"}
+json.dump({"destination": destination, "parcel": parcel}, open("shipment.json", "w"))
+```
+
+The right answer is one parcel by s0 for 19.70, in a few seconds at most, since no ban applies. It
+takes 0.4 s with the bans taken out, and the verdicts take 0.03 s with them in. README.md gives 0.8 s
+for 100 items with 10 services and 20 boxes, and no warning about bans.
+
+`tmp/main catalog.json shipment.json --cheapest` gave that answer after **91 s**, and after **336 s**
+with 20,000 bans. It took 13 s with only 3 services and 10 boxes, and 6 s with only three bands.
+These ran one at a time.
+
+### Bug 2 (small): NOTES.md and the program disagree on `max_load_grams`
+NOTES.md says "A parcel's weight includes its box", and then "A parcel that's heavier than its own
+box's `max_load_grams` is refused by every service". Take a box of 120 g with a `max_load_grams` of
+5,000, and one item of 4,950 g. The parcel weighs 5,070 g, so by those words it's refused. The
+program says `standard`. Its tests expect that a box's own weight isn't load, and an owner would
+likely agree, so it may be the sentence that's wrong.
+
+### More gaps, for the owner to decide
+None of these breaks a stated rule. The numbers go on from the list above.
+
+9. **Names that only look alike aren't told apart.** Take two 80 Wh items called "spare battery",
+   two 20 Wh ones whose name has a no-break space instead, and a limit of 100 Wh. Both parcels of
+   the split read `spare battery, spare battery`, so a packer may put 160 Wh in one. With a plain
+   space in all four, each is printed with its `lithium_wh`.
+10. **A plan never says that a postcode would help.** The example shipment costs 8.40 to "M1 1AA".
+    With the postcode left out it costs 13.60, and with no Ground, the paint gets "No priced service
+    is sure to take". Only the usual report asks for the postcode.
+11. **The library can lose a misspelled limit.** README.md says that an unknown field is an error,
+    and that the types can be read from JSON, but not that this takes `json.decode_strict`. With
+    `json.decode`, a service with `"max_gram": 1` is read as having no weight limit.
+12. **A hopeless fit can be offered in place of a likely one** (more on 6). A 2 kg unmeasured duvet
+    and a 4 kg weight of 100 x 80 x 80 come in a box of 700 x 400 x 400, which is too long. In stock
+    are a box of 600 x 400 x 400 that holds 5 kg, and one of 150 x 100 x 100. The suggestion is to
+    try both items in the tiny one. A parcel each would give the duvet the large one.
+13. **The example catalog's plans can be a third too dear** (more on 5). Five 800 g items of
+    160 x 130 x 80 with 400 `aerosol_ml` and three 500 g ones of 200 x 100 x 40 with 50 `lithium_wh`
+    go to "M1 1AA" for 8.40, from a box of 1800 x 1000 x 1000. Twice that order is planned at 22.00,
+    and not 16.80. Of the 3,998 repeated orders, 51 cost more than their parts. Shuffling the items
+    changed 17 totals, at worst between 8.40 and 11.50.
