@@ -1,10 +1,7 @@
 # Notes
 
 ## Open questions
-- May a parcel that's over an `exempt_up_to` be split to get under it? Two 30 ml sprays are banned
-  together under an exemption of 50, though each would pass alone. Rule 5 says that repacking can't
-  overcome a ban, so it's taken that they may not. The report says "Repacking won't help", and a
-  plan sends none of those goods by that service, not even one of the sprays.
+None.
 
 ## Rules that must always hold
 1. Listing a box's sides in another order never changes a verdict.
@@ -26,18 +23,24 @@
 13. Valid rates never change the usual report.
 14. A catalog without `exempt_up_to` gives every answer as it did before there were exemptions.
 15. An exemption lifts only its own allowance's banned areas, and no other limit.
+16. A banned area that doesn't apply to the shipment never changes an answer, in a valid catalog.
+17. Different items whose names differ only by spaces or invisible characters never print alike.
+18. Two measured items that can lie square in a box together are always found to fit it.
 
 ## Other rules
 - A value exactly at a limit is within it.
 - The length is the longest side, and the girth is twice the sum of the other two.
 - The `oversize` limits replace the `standard` ones, and inherit none of them. Weight and minimum
   size are the same for both. A parcel's weight includes its box.
-- A parcel that's heavier than its own box's `max_load_grams` is refused by every service.
+- A box's `max_load_grams` limits the items' weight, without the box's own. A parcel whose items
+  weigh more is refused by every service.
 - Goods that a service doesn't list in `carries` are refused. Their names have to match exactly.
 - Each pair in `keep_apart` has to be two different goods that the service carries.
 - An allowance's banned areas don't apply, and ask for no postcode, if the parcel's total of those
   goods is at most its `exempt_up_to`. For a suggestion or a plan, that's the total in the original
   parcel, including any items that go by another service or are left out.
+- A parcel is never split to get under an exemption. A plan sends none of those goods by that
+  service, even a small spray beside a large can.
 - An `exempt_up_to` of `null` counts as left out, as it does for the other limits.
 - Countries and postcodes ignore case. Postcodes also ignore spaces and hyphens, which
   `postcode_length` doesn't count.
