@@ -1,5 +1,6 @@
 #!/usr/bin/env python3
 """Runs the built program on catalogs with thousands of banned areas."""
+import itertools
 import json
 import os
 import resource
@@ -59,3 +60,27 @@ assert run(services, 0, cubes(8, 500, contents={"aerosol_ml": 100}), None) == [
     *(f"  - needs a postcode, because of a ban on US {50_000 + n}*" for n in range(20_000)),
     "  Repacking won't help.",
 ]
+
+# Wherever a long list is, and however much of it applies, it only takes the time to read it.
+for owner, postcode, count, flags in itertools.product(
+    ["service", "goods", "exempt goods", "other goods"],
+    [None, "5", "50007", "10001"],
+    [8, 100],
+    [[], ["--cheapest"]],
+):
+    bans = {"banned_areas": zip_codes(5000) * 2}
+    limits = {
+        "service": {"carries": {"aerosol_ml": {}}, **bans},
+        "goods": {"carries": {"aerosol_ml": bans}},
+        "exempt goods": {"carries": {"aerosol_ml": {"exempt_up_to": 100, **bans}}},
+        "other goods": {"carries": {"aerosol_ml": {}, "acid": bans}},
+    }[owner]
+    services = [service("Air", **limits), service("Ground", carries={"aerosol_ml": {}})]
+    print(owner, postcode, count, flags, flush=True)
+    lines = run(services, 10, cubes(count, 250, contents={"aerosol_ml": 1}), postcode, *flags)
+    applies = owner in ["service", "goods"] and postcode != "10001"
+    if flags:
+        assert lines[-1].startswith("  Ground" if applies else "  Air")
+    else:
+        reasons = (1 if postcode == "50007" else 5000) if applies else 0
+        assert sum(line.startswith("  - ") for line in lines) == reasons

@@ -72,6 +72,38 @@ pub proof fn an_exemption_lifts_only_its_own_banned_areas(
   }
 }
 
+// `b` is `a` with bans added or taken away, none of which covers the destination.
+pub proof fn bans_on_other_places_never_change_a_verdict(
+  a: Service,
+  b: Service,
+  destination: Destination,
+  parcel: Parcel,
+) {
+  require b.has_all_but_bans_and_allowances_of(a)
+  require differ_only_elsewhere(a.banned_areas, b.banned_areas, destination)
+  require every goods: Goods {
+    match a.carries.get(goods) {
+      none => b.carries.get(goods) is none
+      some(before) => b.carries.get(goods) is some(after)
+        and after.max_per_parcel == before.max_per_parcel
+        and after.exempt_up_to == before.exempt_up_to
+        and differ_only_elsewhere(before.banned_areas, after.banned_areas, destination)
+    }
+  }
+
+  claim match check(a, parcel, destination) {
+    :standard => check(b, parcel, destination) is :standard
+    :oversize(_) => check(b, parcel, destination) is :oversize(_)
+    :refused(_) => check(b, parcel, destination) is :refused(_)
+  }
+}
+
+spec fn differ_only_elsewhere(a: [Area], b: [Area], destination: Destination) -> Bool {
+  every area: Area {
+    if rules.may_lie_in(destination, area) { a.has(area) == b.has(area) }
+  }
+}
+
 pub proof fn leaving_out_the_postcode_never_helps(
   service: Service,
   destination: Destination,

@@ -5,12 +5,12 @@ import ./advice { advise }
 import ./layout { Block }
 import ./model { World, between, draw_item, draw_service, draw_world, listed, perhaps, volume }
 import ./parcels { Carton, Goods, Item, Parcel }
-import ./places { Destination }
+import ./places { Area, Destination }
 import ./plans { Plan, cheapest_plan }
 import ./prices { cheapest_quote, price }
 import ./rates { Band, Pence, RateCard }
-import ./samples { address, country }
-import ./services { Service }
+import ./samples { address, area, country }
+import ./services { Allowance, Service }
 import ./sides { Sides }
 
 // There's a world for each service, and they're otherwise the same.
@@ -269,4 +269,55 @@ test "the model's markets reach every kind of plan" {
   }
 
   expect seen.size == 6 and seen.all((_, count) => count >= 30)
+}
+
+// Adds up to three of these, anywhere in the list.
+fn scatter(edit rng: random.Rng, edit areas: List<Area>, extra: [Area]) {
+  for _ in 0..rng.below(4) {
+    areas.insert(rng.below(areas.size + 1), extra[rng.below(extra.size)])
+  }
+}
+
+// Returns the service with more bans. They're on other places, or on goods that the parcel has none
+// of or an exempt amount of.
+fn with_idle_bans(edit rng: random.Rng, world: World) -> Service {
+  var service = Service { ..world.service, countries: world.service.countries + [country("IE")] }
+  served = service.countries[0]
+  var elsewhere: List<Area> = [area("IE", ""), area("IE", world.postcode)]
+  if world.postcode != "" {
+    elsewhere += [area(served.code, "N2"), Area { country: served, postcode_length: 9 }]
+  }
+
+  var banned_areas = service.banned_areas, carries = service.carries
+  scatter(edit rng, edit banned_areas, elsewhere)
+  carries["absent"] = Allowance {}
+  for goods, edit allowance in carries {
+    scatter(edit rng, edit allowance.banned_areas, elsewhere)
+    total = world.parcel.items.sum(item => item.contents.get(goods) else 0)
+    if total <= (allowance.exempt_up_to else 0) {
+      scatter(edit rng, edit allowance.banned_areas, [Area { country: served }])
+    }
+  }
+
+  Service { ..service, banned_areas, carries }
+}
+
+test "a banned area that doesn't apply never changes an answer" (seed: u32) {
+  var rng = random.new(seed)
+  for market in [draw_market(edit rng, 6), draw_large_market(edit rng)] {
+    World { parcel, stock, .. } = market.first()
+    destination = market.destination()
+    var services = List<Service>()
+    for world in market.worlds {
+      service = with_idle_bans(edit rng, world)
+      expect advise(service, parcel, destination, stock)
+        == advise(world.service, parcel, destination, stock)
+      services.push(service)
+    }
+
+    expect cheapest_quote(services, parcel, destination)
+      == cheapest_quote(market.services(), parcel, destination)
+    expect cheapest_plan(services, parcel, destination, stock)
+      == cheapest_plan(market.services(), parcel, destination, stock)
+  }
 }

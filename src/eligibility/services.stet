@@ -93,11 +93,14 @@ spec fn Service.allowance_for_parts(self, goods: Goods, items: [Item]) -> Allowa
 }
 
 internal spec fn Service.has_all_but_allowances_of(self, other: Service) -> Bool {
+  @has_all_but_bans_and_allowances_of(other) and identical(@banned_areas, other.banned_areas)
+}
+
+internal spec fn Service.has_all_but_bans_and_allowances_of(self, other: Service) -> Bool {
   identical(
-    (@countries, @banned_areas, @max_grams, @min_sides, @standard, @oversize, @keep_apart, @rates),
+    (@countries, @max_grams, @min_sides, @standard, @oversize, @keep_apart, @rates),
     (
       other.countries,
-      other.banned_areas,
       other.max_grams,
       other.min_sides,
       other.standard,
