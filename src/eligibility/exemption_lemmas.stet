@@ -1,10 +1,11 @@
 // The search for a plan uses services that have lost the exemptions that the original parcel is
-// over. This shows that they price any of its items as the real ones do, unless those ban them.
+// over, and most of their banned areas. This shows that they price any of its items as the real
+// ones do, unless those ban them.
 part of plans
 
 spec fn are_made_from(choices: Choices, services: [Service]) -> Bool {
   choices.services.size == services.size and every at in 0..services.size {
-    choices.services[at].is_for_parts_of(services[at], choices.original.items)
+    choices.services[at].is_for_parts_of(services[at], choices.original.items, choices.destination)
   }
 }
 
@@ -16,7 +17,7 @@ proof fn part_keeps_its_price(
   items: [Item],
   destination: Destination,
 ) {
-  require for_parts.is_for_parts_of(service, original.items)
+  require for_parts.is_for_parts_of(service, original.items, destination)
   require every item: Item { items.count_of(item) <= original.items.count_of(item) }
   claim rules.has_price(for_parts, box, items, destination)
     == (rules.has_price(service, box, items, destination)
@@ -44,7 +45,7 @@ proof fn split_keeps_its_price(
   split: [Packed],
   destination: Destination,
 ) {
-  require for_parts.is_for_parts_of(service, original.items)
+  require for_parts.is_for_parts_of(service, original.items, destination)
   require has_same_items(split, original.items)
   require not rules.is_banned(service, original.items, destination)
   claim is_fully_priced(split, for_parts, destination)

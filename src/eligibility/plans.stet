@@ -125,7 +125,7 @@ pub fn cheapest_plan(
   if parcel.items_seem_too_large() { return none }
 
   boxes = [parcel.box] + stock
-  for_parts = services.map(service => service.for_parts_of(parcel.items))
+  for_parts = services.map(service => service.for_parts_of(parcel.items, destination))
   choices = Choices { services: for_parts, boxes, original: parcel, destination }
   var alone = List<Planned>(), left_out = List<Item>()
   for at, item in parcel.items {

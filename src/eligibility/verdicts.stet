@@ -47,29 +47,22 @@ pub fn check(service: Service, parcel: Parcel, destination: Destination) -> Verd
 internal fn bans(service: Service, items: [Item], destination: Destination) -> List<Reason> {
   claim result.is_empty() == not rules.is_banned(service, items, destination)
 
-  exempt = exempt_goods(service, items)
   all = destination_bans(service, destination)
-    + items.flat_map(item => item_bans(service, item, exempt, destination))
+    + goods_in(items).flat_map(goods => goods_bans(service, goods, items, destination))
   without_repeats(all)
 }
 
-fn exempt_goods(service: Service, items: [Item]) -> Set<Goods> {
-  claim every goods: Goods { result.has(goods) == rules.is_exempt(service, goods, items) }
+// Lists each class once, however many items hold it.
+fn goods_in(items: [Item]) -> List<Goods> {
+  claim every goods: Goods { result.has(goods) == contain(items, goods) }
 
-  var exempt = Set<Goods>()
-  for goods, allowance in service.carries {
-    if allowance.exempts(goods, items) { exempt.add(goods) }
-  }
-
-  exempt
+  Set.of(items.flat_map(item => item.contents.keys())).keys()
 }
 
 fn without_repeats(reasons: [Reason]) -> List<Reason> {
   claim result.is_empty() == reasons.is_empty()
 
-  var distinct = List<Reason>()
-  for reason in reasons { distinct.push_unique(reason) }
-  distinct
+  Set.of(reasons).keys()
 }
 
 fn destination_bans(service: Service, destination: Destination) -> List<Reason> {
@@ -87,26 +80,18 @@ fn destination_bans(service: Service, destination: Destination) -> List<Reason> 
   reasons
 }
 
-fn item_bans(
+fn goods_bans(
   service: Service,
-  item: Item,
-  exempt: Set<Goods>,
+  goods: Goods,
+  items: [Item],
   destination: Destination,
 ) -> List<Reason> {
-  claim result.is_empty() == every goods, _ in item.contents {
-    exempt.has(goods) or rules.carries_any_amount_to(service, goods, destination)
-  }
+  claim result.is_empty()
+    == (rules.is_exempt(service, goods, items)
+      or rules.carries_any_amount_to(service, goods, destination))
 
-  var reasons = List<Reason>()
-  for goods, _ in item.contents {
-    if not exempt.has(goods) { reasons += goods_bans(service, goods, destination) }
-  }
-
-  reasons
-}
-
-fn goods_bans(service: Service, goods: Goods, destination: Destination) -> List<Reason> {
   allowance = service.carries.get(goods) else return [:goods_not_carried(goods)]
+  if allowance.exempts(goods, items) { return [] }
   allowance.banned_areas
     .filter(area => area.may_cover(destination))
     .map(area => ban_reason(area, destination, goods))
