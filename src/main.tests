@@ -212,6 +212,15 @@ test "a split says which of the items with one name goes where" with scenarios {
     == ["    small (standard): battery [300 g; wh 60], battery [300 g; wh 40]"; 2]
 }
 
+test "a no-break space doesn't hide which battery goes where" with scenarios {
+  strong = `{"name": "spare battery", "grams": 500, "contents": {"wh": 80}}`
+  weak = `{"name": "spare\u00a0battery", "grams": 150, "contents": {"wh": 20}}`
+  own = `{"name": "own", "sides": [200, 100, 100]}`
+  line = "    own (standard): spare battery [500 g; wh 80], spare\u{a0}battery [150 g; wh 20]"
+  expect advice_for("", post, own, [strong, strong, weak, weak].join(",")).lines()[3..]
+    == [line, line]
+}
+
 test "a change of box says which of the boxes with one name to use" with scenarios {
   stock = `{"name": "carton", "sides": [200, 200, 200], "wall": 3, "max_load_grams": 900}`
   own = `{"name": "carton", "sides": [300, 300, 300]}`
@@ -688,6 +697,22 @@ test "a plan tells names apart, and keeps each on its line" with scenarios {
     "Plan: 1 parcel, 0.07",
     "  {service}, crate [500 x 400 x 300 mm; 500 g] (standard), 0.07: "
       + "mug [300 g], mug [1 g], mug [300 g]",
+  ])
+}
+
+test "a plan tells apart names that differ by an invisible character" with scenarios {
+  plain = flat_post.replace("Post", "Airmail")
+  hyphenated =
+    flat_post.replace("Post", `Air\u00admail`).replace(`"rates"`, `"carries": {"wh": {}}, "rates"`)
+  items = [
+    `{"name": "cell", "grams": 500, "contents": {"wh": 80}}`,
+    `{"name": "cell\u200b", "grams": 150, "contents": {"wh": 20}}`,
+  ]
+  service = "Air\u{ad}mail [service 2]"
+  expect cheapest("\{\"services\": [{plain}, {hyphenated}]}", "N1 9GU", crate, items) == printing([
+    "As packed: {service} (standard), 9.00",
+    "Plan: 1 parcel, 9.00",
+    "  {service}, crate (standard), 9.00: cell [500 g; wh 80], cell\u{200b} [150 g; wh 20]",
   ])
 }
 
