@@ -78,6 +78,10 @@ None.
   a split. A plan may rebox or split any parcel.
 - Sides go up to 1,000,000 mm. A weight, an amount or a parcel's number of items goes up to
   1,000,000,000.
+- Items that share a name and have the same weight, sides and contents aren't different, so they
+  aren't told apart. Nor are boxes that differ in nothing else.
+- In what tells items apart, a name of goods has its spaces and invisible characters spelled out, as
+  in `dry<U+00A0>ice`, if other goods in the parcel share that name or it has a semicolon.
 - A catalog needs a service.
 - Rates are bad input if a card has no bands, if its bands' weights don't strictly rise, if a
   country is unserved or on two of the service's cards, or if there's a surcharge on goods that the

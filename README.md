@@ -41,6 +41,12 @@ Where different items, boxes or services share a name, each is printed with what
 in `battery [650 g; lithium_wh 90]` or `Ground [service 2]`. An item's name is put in quotes if it's
 blank or has a comma.
 
+Names count as shared if they differ only by case, spaces of any kind, invisible characters such as
+a zero-width space or a soft hyphen, or whether an accent was typed apart from its letter. Other
+look-alikes aren't caught: a Latin "a" and a Cyrillic one, "O" and "0", "l" and "I", a hyphen and a
+dash, full-width letters, or a symbol that your font leaves blank. Nor are goods whose names differ
+only in how an accent was typed.
+
 ## The cheapest plan
 
     tmp/main examples/catalog.json examples/shipment.json --cheapest
