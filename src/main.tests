@@ -537,13 +537,17 @@ test "a mistake in the rates is bad input, and valid ones change nothing" with s
   }
 }
 
-// Runs --cheapest on a parcel to GB. The box and the items are pieces of JSON.
-fn cheapest(offered: Str, postcode: Str, box: Str, items: [Str], flags: Str = "") -> CommandResult {
+// Runs the command on a parcel to GB. The box and the items are pieces of JSON.
+fn send_in(offered: Str, postcode: Str, box: Str, items: [Str], flags: Str = "") -> CommandResult {
   input = """
     \{"destination": \{"country": "GB", "postcode": "{postcode}"},
       "parcel": \{"box": {box}, "items": [{items.join(", ")}]}}
     """
-  run_on(offered, input, "--cheapest {flags}")
+  run_on(offered, input, flags)
+}
+
+fn cheapest(offered: Str, postcode: Str, box: Str, items: [Str], flags: Str = "") -> CommandResult {
+  send_in(offered, postcode, box, items, "--cheapest {flags}")
 }
 
 fn printing(lines: [Str], exit_code: u8 = 0) -> CommandResult {
@@ -713,6 +717,37 @@ test "a plan tells apart names that differ by an invisible character" with scena
     "As packed: {service} (standard), 9.00",
     "Plan: 1 parcel, 9.00",
     "  {service}, crate (standard), 9.00: cell [500 g; wh 80], cell\u{200b} [150 g; wh 20]",
+  ])
+}
+
+test "two items that only fit a box side by side get one parcel" with scenarios {
+  offered = """
+    \{"boxes": [\{"name": "stock", "sides": [300, 200, 100]}], "services": [
+      \{"name": "Post", "countries": ["GB"], "standard": \{"max_length": 300},
+        "rates": [\{"countries": ["GB"], "bands": [\{"up_to_grams": 30000, "price": 500}]}]}]}
+    """
+  own = `{"name": "own", "sides": [600, 400, 400]}`
+  tin = `{"name": "tin", "grams": 500, "sides": [200, 150, 100]}`
+  tube = `{"name": "tube", "grams": 200, "sides": [250, 50, 50]}`
+  expect send_in(offered, "N1 9GU", own, [tin, tube]) == printing(
+    [
+      "Post: refused",
+      "  - length is 600 mm, over the limit of 300 mm",
+      "  Change the box:",
+      "    stock (standard): tin, tube",
+    ],
+    exit_code: 1,
+  )
+  expect cheapest(offered, "N1 9GU", own, [tin, tube]) == printing([
+    "As packed: no price",
+    "Plan: 1 parcel, 5.00",
+    "  Post, stock (standard), 5.00: tin, tube",
+  ])
+  expect cheapest(offered, "N1 9GU", own, [tin, tube.replace("50, 50]", "51, 51]")]) == printing([
+    "As packed: no price",
+    "Plan: 2 parcels, 10.00",
+    "  Post, stock (standard), 5.00: tin",
+    "  Post, stock (standard), 5.00: tube",
   ])
 }
 
