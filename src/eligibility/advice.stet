@@ -86,8 +86,9 @@ pub fn advise(
     }
   }
 
-  // Boxes with all the room of the original are never overlooked. If one would do for everything,
-  // there's no split, and an oversize parcel gets a standard box.
+  // Boxes with all the room of the original are never overlooked, and nor are those that one or two
+  // measured items fit. If one would do for everything, there's no split, and an oversize parcel
+  // gets a standard box.
   claim if result.suggestion is :repack(split) | :repack_if_it_fits(split) {
     every packed in split { packed.beats_sure_boxes(service, boxes_on_hand, parcel.box) }
   }

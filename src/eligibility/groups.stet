@@ -60,7 +60,7 @@ pub spec fn Packed.has_a_place_for_each_item(self) -> Bool {
   if @fit is :placed(blocks) { blocks.size == @parcel.items.size }
 }
 
-// No box with all the room of the original would have been a better choice.
+// No box that the items are sure to fit, by `rules.is_sure_box`, would have been a better choice.
 pub spec fn Packed.beats_sure_boxes(
   self,
   service: Service,
@@ -104,7 +104,7 @@ internal spec fn Group.is_sound(self, job: Job) -> Bool {
     }
 }
 
-// A box with all the room of the original is only dropped once the load is too heavy for it.
+// A box that the items are sure to fit is only dropped once the load is too heavy for it.
 spec fn Group.keeps_sure_boxes(self, job: Job) -> Bool {
   every box in job.boxes {
     if rules.is_sure_box(job.service, box, job.original_box, @items) {

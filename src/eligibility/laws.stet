@@ -1,5 +1,6 @@
 // Things that must never happen to a parcel, however it was packed and whoever packed it.
 import ./advice { advise }
+import ./layout { Block, has_shape, is_arrangement }
 import ./parcels { Carton, Goods, Item, Parcel }
 import ./places { Area, Destination, Postcode }
 import ./plans { cheapest_plan }
@@ -208,6 +209,26 @@ pub proof fn no_plan_gets_under_an_exemption(
         or planned.packed.parcel.items.all(item => not item.contents.has(goods))
     }
   }
+}
+
+// However a packer could lay two items square in a box that the service takes, they aren't split.
+pub proof fn two_items_that_fit_are_never_split(
+  service: Service,
+  destination: Destination,
+  parcel: Parcel,
+  stock: [Carton],
+  repacked: Parcel,
+  first: Block,
+  second: Block,
+) {
+  require parcel.items.size == 2, rules.is_large_enough(parcel.box, parcel.items)
+  require identical(repacked.items, parcel.items), stock.has(repacked.box)
+  require parcel.items[0].sides is some(a) and has_shape(first, a)
+  require parcel.items[1].sides is some(b) and has_shape(second, b)
+  require is_arrangement([first, second], repacked.box.inside())
+  require check(service, parcel, destination) is :refused(_)
+  require check(service, repacked, destination) is not :refused(_)
+  claim advise(service, parcel, destination, stock).suggestion is :repack(split) and split.size == 1
 }
 
 // An item is only given up on if no packer could send it, in any company and any box on hand.

@@ -87,6 +87,16 @@ pub fn draw_world(edit rng: random.Rng, least_inside: Int) -> World {
   }
 }
 
+// Two items that are large enough to be a tight fit, and that came in a box with room to spare.
+pub fn draw_pair(edit rng: random.Rng) -> Parcel {
+  var items = List<Item>()
+  for name in ["0", "1"] {
+    items.push(Item { name, grams: 1, sides: draw_sides(edit rng, 2, 8) })
+  }
+
+  Parcel { box: Carton { name: "crate", sides: Sides(20, 20, 20) }, items }
+}
+
 pub fn listed(sides: Sides, wall: Int = 0) -> [Int; 3] {
   [sides.middle - 2 * wall, sides.shortest - 2 * wall, sides.longest - 2 * wall]
 }
@@ -95,6 +105,16 @@ pub fn volume(box: [Int; 3]) -> Int { box[0] * box[1] * box[2] }
 
 fn goes_into(a: [Int; 3], b: [Int; 3]) -> Bool {
   turns.any(turn => a[turn[0]] <= b[0] and a[turn[1]] <= b[1] and a[turn[2]] <= b[2])
+}
+
+// Two items that fit at all still do once they're pushed into opposite corners.
+fn go_into_together(a: [Int; 3], b: [Int; 3], box: [Int; 3]) -> Bool {
+  turns.any(first => turns.any(second => {
+    ends = [0, 1, 2].map(axis => a[first[axis]])
+    starts = [0, 1, 2].map(axis => box[axis] - b[second[axis]])
+    [0, 1, 2].all(axis => ends[axis] <= box[axis] and starts[axis] >= 0)
+      and not [0, 1, 2].all(axis => starts[axis] < ends[axis])
+  }))
 }
 
 fn is_over(value: Int, limit: Int?) -> Bool { limit is some(most) and value > most }
@@ -253,22 +273,34 @@ pub fn World.fits(self, item: Item, box: Carton, allows_untried: Bool) -> Bool {
   goes_into(listed(sides), listed(box.sides, box.wall))
 }
 
+// With three or more items, this only knows of boxes with all the room of the original.
+pub fn World.are_sure_to_fit(self, items: [Item], box: Carton) -> Bool {
+  if @is_roomy(box) { return true }
+  match items {
+    [item] => @fits(item, box, false)
+    [first, second] => first.sides is some(a)
+      and second.sides is some(b)
+      and go_into_together(listed(a), listed(b), listed(box.sides, box.wall))
+    else => false
+  }
+}
+
 fn World.can_go_alone(self, item: Item, allows_untried: Bool) -> Bool {
   @boxes().any(box => @fits(item, box, allows_untried) and @verdict(box, [item]) != "refused")
 }
 
-// With one item there's no search that could miss a fit, so its box has to be the very best.
+// No fit of one or two items may be missed, so their box has to be the very best.
 fn World.expect_best_box(self, packed: Packed) {
-  item = packed.parcel.items[0]
+  items = packed.parcel.items
   chosen = packed.parcel.box
   for box in @boxes() {
-    verdict = @verdict(box, [item])
+    verdict = @verdict(box, items)
     if verdict == "refused" { continue }
-    if @fits(item, box, false) {
+    if @are_sure_to_fit(items, box) {
       expect packed.fit is not :untried
       expect (packed.is_oversize, volume(listed(chosen.sides)))
         <= (verdict == "oversize", volume(listed(box.sides)))
-    } else if packed.fit is :untried {
+    } else if packed.fit is :untried and items.size == 1 {
       expect volume(listed(chosen.sides, chosen.wall)) >= volume(listed(box.sides, box.wall))
     }
   }
@@ -277,7 +309,9 @@ fn World.expect_best_box(self, packed: Packed) {
 fn World.expect_workable(self, split: [Packed]) {
   expect split.flat_map(packed => packed.parcel.items).sorted_by(item => item.name[..])
     == @parcel.items
-  if @boxes().any(box => @is_roomy(box) and @verdict(box, @parcel.items) != "refused") {
+  if @boxes().any(
+    box => @are_sure_to_fit(@parcel.items, box) and @verdict(box, @parcel.items) != "refused"
+  ) {
     expect split.size == 1
   }
 
@@ -286,7 +320,7 @@ fn World.expect_workable(self, split: [Packed]) {
     items = packed.parcel.items
     expect @boxes().has(box)
     expect @verdict(box, items) == if packed.is_oversize { "oversize" } else { "standard" }
-    if items.size == 1 { @expect_best_box(packed) }
+    @expect_best_box(packed)
     match packed.fit {
       :as_before => expect @is_roomy(box)
       :placed(blocks) => expect blocks.size == items.size
@@ -321,9 +355,10 @@ fn World.compare(self) -> Str {
     :items_seem_too_large => "too large"
     :send_as_packed => {
       expect verdict != "refused"
-      if verdict == "oversize" and @parcel.items is [item] {
-        expect not @boxes()
-          .any(box => @fits(item, box, false) and @verdict(box, [item]) == "standard")
+      if verdict == "oversize" and not @seems_too_large() {
+        expect not @boxes().any(
+          box => @are_sure_to_fit(@parcel.items, box) and @verdict(box, @parcel.items) == "standard"
+        )
       }
 
       verdict
@@ -350,6 +385,16 @@ test "the library agrees with the model" (seed: u32) {
   var rng = random.new(seed)
   for _ in 0..10 {
     for least_inside in [6, 1] { _ = draw_world(edit rng, least_inside).compare() }
+  }
+}
+
+test "no fit of two items is missed in a suggestion" (seed: u32) {
+  var rng = random.new(seed)
+  for _ in 0..30 {
+    var world = draw_world(edit rng, 6)
+    world.parcel = draw_pair(edit rng)
+    for _ in 0..5 { world.stock.push(draw_box(edit rng, 4)) }
+    _ = world.compare()
   }
 }
 

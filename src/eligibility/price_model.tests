@@ -3,7 +3,9 @@
 import random
 import ./advice { advise }
 import ./layout { Block }
-import ./model { World, between, draw_item, draw_service, draw_world, listed, perhaps, volume }
+import ./model {
+  World, between, draw_box, draw_item, draw_pair, draw_service, draw_world, listed, perhaps, volume,
+}
 import ./parcels { Carton, Goods, Item, Parcel }
 import ./places { Area, Destination }
 import ./plans { Plan, cheapest_plan }
@@ -103,12 +105,12 @@ fn Market.best_in(self, boxes: [Carton], items: [Item]) -> Score? {
 
 fn are_cubes(items: [Item]) -> Bool { items.all(item => item.sides == Sides(3, 3, 3)) }
 
-// It's easy to say how many equal cubes fit a box. For other shapes, this misses some fits.
+// It's easy to say how many equal cubes fit a box. For three or more of other shapes, this misses
+// some fits.
 fn Market.best_parcel(self, items: [Item]) -> Score? {
   boxes = @first().boxes().filter(box => {
     inside = listed(box.sides, box.wall)
-    @first().is_roomy(box)
-      or (items is [item] and @first().fits(item, box, false))
+    @first().are_sure_to_fit(items, box)
       or (are_cubes(items) and items.size <= (inside[0] / 3) * (inside[1] / 3) * (inside[2] / 3))
   })
 
@@ -238,7 +240,7 @@ fn Market.compare(self) -> Text {
   }
 
   if best is some(least) {
-    expect if are_cubes(sent) { score == least } else { score <= least }
+    expect if are_cubes(sent) or sent.size <= 2 { score == least } else { score <= least }
   }
 
   if not plan.left_out.is_empty() { return "left out" }
@@ -260,6 +262,17 @@ fn compare_markets(edit rng: random.Rng) -> List<Text> {
 test "prices and plans agree with the model" (seed: u32) {
   var rng = random.new(seed)
   _ = compare_markets(edit rng)
+}
+
+test "no fit of two items is missed in a plan" (seed: u32) {
+  var rng = random.new(seed)
+  for _ in 0..10 {
+    var market = draw_market(edit rng, 6), stock = List<Carton>()
+    parcel = draw_pair(edit rng)
+    for _ in 0..6 { stock.push(draw_box(edit rng, 4)) }
+    for edit world in market.worlds { world = World { ..world, parcel, stock } }
+    _ = market.compare()
+  }
 }
 
 test "the model's markets reach every kind of plan" {

@@ -5,7 +5,7 @@ import ./parcels { Carton, Goods, Item, Parcel }
 import ./places { Area, Destination, Postcode }
 import ./rates { Band, RateCard }
 import ./services { Service, SizeLimits }
-import ./sides { Sides }
+import ./sides { Orientation, Sides }
 
 pub spec fn is_acceptable(service: Service, parcel: Parcel, destination: Destination) -> Bool {
   not is_banned(service, parcel.items, destination)
@@ -160,15 +160,41 @@ pub spec fn may_fit(item: Item, box: Carton, original_box: Carton, allows_untrie
     or if item.sides is some(sides) { is_no_larger(sides, box.inside()) } else { allows_untried }
 }
 
-// The box has all the room of the original, and the service takes it with these items in it.
+// The service takes the box with these items in it, and no search may miss that they fit. Either it
+// has all the room of the original, or they're one or two measured items that can lie in it.
 pub spec fn is_sure_box(
   service: Service,
   box: Carton,
   original_box: Carton,
   items: [Item],
 ) -> Bool {
-  is_no_larger(original_box.inside(), box.inside())
+  (is_no_larger(original_box.inside(), box.inside()) or are_few_that_fit(items, box.inside()))
     and is_acceptable_box(service, box, items.sum(item => item.grams))
+}
+
+pub spec fn are_few_that_fit(items: [Item], inside: Sides) -> Bool {
+  items.size <= 2
+    and (every item in items { item.sides is some(sides) and is_no_larger(sides, inside) })
+    and if items.size == 2 and items[0].sides is some(a) and items[1].sides is some(b) {
+      can_lie_together(a, b, inside)
+    }
+}
+
+// Each is turned some way that fits, and one lies beyond the other along some axis.
+pub spec fn can_lie_together(a: Sides, b: Sides, inside: Sides) -> Bool {
+  any first in a.orientations() {
+    any second in b.orientations() {
+      is_within(first, inside)
+        and is_within(second, inside)
+        and (first.x + second.x <= inside.longest
+          or first.y + second.y <= inside.middle
+          or first.z + second.z <= inside.shortest)
+    }
+  }
+}
+
+spec fn is_within(turned: Orientation, inside: Sides) -> Bool {
+  turned.x <= inside.longest and turned.y <= inside.middle and turned.z <= inside.shortest
 }
 
 // The measured items would each go into the box, and have no more volume between them than it does.
