@@ -73,9 +73,9 @@ If the items seem too large, there's only the first line and the line that says 
 0 if there's a price, and 1 if not.
 
 With up to eight items, the plan is the cheapest there is, except that the search may miss a way to
-lay several items in a tighter box. Beyond eight it's a quick search, which still mixes services but
-may miss a cheaper plan. A hundred items take about a second at most, unless the catalog is very
-large (see Speed). NOTES.md says how ties are settled.
+lay three or more items in a tighter box. Beyond eight it's a quick search, which still mixes
+services but may miss a cheaper plan. A hundred items take about a second at most, unless the
+catalog is very large (see Speed). NOTES.md says how ties are settled.
 
 ## The input
 
@@ -208,6 +208,8 @@ Verdicts:
   be exempt.
 - If a parcel's total of some goods is within their `exempt_up_to`, the verdict is as if those goods
   had no banned areas. If it's over, the verdict is as if they had no exemption.
+- A ban on an area that doesn't cover the destination never changes whether a parcel is standard,
+  oversize or refused.
 - A banned area covers a postcode in its country exactly when the postcode has the area's prefix and
   length, where those are given, or is just the start of that prefix. Case, spaces and hyphens don't
   count.
@@ -233,13 +235,14 @@ Where the items don't seem too large:
 - Failing that, it gets one to be tried, unless some items can't be sent alone in any box on hand.
   Then just those are named. No other packing in those boxes could send them, unless its items would
   seem too large.
-- A box with all the room of the original is never overlooked. If one would do for all the items, a
-  refused parcel isn't split, and if that box is standard, an oversize parcel gets a standard box.
+- A box with all the room of the original is never overlooked. Nor is one that one or two measured
+  items can lie square in, however they have to be turned. If such a box would do for all the items,
+  a refused parcel isn't split, and if that box is standard, an oversize parcel gets a standard box.
 - Of the splits that the search finds, it picks the one with the fewest parcels, then the fewest
   oversize ones, and then the least volume.
 - Of the boxes that it finds for a parcel, it picks one that's sure to fit, then a standard one, and
   then the smallest. If all of them have to be tried, it picks the roomiest, even if that's
-  oversize. The boxes that it compares include each usable one with all the room of the original.
+  oversize. The boxes that it compares include each usable one that's never overlooked.
 
 Prices and plans:
 
@@ -262,19 +265,22 @@ Prices and plans:
 
 These rules are about what the library returns. That the command prints it faithfully is only
 tested. Nor do the proofs say that a search finds the fewest parcels or the cheapest plan, that it
-fits several items into a tighter box whenever that can be done, or how long it takes.
+fits three or more items into a tighter box whenever that can be done, or how long it takes.
 
 ## What's only tested
 
-- The reasons given for a verdict, and that an item by itself gets the best of all the boxes. A
-  plain model checks these, and the verdicts and suggestions too, on thousands of small cases.
+- The reasons given for a verdict, and that an unmeasured item by itself gets the best of all the
+  boxes. A plain model checks these, and the verdicts and suggestions too, on thousands of small
+  cases.
 - That the items' sides never change a verdict's reasons.
 - That an exemption takes away only its own allowance's reasons, and that a catalog without one
   gives the same reasons, suggestions and plans as before there were exemptions.
+- That a banned area that doesn't apply never changes the reasons, a suggestion, a price or a plan.
 - That formats never change the command's answer for a postcode that fits one.
 - That a plan for up to eight items is the cheapest, and how it settles ties. A plain model tries
-  every division of the items. The plan has to match it where they're equal cubes. For other shapes
-  it has to be at least as good as a model that never puts several items in a tighter box.
+  every division of the items. The plan has to match it for one or two items, and for equal cubes.
+  For other shapes it has to be at least as good as a model that finds every fit of two items, but
+  never puts more in a tighter box. So that a plan misses no fit of two is only tested.
 - The order of a plan's parcels and items.
 - That rates never change a verdict's reasons or a suggestion.
 - How tightly the search packs, and how cheap a plan is beyond eight items.
@@ -290,8 +296,9 @@ where it delivers. From JSON, a bad one is an error. Built in code, it's a panic
 
 ## Speed
 
-The search is a quick one, so a split may not have the fewest parcels. It never moves an item that
-it has placed, so it can miss a fit even of two items, as it did for 2% of random pairs that fit.
+The search is a quick one, so a split may not have the fewest parcels. It finds every fit of two
+measured items. After that it never moves an item that it has placed, so it may miss a fit of three
+or more.
 
 A hundred items take a few hundredths of a second. The slow case is many tiny measured items in one
 box, where a thousand take about a quarter of a second for each service and each box in stock. Time

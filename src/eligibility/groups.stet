@@ -1,5 +1,8 @@
 // Builds one new parcel an item at a time, keeping every box that could still be used for it.
-import ./layout { Block, Layout, has_shape, is_arrangement, volume_of, arrangement_fits_by_volume }
+import ./layout {
+  Block, Layout, has_shape, is_arrangement, volume_of, arrangement_fits_by_volume,
+  pair_fits_by_volume,
+}
 import ./parcels { Carton, Item, Parcel, max_items, total_grams }
 import ./rules
 import ./services { Service }
@@ -178,6 +181,20 @@ internal fn Group.add(edit self, job: Job, item: Item) -> Bool {
   claim if job.can_send_together(old @items + [item]) { result }
 
   load = Load(@items, item)
+  prove every candidate in @candidates {
+    if rules.is_sure_box(job.service, candidate.box, job.original_box, @items + [item]) {
+      candidate.can_take(job, item, load)
+    }
+  } by {
+    candidate.takes_what_is_sure_to_fit(job, @items, item, load)
+  }
+
+  prove every box in job.boxes {
+    if rules.is_sure_box(job.service, box, job.original_box, @items + [item]) {
+      rules.is_sure_box(job.service, box, job.original_box, @items)
+    }
+  }
+
   if not @candidates.any(candidate => candidate.can_take(job, item, load)) { return false }
 
   @items.push(item)
@@ -271,6 +288,37 @@ fn Candidate.add(edit self, item: Item) {
   claim @layout?.inside == (old @layout)?.inside
 
   if edit @layout is some(layout) and item.sides is some(sides) { layout.place(sides) }
+}
+
+proof fn Candidate.takes_what_is_sure_to_fit(
+  self,
+  job: Job,
+  items: [Item],
+  item: Item,
+  load: Load,
+) {
+  require @holds(job, items)
+  require load.grams == (items + [item]).sum(each => each.grams)
+  require load.least_volume == (items + [item]).sum(each => rules.least_volume(each))
+  claim if rules.is_sure_box(job.service, @box, job.original_box, items + [item]) {
+    @can_take(job, item, load)
+  }
+
+  if @layout is some(layout)
+      and rules.are_few_that_fit(items + [item], @box.inside())
+      and item.sides is some(second) {
+    if items.size == 0 {
+      no_larger_has_no_more_volume(second, layout.inside)
+      prove layout.placed.is_empty()
+    } else if items[0].sides is some(first) {
+      prove rules.can_lie_together(first, second, layout.inside)
+      pair_fits_by_volume(first, second, layout.inside)
+      prove layout.placed.size == 1 and has_shape(layout.placed[0], first)
+    }
+
+    prove layout.has_room_for(second)
+    prove load.least_volume <= rules.volume(layout.inside)
+  }
 }
 
 proof fn Candidate.is_large_enough(self, job: Job, items: [Item]) {

@@ -1,5 +1,6 @@
 // Finds places for items in a box, one item at a time. Items are rigid blocks that lie square to
-// the walls. One that has been placed is never moved, so a tight arrangement may be missed.
+// the walls. The first is turned again if the second needs that. Otherwise one that has been placed
+// is never moved, so a tight arrangement of three or more may be missed.
 part volumes
 
 import ./rules
@@ -64,41 +65,106 @@ spec fn are_apart(a: Block, b: Block) -> Bool {
 }
 
 pub fn Layout.new(inside: Sides) -> Layout {
-  whole = Block {
-    x: Span { start: 0, end: inside.longest },
-    y: Span { start: 0, end: inside.middle },
-    z: Span { start: 0, end: inside.shortest },
-  }
-
-  Layout { inside, placed: [], spaces: [whole] }
+  Layout { inside, placed: [], spaces: [Block.whole(inside)] }
 }
 
 pub fn Layout.has_room_for(self, sides: Sides) -> Bool {
   claim if @placed.is_empty() { result == rules.is_no_larger(sides, @inside) }
+  claim every first: Sides {
+    if @placed.size == 1
+        and has_shape(@placed[0], first)
+        and rules.can_lie_together(first, sides, @inside) {
+      result
+    }
+  }
 
   @spaces.any(space => space.can_hold(sides))
+    or (@placed is [only] and lay_pair(only.sides(), sides, @inside) is not none)
 }
 
-// Puts an item in the lowest space that can hold it.
+// Puts an item in the lowest space that can hold it, or else lays it and the first one afresh.
 pub fn Layout.place(edit self, sides: Sides) {
   proved require @has_room_for(sides)
   claim never panics
   claim @inside == old @inside
   claim @placed.size == (old @placed).size + 1
-  claim @placed[..@placed.size - 1] == old @placed
+  claim every at, block in old @placed {
+    every shape: Sides {
+      if has_shape(block, shape) { has_shape(@placed[at], shape) }
+    }
+  }
+
   claim has_shape(@placed[@placed.size - 1], sides)
   claim @placed.sum(block => volume_of(block))
     == (old @placed).sum(block => volume_of(block)) + rules.volume(sides)
   claim rules.is_no_larger(sides, @inside)
 
   lowest = @spaces
-      .filter(space => space.can_hold(sides))
-      .min_by(space => (space.z.start, space.y.start, space.x.start))
-    else panic("the caller found room")
-  block = lowest.corner_for(sides)
-  proof shape_fixes_size(block, sides, @inside)
+    .filter(space => space.can_hold(sides))
+    .min_by(space => (space.z.start, space.y.start, space.x.start))
+  if lowest is some(space) {
+    block = space.corner_for(sides)
+    proof shape_fixes_size(block, sides, @inside)
+    @occupy(block)
+    return
+  }
+
+  first_sides = @placed[0].sides()
+  (first, second) = lay_pair(first_sides, sides, @inside) else panic("the caller found room")
+  proof shape_fixes_size(@placed[0], first_sides, @inside)
+  proof shape_fixes_size(first, first_sides, @inside)
+  proof shape_fixes_size(second, sides, @inside)
+  self = Layout(@inside)
+  @occupy(first)
+  @occupy(second)
+}
+
+fn Layout.occupy(edit self, block: Block) {
+  proved require is_empty_space(block, @placed, @inside)
+  claim never panics
+  claim @inside == old @inside and @placed == old @placed + [block]
+
   @spaces = spaces_around(@spaces, block)
   @placed.push(block)
+}
+
+// Tries each way of turning both items, with the first in a corner and the second against it.
+fn lay_pair(a: Sides, b: Sides, inside: Sides) -> (Block, Block)? {
+  claim never panics
+  claim (result is not none) == rules.can_lie_together(a, b, inside)
+  claim if result is some((first, second)) {
+    has_shape(first, a)
+      and has_shape(second, b)
+      and is_in_box(first, inside)
+      and is_in_box(second, inside)
+      and are_apart(second, first)
+  }
+
+  whole = Block.whole(inside)
+  for first in a.orientations() {
+    for second in b.orientations() {
+      if whole.side_by_side(first, second) is some(pair) { return pair }
+    }
+  }
+
+  none
+}
+
+fn Block.side_by_side(self, a: Orientation, b: Orientation) -> (Block, Block)? {
+  if not @has_room(a) or not @has_room(b) { return none }
+  first = @corner(a)
+  var rest = self
+  if a.x + b.x <= @x.length() {
+    rest.x.start = first.x.end
+  } else if a.y + b.y <= @y.length() {
+    rest.y.start = first.y.end
+  } else if a.z + b.z <= @z.length() {
+    rest.z.start = first.z.end
+  } else {
+    return none
+  }
+
+  (first, rest.corner(b))
 }
 
 // Turns the item whichever way would fit the most of its kind into this space.
@@ -109,6 +175,10 @@ fn Block.corner_for(self, sides: Sides) -> Block {
 
   turned = sides.orientations().filter(each => @has_room(each)).min_by(each => -@capacity(each))
     else panic("the space can hold the item")
+  @corner(turned)
+}
+
+fn Block.corner(self, turned: Orientation) -> Block {
   Block { x: @x.first(turned.x), y: @y.first(turned.y), z: @z.first(turned.z) }
 }
 
@@ -139,6 +209,23 @@ fn Block.without(self, block: Block) -> List<Block> {
   @x.without(block.x).map(x => Block { ..self, x })
     + @y.without(block.y).map(y => Block { ..self, y })
     + @z.without(block.z).map(z => Block { ..self, z })
+}
+
+fn Block.whole(inside: Sides) -> Block {
+  Block {
+    x: Span { start: 0, end: inside.longest },
+    y: Span { start: 0, end: inside.middle },
+    z: Span { start: 0, end: inside.shortest },
+  }
+}
+
+fn Block.sides(self) -> Sides {
+  claim has_shape(self, result)
+  claim every shape: Sides {
+    if has_shape(self, shape) { identical(shape, result) }
+  }
+
+  Sides(@x.length(), @y.length(), @z.length())
 }
 
 fn Block.can_hold(self, sides: Sides) -> Bool {

@@ -12,6 +12,19 @@ test how_many_fit {
   Sides(20, 10, 10), Sides(30, 20, 10) => 3
 }
 
+test "the first item is turned to make room for the second, and the rest of the box is still used" {
+  var layout = Layout(Sides(300, 200, 100))
+  for sides in [
+    Sides(200, 150, 100),
+    Sides(250, 50, 50),
+    Sides(150, 100, 100),
+    Sides(300, 50, 50),
+  ] {
+    expect layout.has_room_for(sides)
+    layout.place(sides)
+  }
+}
+
 type Short = Int where 1 <= it <= 4
 
 fn cells(block: Block) -> List<(Int, Int, Int)> {

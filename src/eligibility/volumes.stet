@@ -10,13 +10,18 @@ pub proof fn arrangement_fits_by_volume(blocks: [Block], inside: Sides) {
   require is_arrangement(blocks, inside)
   claim blocks.sum(block => volume_of(block)) <= rules.volume(inside)
 
-  whole = Block {
-    x: Span { start: 0, end: inside.longest },
-    y: Span { start: 0, end: inside.middle },
-    z: Span { start: 0, end: inside.shortest },
-  }
+  region_is_not_overfilled(blocks, inside, Block.whole(inside))
+}
 
-  region_is_not_overfilled(blocks, inside, whole)
+pub proof fn pair_fits_by_volume(a: Sides, b: Sides, inside: Sides) {
+  require rules.can_lie_together(a, b, inside)
+  claim rules.volume(a) + rules.volume(b) <= rules.volume(inside)
+
+  if lay_pair(a, b, inside) is some((first, second)) {
+    shape_fixes_size(first, a, inside)
+    shape_fixes_size(second, b, inside)
+    arrangement_fits_by_volume([first, second], inside)
+  }
 }
 
 pub proof fn shape_fixes_size(block: Block, sides: Sides, inside: Sides) {
