@@ -537,13 +537,14 @@ test "a mistake in the rates is bad input, and valid ones change nothing" with s
   }
 }
 
-// Runs the command on a parcel to GB. The box and the items are pieces of JSON.
+// Runs the command on a parcel to GB. The box and the items are pieces of JSON, and an empty
+// postcode is left out.
 fn send_in(offered: Str, postcode: Str, box: Str, items: [Str], flags: Str = "") -> CommandResult {
   input = """
     \{"destination": \{"country": "GB", "postcode": "{postcode}"},
       "parcel": \{"box": {box}, "items": [{items.join(", ")}]}}
     """
-  run_on(offered, input, flags)
+  run_on(offered, input.replace(`, "postcode": ""`, ""), flags)
 }
 
 fn cheapest(offered: Str, postcode: Str, box: Str, items: [Str], flags: Str = "") -> CommandResult {
@@ -554,19 +555,29 @@ fn printing(lines: [Str], exit_code: u8 = 0) -> CommandResult {
   CommandResult { exit_code, stdout: lines.join("\n") + "\n" }
 }
 
-fn plan_for_tools(flags: Str) -> CommandResult {
+fn plan_for_tools(flags: Str, postcode: Str = "BT1 5GS") -> CommandResult {
   long = `{"name": "long", "sides": [300, 800, 250], "wall": 5, "grams": 700}`
   items = [
     `{"name": "drill", "grams": 1800, "sides": [300, 220, 80], "contents": {"lithium_wh": 72}}`,
     paint,
     `{"name": "battery", "grams": 650, "sides": [120, 80, 70], "contents": {"lithium_wh": 90}}`,
   ]
-  cheapest(catalog.utf8_lossy(), "BT1 5GS", long, items, flags)
+  cheapest(catalog.utf8_lossy(), postcode, long, items, flags)
 }
 
 test "a spray can that's banned by air goes by another service" with scenarios {
   expect plan_for_tools("") == printing([
     "As packed: Ground (oversize), 27.50",
+    "Plan: 2 parcels, 13.60",
+    "  Air, medium (standard), 8.40: drill, battery",
+    "  Ground, small (standard), 5.20: paint",
+  ])
+}
+
+test "a plan says which services need the postcode" with scenarios {
+  expect plan_for_tools("", postcode: "") == printing([
+    "As packed: Ground (oversize), 27.50",
+    "The full postcode is needed for: Express, Air",
     "Plan: 2 parcels, 13.60",
     "  Air, medium (standard), 8.40: drill, battery",
     "  Ground, small (standard), 5.20: paint",
@@ -858,4 +869,25 @@ test "no split is planned to get under an exemption" with scenarios {
     ],
     exit_code: 1,
   )
+}
+
+// Freight has no card, Air's ban is lifted for this amount, and Ground's is somewhere else.
+test "the full postcode is asked for even if the items seem too large" with scenarios {
+  orkney = `"banned_areas": [{"country": "GB", "postcode_prefix": "KW15"}]`
+  express = dear_ground.replace(`"Ground",`, "\"Express\", {orkney},")
+  freight = "\{\"name\": \"Freight\", \"countries\": [\"GB\"], \"standard\": \{}, {orkney}}"
+  exempt = exempting_air.replace("BT", "KW15")
+  ground = express.replace("Express", "Ground").replace("KW15", "BT")
+  rod = `{"name": "rod", "grams": 300, "sides": [650, 10, 10]}`
+  expect send_by(
+    "{express}, {freight}, {exempt}, {ground}",
+    "KW1",
+    [aerosol("spray", 50), rod],
+    "--cheapest",
+  )
+    == printing([
+      "As packed: Air (standard), 7.50",
+      "The full postcode is needed for: Express",
+      too_large_line,
+    ])
 }
