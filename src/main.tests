@@ -891,3 +891,50 @@ test "the full postcode is asked for even if the items seem too large" with scen
       too_large_line,
     ])
 }
+
+// Returns the services that ask for a postcode in the usual report, as they're labeled there.
+fn asking_for_a_postcode(printed: Str) -> List<Text> {
+  var labels = List<Text>(), label = ""
+  for line in printed.lines() {
+    if not line.starts_with(" ") { label = line.cut(':').0 }
+    if line.starts_with("  - needs ") { labels.push_unique(label) }
+  }
+
+  labels
+}
+
+test "a plan names each priced service that the usual report says needs the postcode"
+    with scenarios {
+  no_card_for_gb = exempting_air
+    .replace(`"Air", "countries": ["GB"]`, `"Sea", "countries": ["GB", "IE"]`)
+    .replace(`[{"countries": ["GB"]`, `[{"countries": ["IE"]`)
+  only_on_goods = exempting_air.replace(`[{"country": "GB", "postcode_prefix": "ZE"}]`, "[]")
+  whole_country = exempting_air.replace(`, "postcode_prefix": "ZE"`, "").replace("Air", `A\nir`)
+  services = [only_on_goods, no_card_for_gb, dear_ground, exempting_air, whole_country][..each(
+    1,
+    3,
+    5,
+  )].join(", ")
+  postcode = each("", "B", "Z", "BT", "BT1 5GS", "ZE1 0AA", "N1 9GU")
+  items = [each(plain_book, aerosol("spray", 50), aerosol("can", 51), torch.replace("200", "9000"))]
+
+  asking =
+    asking_for_a_postcode(send_by(services, postcode, items).stdout).filter(label => label != "Sea")
+  lines = send_by(services, postcode, items, "--cheapest").stdout.lines()
+  if asking.is_empty() {
+    expect lines[1].starts_with("Plan: ")
+  } else {
+    expect lines[1] == "The full postcode is needed for: {asking.join(", ")}"
+    expect lines[2].starts_with("Plan: ")
+  }
+}
+
+test "a plan never depends on the rest of the postcode without saying so" with scenarios {
+  (typed, whole) =
+    each(("", "N1 9GU"), ("", "BT1 5GS"), ("B", "B1 1AA"), ("Z", "Z1 1AA"), ("N", "N1 9GU"))
+  items = [plain_book, aerosol("spray", each(50, 51))]
+  services = "{dear_ground}, {exempting_air}"
+  result = send_by(services, typed, items, "--cheapest")
+  expect result == send_by(services, whole, items, "--cheapest")
+    or result.stdout.contains("The full postcode is needed for: Air\n")
+}
