@@ -96,4 +96,6 @@ None.
   first service, or failing that by its second, and so on.
 - Of two boxes that are as good for a planned parcel, the original is used, or else the first in
   stock.
+- A plan asks for the postcode for a service even if that service would still refuse the parcel, or
+  be no cheaper, once it had one.
 - Planned parcels follow the shipment's order of their first items, and items keep that order.

@@ -63,14 +63,22 @@ planned parcel has its own service, and the original box or one from stock. Any 
 reboxed or split, but no fit is left to be tried, so an item without `sides` only goes in a box with
 all the room of the original. `--layout` works here too.
 
+With no postcode, or only the start of one, a ban may be keeping a cheaper service out. The second
+line is then
+
+    The full postcode is needed for: Express, Air
+
+It names, in the catalog's order, each service that has a card for the country and whose reasons in
+the usual report ask for the postcode. It changes neither the plan nor the exit code.
+
 If no service has a price for an item alone, in a box that it's sure to fit, the rest are still
 planned. A service that bans the item's goods in the original parcel doesn't count. The exit code is
 then 1 and not 0, and the last line is
 
     No priced service is sure to take: paint, duvet
 
-If the items seem too large, there's only the first line and the line that says so. The exit code is
-0 if there's a price, and 1 if not.
+If the items seem too large, there's only the first line, any line about the postcode, and the line
+that says so. The exit code is 0 if there's a price, and 1 if not.
 
 With up to eight items, the plan is the cheapest there is, except that the search may miss a way to
 lay three or more items in a tighter box. Beyond eight it's a quick search, which still mixes
@@ -164,6 +172,9 @@ position, `service_at`.
 | `prices.price(service, parcel, destination)` | one service's price for the parcel as packed, or none |
 | `prices.cheapest_quote(services, parcel, destination)` | the cheapest of those, or none |
 | `plans.cheapest_plan(services, parcel, destination, stock)` | the plan's `parcels`, the items `left_out` and the `total()`, or none if the items seem too large |
+
+`prices.needs_postcode(service, parcel, destination)` says whether a service belongs on the line
+that asks for the full postcode.
 
 None of these calls looks at postcode formats. To make the command's checks, first call
 `formats.check_bans(postcode_formats, service)` for each service,
@@ -281,6 +292,7 @@ fits three or more items into a tighter box whenever that can be done, or how lo
   every division of the items. The plan has to match it for one or two items, and for equal cubes.
   For other shapes it has to be at least as good as a model that finds every fit of two items, but
   never puts more in a tighter box. So that a plan misses no fit of two is only tested.
+- Which services a plan says need the full postcode.
 - The order of a plan's parcels and items.
 - That rates never change a verdict's reasons or a suggestion.
 - How tightly the search packs, and how cheap a plan is beyond eight items.

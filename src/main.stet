@@ -11,11 +11,11 @@ import ./eligibility/formats { PostcodeFormats, check_bans, check_countries, che
 import ./eligibility/parcels { Carton, Parcel }
 import ./eligibility/places { Destination }
 import ./eligibility/plans { cheapest_plan }
-import ./eligibility/prices { cheapest_quote }
+import ./eligibility/prices { cheapest_quote, needs_postcode }
 import ./eligibility/rules
 import ./eligibility/services { Service }
 import ./labels { Labels }
-import ./report { as_packed_report, plan_report, report, too_large_notice }
+import ./report { as_packed_report, plan_report, postcode_report, report, too_large_notice }
 
 // Finds which shipping services accept a parcel, and how to repack it for those that don't.
 data Options {
@@ -121,6 +121,14 @@ fn print_plan(catalog: Catalog, shipment: Shipment, labels: Labels, shows_layout
   services = catalog.services
   quote = cheapest_quote(services, shipment.parcel, shipment.destination)
   io.write_stdout(as_packed_report(quote, services, labels))
+  var asking = List<Text>()
+  for at, service in services {
+    if needs_postcode(service, shipment.parcel, shipment.destination) {
+      asking.push(labels.service(service, at))
+    }
+  }
+
+  io.write_stdout(postcode_report(asking))
   plan = cheapest_plan(services, shipment.parcel, shipment.destination, catalog.boxes) else {
     io.write_stdout(too_large_notice)
     return quote is not none

@@ -120,6 +120,12 @@ pub fn as_packed_report(cheapest: Quote?, services: [Service], labels: Labels) -
   printed(["As packed: {service} ({tier(quote.is_oversize)}), {pounds(quote.price)}"])
 }
 
+// Returns nothing if no service needs it.
+pub fn postcode_report(service_labels: [Text]) -> Text {
+  if service_labels.is_empty() { return "" }
+  printed(["The full postcode is needed for: {service_labels.join(", ")}"])
+}
+
 pub fn plan_report(plan: Plan, services: [Service], labels: Labels, shows_layout: Bool) -> Text {
   proved require every planned in plan.parcels {
     planned.service_at < services.size and planned.packed.has_a_place_for_each_item()

@@ -33,6 +33,16 @@ pub fn price(service: Service, parcel: Parcel, destination: Destination) -> Pric
   total
 }
 
+// The service has a card for the country, and one of its bans may not apply to the full postcode.
+pub fn needs_postcode(service: Service, parcel: Parcel, destination: Destination) -> Bool {
+  claim never panics
+  claim terminates
+
+  service.card_for(destination.country) is not none
+    and check(service, parcel, destination) is :refused(reasons)
+    and reasons.any(reason => reason is :postcode_needed(_) | :full_postcode_needed(_))
+}
+
 fn goods_surcharges(card: RateCard, items: [Item]) -> i128 {
   claim never panics
   claim result == rules.goods_surcharges(card, items)
