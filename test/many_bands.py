@@ -53,3 +53,34 @@ def mixed_items():
 # Each total is what the search found before it was made quicker.
 random.seed(1)
 assert total([service(500, 470, 60)] * 10, CUBES, mixed_items()) <= 3790
+
+# It's as quick however fine the bands are, and whether or not the services fill a box alike.
+for step_grams, kind, most in [
+    (250, "alike", 3880),
+    (500, "prices", 3732),
+    (500, "weights", 3585),
+    (500, "sizes", 3810),
+    (500, "goods", 4350),
+    (10_000, "prices", 3900),
+]:
+    services, boxes, items = [], CUBES, mixed_items()
+    for n in range(10):
+        step, base, limits, card = step_grams, 470, {}, {}
+        if kind == "prices":
+            base = random.randint(450, 490)
+        if kind == "weights":
+            step -= n
+        if kind == "sizes":
+            limits = {"standard": {"max_length": 400 + 20 * n}, "oversize": {}}
+            card = {"oversize_surcharge": 20, "volumetric_divisor": 5000 + 500 * n}
+        if kind == "goods":
+            limits = {"carries": {"wh": {"max_per_parcel": 100 + 30 * n}}}
+            card = {"goods_surcharges": {"wh": 10 * n}}
+        services.append(service(step, base, 60, limits, **card))
+    if kind == "sizes":
+        sides = [[random.randint(150, 600) for _ in range(3)] for _ in range(20)]
+        boxes = [{"name": "b", "sides": each, "wall": 3, "grams": sum(each) // 3} for each in sides]
+    if kind == "goods":
+        for item in items[::5]:
+            item["contents"] = {"wh": random.randint(5, 60)}
+    assert total(services, boxes, items) <= most, kind
