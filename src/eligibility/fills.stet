@@ -1,16 +1,23 @@
 // A quick search for a cheap plan, for when there are too many items to try every division. It
 // starts with a parcel for each item, and keeps taking the fill that saves the most for its price.
 import ./choices { Choices, Planned, copies, cost, have_same_items, items_of, total_price }
-import ./groups { Group, Job }
-import ./parcels { Carton, Grams, Item, Parcel, max_items }
+import ./layout_cache { CachedLayout, LayoutCache }
+import ./parcels { Carton, Grams, Item, max_items }
 import ./places { Destination }
-import ./prices { Price, price }
+import ./prices { Price, charge }
+import ./rates { RateCard }
 import ./services { Service }
 import ./splits { part_is_no_larger }
-import ./verdicts { bans }
+import ./verdicts { bans, box_reasons, mixing_reasons }
 
 // One box, filled up to one of a service's bands. `share` is that of its latest fill.
-data Route { service: read Service, box: read Carton, up_to_grams: Grams, share: F64 = 0.0 }
+data Route {
+  service: read Service,
+  card: read RateCard,
+  box: read Carton,
+  up_to_grams: Grams,
+  share: F64 = 0.0,
+}
 
 // `share` compares the parcel's price with what its items would cost alone, so lower is better.
 data Fill { positions: List<Size>, share: F64, is_limited_by_band: Bool }
@@ -98,14 +105,15 @@ fn all_routes(choices: Choices, alone: [Planned]) -> List<Route> {
   proved require alone.size <= max_items
   claim never panics
 
-  var routes = List<Route>()
+  var routes = List<Route>(), layouts = LayoutCache()
   for service in choices.services {
     card = service.card_for(choices.destination.country) else continue
+    if not bans(service, [], choices.destination).is_empty() { continue }
     for box in choices.boxes {
       for band in card.bands {
         // Laying items out is slow, so the first share is a guess, as if they'd come in this box.
-        route = Route { service, box, up_to_grams: band.up_to_grams }
-        guess = route.fill(alone, box, choices.destination) else continue
+        route = Route { service, card, box, up_to_grams: band.up_to_grams }
+        guess = route.fill(alone, box, choices.destination, edit layouts) else continue
         routes.push(Route { ..route, share: guess.share })
         if not guess.is_limited_by_band { break }
       }
@@ -122,10 +130,10 @@ fn best_fill(choices: Choices, edit routes: [Route], waiting: [Planned]) -> Fill
   claim never panics
 
   routes.sort_by(route => route.share)
-  var best: Fill? = none
+  var best: Fill? = none, layouts = LayoutCache()
   for edit route in routes {
     if best is some(known) and known.share <= route.share { break }
-    fill = route.fill(waiting, choices.original.box, choices.destination)
+    fill = route.fill(waiting, choices.original.box, choices.destination, edit layouts)
     route.share = fill?.share else F64.infinity()
     if best is not some(known) or route.share < known.share { best = fill }
   }
@@ -133,18 +141,25 @@ fn best_fill(choices: Choices, edit routes: [Route], waiting: [Planned]) -> Fill
   best
 }
 
-// Puts in each item that can still go in. Returns none if that makes no parcel with a price.
-fn Route.fill(self, waiting: [Planned], original_box: Carton, destination: Destination) -> Fill? {
+// Puts in each item that can still go in. Returns none if that makes no parcel with a price. This
+// runs thousands of times, so it only proposes a parcel, and `join` checks the one that's chosen.
+fn Route.fill(
+  self,
+  waiting: [Planned],
+  original_box: Carton,
+  destination: Destination,
+  edit layouts: LayoutCache,
+) -> Fill? {
   proved require waiting.size <= max_items
   claim never panics
 
-  job = Job { service: @service, boxes: [@box], original_box }
   inside = @box.inside()
-  var group: Group? = none
-  var spare_grams = @up_to_grams - @box.grams, spare_volume = inside.volume()
+  is_roomy = original_box.inside().fits_within(inside)
+  var layout = CachedLayout(inside), restricted = List<Item>()
+  var load_grams = 0, spare_volume = inside.volume()
   var positions = List<Size>(), price_alone = 0.0, is_limited_by_band = false
   for at, planned in waiting {
-    invariant if group is some(started) { started.is_sound(job) and started.items.size <= at }
+    invariant 0 <= load_grams <= @up_to_grams and restricted.size <= at
 
     item = only_item(planned)
     volume = item.sides?.volume() else 0
@@ -152,39 +167,41 @@ fn Route.fill(self, waiting: [Planned], original_box: Carton, destination: Desti
       continue
     }
 
-    if item.grams > spare_grams {
+    if @box.grams + load_grams + item.grams > @up_to_grams {
       is_limited_by_band = true
-    } else if bans(@service, [item], destination).is_empty() and add_to(edit group, job, item) {
+    } else if box_reasons(@service, @box, load_grams + item.grams).is_empty()
+        and may_add_goods(@service, restricted, item, destination)
+        and (is_roomy or (item.sides is some(sides) and layouts.place(edit layout, sides))) {
+      if not item.contents.is_empty() { restricted.push(item) }
       positions.push(at)
-      spare_grams -= item.grams
+      load_grams += item.grams
       spare_volume -= volume
       price_alone += weighed(planned.price)
     }
   }
 
-  pence = try price(@service, Parcel { box: @box, items: (try group).items }, destination)
-
+  if positions.is_empty() { return none }
+  pence = try charge(@service, @card, @box, load_grams, restricted)
   Fill { positions, share: weighed(pence) / price_alone, is_limited_by_band }
+}
+
+// `restricted` has the items so far that hold any goods.
+fn may_add_goods(
+  service: Service,
+  restricted: [Item],
+  item: Item,
+  destination: Destination,
+) -> Bool {
+  proved require restricted.size < max_items
+
+  item.contents.is_empty()
+    or (bans(service, [item], destination).is_empty()
+      and mixing_reasons(service, restricted + [item]).is_empty())
 }
 
 // A parcel counts for a sliver more than its price, so the fuller fill wins a tie, and no share
 // divides by zero.
 fn weighed(pence: Price) -> F64 { F64(pence) + 0.001 }
-
-fn add_to(edit group: Group?, job: Job, item: Item) -> Bool {
-  proved require if group is some(started) {
-    started.is_sound(job) and started.items.size < max_items
-  }
-
-  claim never panics
-  claim if group is some(started) {
-    started.is_sound(job) and started.items.size <= ((old group)?.items.size else 0) + 1
-  }
-
-  if edit group is some(started) { return started.add(job, item) }
-  group = Group.start(job, item)
-  group is not none
-}
 
 // Two parcels become one wherever that costs no more, as it often does for the last small fills.
 fn join_pairs(choices: Choices, parcels: [Planned]) -> List<Planned> {

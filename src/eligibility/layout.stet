@@ -68,6 +68,9 @@ pub fn Layout.new(inside: Sides) -> Layout {
   Layout { inside, placed: [], spaces: [Block.whole(inside)] }
 }
 
+// This is a measure of the memory that it takes.
+internal fn Layout.block_count(self) -> Int { @placed.size + @spaces.size }
+
 pub fn Layout.has_room_for(self, sides: Sides) -> Bool {
   claim if @placed.is_empty() { result == rules.is_no_larger(sides, @inside) }
   claim every first: Sides {

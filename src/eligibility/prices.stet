@@ -1,5 +1,5 @@
 // Works out what a parcel costs as it's packed.
-import ./parcels { Carton, Item, Parcel, contain, total_grams }
+import ./parcels { Carton, Item, Parcel, contain, max_items, total_grams }
 import ./places { Destination }
 import ./rates { RateCard }
 import ./rules
@@ -23,13 +23,26 @@ pub fn price(service: Service, parcel: Parcel, destination: Destination) -> Pric
   }
 
   card = try service.card_for(destination.country)
-  grams = charged_grams(card, parcel)
-  band = try card.bands.first_where(each => grams <= each.up_to_grams)
-  verdict = check(service, parcel, destination)
-  if verdict is :refused(_) { return none }
+  pence = try charge(service, card, parcel.box, total_grams(parcel.items), parcel.items)
+  if check(service, parcel, destination) is :refused(_) { none } else { pence }
+}
 
-  var total = goods_surcharges(card, parcel.items) + band.price
-  if verdict is :oversize(_) { total += card.oversize_surcharge }
+// Returns what the card says, whether or not the service takes the parcel, or none if there's no
+// band for it. `items` only has to have those that hold restricted goods.
+internal fn charge(
+  service: Service,
+  card: RateCard,
+  box: Carton,
+  load_grams: Int,
+  items: [Item],
+) -> Price? {
+  proved require 0 <= load_grams <= max_items * 1_000_000_000
+  claim never panics
+
+  grams = charged_grams(card, box, load_grams)
+  band = try card.bands.first_where(each => grams <= each.up_to_grams)
+  var total = goods_surcharges(card, items) + band.price
+  if not is_standard_size(service, box) { total += card.oversize_surcharge }
   total
 }
 
@@ -56,16 +69,16 @@ fn goods_surcharges(card: RateCard, items: [Item]) -> i128 {
   total
 }
 
-fn charged_grams(card: RateCard, parcel: Parcel) -> Int {
+fn charged_grams(card: RateCard, box: Carton, load_grams: Int) -> Int {
+  proved require 0 <= load_grams <= max_items * 1_000_000_000
   claim never panics
   claim every band in card.bands {
-    (result <= band.up_to_grams)
-      == rules.is_within_band(card, band, parcel.box, parcel.items.sum(item => item.grams))
+    (result <= band.up_to_grams) == rules.is_within_band(card, band, box, load_grams)
   }
 
-  grams = parcel.box.grams + total_grams(parcel.items)
+  grams = box.grams + load_grams
   divisor = card.volumetric_divisor else return grams
-  max(grams, parcel.box.sides.volume().ceil_div(divisor))
+  max(grams, box.sides.volume().ceil_div(divisor))
 }
 
 pub spec fn Quote.is_true_of(
