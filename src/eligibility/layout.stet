@@ -187,22 +187,38 @@ fn Block.corner(self, turned: Orientation) -> Block {
 
 // Cuts a block out of the spaces, and drops any piece that lies within another space.
 fn spaces_around(spaces: [Block], block: Block) -> List<Block> {
-  claim every piece in result {
-    are_apart(piece, block) and spaces.any(space => space.contains(piece))
-  }
-
-  var kept = spaces.filter(space => not space.overlaps(block))
-  pieces = spaces.filter(space => space.overlaps(block)).flat_map(space => space.without(block))
+  claim are_remains(result, spaces, block)
 
   // Each piece lies against the block, so a space that contains it does too.
-  var neighbors = kept.filter(space => space.touches(block))
+  var kept = List<Block>(), neighbors = List<Block>(), pieces = List<Block>()
+  for space in spaces {
+    invariant are_remains(kept, spaces, block) and are_remains(pieces, spaces, block)
+
+    if not space.touches(block) {
+      kept.push(space)
+    } else if space.overlaps(block) {
+      pieces += space.without(block)
+    } else {
+      kept.push(space)
+      neighbors.push(space)
+    }
+  }
+
   for piece in pieces.sorted_by(each => -each.volume()) {
+    invariant are_remains(kept, spaces, block)
+
     if neighbors.any(space => space.contains(piece)) { continue }
     neighbors.push(piece)
     kept.push(piece)
   }
 
   kept
+}
+
+spec fn are_remains(pieces: [Block], spaces: [Block], block: Block) -> Bool {
+  every piece in pieces {
+    are_apart(piece, block) and any space in spaces { space.contains(piece) }
+  }
 }
 
 // Lists what's left of this space on each of a block's six sides.
@@ -245,23 +261,24 @@ fn Block.capacity(self, turned: Orientation) -> Int {
 
 fn Block.volume(self) -> Int { @x.length() * @y.length() * @z.length() }
 
+// These tests are hard to predict, so `&` is quicker than `and`.
 fn Block.overlaps(self, other: Block) -> Bool {
-  @x.overlaps(other.x) and @y.overlaps(other.y) and @z.overlaps(other.z)
+  @x.overlaps(other.x) & @y.overlaps(other.y) & @z.overlaps(other.z)
 }
 
 fn Block.touches(self, other: Block) -> Bool {
-  @x.touches(other.x) and @y.touches(other.y) and @z.touches(other.z)
+  @x.touches(other.x) & @y.touches(other.y) & @z.touches(other.z)
 }
 
 fn Block.contains(self, other: Block) -> Bool {
-  @x.contains(other.x) and @y.contains(other.y) and @z.contains(other.z)
+  @x.contains(other.x) & @y.contains(other.y) & @z.contains(other.z)
 }
 
 fn Span.length(self) -> Int { @end - @start }
 fn Span.first(self, length: Int) -> Span { Span { start: @start, end: @start + length } }
-fn Span.overlaps(self, other: Span) -> Bool { @start < other.end and other.start < @end }
-fn Span.touches(self, other: Span) -> Bool { @start <= other.end and other.start <= @end }
-fn Span.contains(self, other: Span) -> Bool { @start <= other.start and other.end <= @end }
+fn Span.overlaps(self, other: Span) -> Bool { (@start < other.end) & (other.start < @end) }
+fn Span.touches(self, other: Span) -> Bool { (@start <= other.end) & (other.start <= @end) }
+fn Span.contains(self, other: Span) -> Bool { (@start <= other.start) & (other.end <= @end) }
 
 fn Span.without(self, other: Span) -> List<Span> {
   var rest = List<Span>()
