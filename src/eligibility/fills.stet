@@ -170,7 +170,7 @@ fn Route.fill(
     if @box.grams + load_grams + item.grams > @up_to_grams {
       is_limited_by_band = true
     } else if box_reasons(@service, @box, load_grams + item.grams).is_empty()
-        and may_add_goods(@service, restricted, item, destination)
+        and may_add_goods(@service, edit restricted, item, destination)
         and (is_roomy or (item.sides is some(sides) and layouts.place(edit layout, sides))) {
       if not item.contents.is_empty() { restricted.push(item) }
       positions.push(at)
@@ -185,18 +185,23 @@ fn Route.fill(
   Fill { positions, share: weighed(pence) / price_alone, is_limited_by_band }
 }
 
-// `restricted` has the items so far that hold any goods.
+// `restricted` has the items so far that hold any goods. It's left as it was, and only edited to
+// save copying them all.
 fn may_add_goods(
   service: Service,
-  restricted: [Item],
+  edit restricted: List<Item>,
   item: Item,
   destination: Destination,
 ) -> Bool {
   proved require restricted.size < max_items
+  claim identical(restricted, old restricted)
 
-  item.contents.is_empty()
-    or (bans(service, [item], destination).is_empty()
-      and mixing_reasons(service, restricted + [item]).is_empty())
+  if item.contents.is_empty() { return true }
+  restricted.push(item)
+  may_add = bans(service, restricted[restricted.size - 1..], destination).is_empty()
+    and mixing_reasons(service, restricted).is_empty()
+  _ = restricted.pop()
+  may_add
 }
 
 // A parcel counts for a sliver more than its price, so the fuller fill wins a tie, and no share
