@@ -187,8 +187,8 @@ postcode that's at fault. A `PostcodeFormats` can be read from the same JSON as 
 
 ## What's proved
 
-`check`, `advise`, `price`, `cheapest_quote` and `cheapest_plan` always return, for any input that
-the types accept, unless memory runs out. The command never panics either.
+`check`, `advise`, `price`, `cheapest_quote`, `needs_postcode` and `cheapest_plan` always return,
+for any input that the types accept, unless memory runs out. The command never panics either.
 
 The rules below use these words:
 
@@ -291,7 +291,7 @@ fits three or more items into a tighter box whenever that can be done, or how lo
 - That a plan for up to eight items is the cheapest, and how it settles ties. A plain model tries
   every division of the items. The plan has to match it for one or two items, and for equal cubes.
   For other shapes it has to be at least as good as a model that finds every fit of two items, but
-  never puts more in a tighter box. So that a plan misses no fit of two is only tested.
+  never puts more in a tighter box. So for plans, that rule on two items is only tested.
 - Which services a plan says need the full postcode.
 - The order of a plan's parcels and items.
 - That rates never change a verdict's reasons or a suggestion.
@@ -317,7 +317,19 @@ box, where a thousand take about a quarter of a second for each service and each
 grows with the square of the number of items, so ten thousand of any kind can take seconds or more.
 
 A plan has to beat each service's suggestion, so it takes as long as the verdicts do, and then its
-own search. A hundred items take under a tenth of a second with the example catalog, and up to 0.8 s
-with 10 services and 20 boxes. With 20 services and 50 boxes, a hundred small measured items can
-take 5 s, most of it for the suggestions. A card with a band for every gram up to 30 kg makes a
-hundred items take over ten seconds.
+own search. These times are for `--cheapest` on one core, with a band for every 500 g up to 30 kg
+unless they say otherwise. Mixed items weigh 50 to 900 g, and have sides of 20 to 120 mm.
+
+| Items | Catalog | Time |
+|-|-|-|
+| 100 mixed | the example | under 0.1 s |
+| 100 mixed | 10 services and 20 boxes | 0.1 to 0.6 s |
+| 100 mixed | the same, where each service bans 20,000 areas | 0.6 s |
+| 100 mixed, some with goods | 10 services with different limits on those goods, and 20 boxes | 0.7 to 1.3 s |
+| 100 mixed, or tiny | 20 services and 50 boxes | 1 to 3 s |
+| 100 mixed | 10 services with a band for every 10 g, and 20 boxes | 5 s |
+| 100 mixed | the same, with a band for every gram | 2 minutes |
+| 1,000 mixed | 10 services and 20 boxes | 5 s |
+| 1,000 tiny, of 5 to 41 mm | 10 services and 20 boxes | 1 minute |
+
+A long list of bans takes little more than the time to read it, with or without a postcode.
