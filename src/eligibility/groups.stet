@@ -309,15 +309,11 @@ proof fn Candidate.takes_what_is_sure_to_fit(
       and item.sides is some(second) {
     if items.size == 0 {
       no_larger_has_no_more_volume(second, layout.inside)
-      prove layout.placed.is_empty()
     } else if items[0].sides is some(first) {
-      prove rules.can_lie_together(first, second, layout.inside)
       pair_fits_by_volume(first, second, layout.inside)
-      prove layout.placed.size == 1 and has_shape(layout.placed[0], first)
     }
 
     prove layout.has_room_for(second)
-    prove load.least_volume <= rules.volume(layout.inside)
   }
 }
 

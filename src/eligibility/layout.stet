@@ -205,8 +205,6 @@ fn spaces_around(spaces: [Block], block: Block) -> List<Block> {
   }
 
   for piece in pieces.sorted_by(each => -each.volume()) {
-    invariant are_remains(kept, spaces, block)
-
     if neighbors.any(space => space.contains(piece)) { continue }
     neighbors.push(piece)
     kept.push(piece)

@@ -223,6 +223,8 @@ fn weigh_known_packings(
   var best = found
   for at, service in services {
     invariant choices.is_division(best, parcel.items)
+
+    // No suggestion so far is cheaper. The prover can find this, but it's why the claim holds.
     invariant every tried in services[..at] {
       if advise(tried, parcel, choices.destination, stock).suggestion is :repack(split) {
         is_no_dearer(best, split, tried, choices.destination)

@@ -18,8 +18,6 @@ pub proof fn pair_fits_by_volume(a: Sides, b: Sides, inside: Sides) {
   claim rules.volume(a) + rules.volume(b) <= rules.volume(inside)
 
   if lay_pair(a, b, inside) is some((first, second)) {
-    shape_fixes_size(first, a, inside)
-    shape_fixes_size(second, b, inside)
     arrangement_fits_by_volume([first, second], inside)
   }
 }
