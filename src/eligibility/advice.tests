@@ -1,4 +1,4 @@
-import ./samples { address, carton, cube, ground, holding, item, london, parcel }
+import ./samples { address, carton, cube, ground, holding, item, london, names, parcel }
 
 fn stock() -> List<Carton> { [carton(200, 100, 100), carton(400, 200, 200)] }
 
@@ -17,8 +17,6 @@ fn describe_split(split: [Packed]) -> Text {
   split.map(packed => "{packed.parcel.box.name}: {names(packed.parcel.items)}").join("; ")
 }
 
-fn names(items: [Item]) -> Text { items.map(each => each.name).join(" ") }
-
 fn suggest(box: Carton, items: [Item]) -> Text {
   describe(advise(ground(), parcel(box, items), london(), stock()).suggestion)
 }
@@ -33,7 +31,7 @@ test "a box that's too large or too small is changed" {
 }
 
 test "an oversize parcel gets one standard box, but no split" {
-  expect suggest(carton(700, 200, 200), [cube("a", 200), cube("b", 200)]) == "400x200x200: a b"
+  expect suggest(carton(700, 200, 200), [cube("a", 200), cube("b", 200)]) == "400x200x200: a,b"
   expect suggest(carton(700, 200, 200), [cube("a", 200), cube("b", 200), cube("c", 200)])
     == "as packed"
 }
@@ -48,7 +46,7 @@ test "the items that can't be sent are named" {
     item("anvil", 20_001),
     item("hat", 1),
     holding("lithium", 101),
-  ]) == "blocked by anvil lithium"
+  ]) == "blocked by anvil,lithium"
 }
 
 test "nothing is suggested against a ban" {

@@ -1,4 +1,4 @@
-import ./samples { carton, cube, ground, holding, item }
+import ./samples { carton, cube, ground, holding, item, names }
 
 // Offers each item in turn to one group, and describes the parcel that results.
 fn fill(boxes: [Carton], items: [Item]) -> Text {
@@ -8,14 +8,14 @@ fn fill(boxes: [Carton], items: [Item]) -> Text {
   var group = Group.start(job, items[0]) else return "no box"
   for next in items[1..] { _ = group.add(job, next) }
   parcel = group.packed(job).parcel
-  "{parcel.box.name}: {parcel.items.map(each => each.name).join(" ")}"
+  "{parcel.box.name}: {names(parcel.items)}"
 }
 
 test "the smallest box that holds everything is chosen" {
   boxes = [carton(300, 100, 100), carton(200, 100, 100), carton(150, 100, 100)]
   expect fill(boxes, [cube("a", 100)]) == "150x100x100: a"
-  expect fill(boxes, [cube("a", 100), cube("b", 100)]) == "200x100x100: a b"
-  expect fill(boxes, [cube("a", 100), cube("b", 101), cube("c", 100)]) == "200x100x100: a c"
+  expect fill(boxes, [cube("a", 100), cube("b", 100)]) == "200x100x100: a,b"
+  expect fill(boxes, [cube("a", 100), cube("b", 101), cube("c", 100)]) == "200x100x100: a,c"
 }
 
 test "a standard box is preferred to a smaller oversize one" {
@@ -45,5 +45,5 @@ test "an item that would break a limit is left out" {
     item("anvil", 19_901),
     holding("food", 1),
   ]
-  expect fill([carton(300, 200, 200)], items) == "300x200x200: lithium food"
+  expect fill([carton(300, 200, 200)], items) == "300x200x200: lithium,food"
 }

@@ -1,8 +1,9 @@
 import ./parcels { Amount, Grams }
 import ./rates { Pence, RateCard }
-import ./samples { area, card, carton, cube, flat_rate, ground, holding, item, london, parcel }
+import ./samples {
+  area, bar, card, carton, cube, flat_rate, ground, holding, item, london, names, parcel,
+}
 import ./services { Allowance, SizeLimits }
-import ./sides { Millimeters, Sides }
 
 // Returns each parcel's service, box and items, and then the total and any items left out.
 fn plan_for(services: [Service], box: Carton, stock: [Carton], items: [Item]) -> Text {
@@ -12,12 +13,6 @@ fn plan_for(services: [Service], box: Carton, stock: [Carton], items: [Item]) ->
   })
 
   (parcels + ["{plan.total()} {names(plan.left_out)}"]).join("; ").trim()
-}
-
-fn names(items: [Item]) -> Text { items.map(each => each.name).join(",") }
-
-fn bar(name: Str, length: Millimeters) -> Item {
-  Item { name, grams: 100, sides: Sides(length, 100, 100) }
 }
 
 test "a standard parcel is split if that's cheaper, and not if it's the same" {

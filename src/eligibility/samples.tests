@@ -1,4 +1,4 @@
-// Short ways for tests to make their inputs.
+// Short ways for tests to make their inputs, and to describe what comes back.
 import ./parcels { Amount, Carton, Grams, Item, Parcel }
 import ./places { Area, Country, Destination, Postcode }
 import ./rates { Band, Pence, RateCard }
@@ -15,10 +15,16 @@ pub fn cube(name: Str, side: Millimeters) -> Item {
   Item { name, grams: 100, sides: Sides(side, side, side) }
 }
 
+pub fn bar(name: Str, length: Millimeters, grams: Grams = 100) -> Item {
+  Item { name, grams, sides: Sides(length, 100, 100) }
+}
+
 // Makes a light item that holds restricted goods, and is named after them.
 pub fn holding(goods: Str, amount: Amount) -> Item {
   Item { name: goods, grams: 100, contents: Map.of_pairs([("{goods}", amount)]) }
 }
+
+pub fn names(items: [Item]) -> Text { items.map(each => each.name).join(",") }
 
 pub fn parcel(box: Carton, items: [Item]) -> Parcel { Parcel { box, items } }
 

@@ -1,5 +1,5 @@
-import ./parcels { Carton, Grams }
-import ./samples { carton, cube, ground, holding, item }
+import ./parcels { Carton }
+import ./samples { bar, carton, cube, ground, holding, item }
 import ./sides { Millimeters, Sides }
 
 // Returns how many items go in each parcel.
@@ -47,10 +47,6 @@ test "goods that can't travel together are parted" {
 test "an item is never divided" {
   expect counts([cube("a", 10), each(holding("lithium", 101), item("b", 20_001), cube("c", 101))])
     is none
-}
-
-fn bar(name: Str, length: Millimeters, grams: Grams) -> Item {
-  Item { name, grams, sides: Sides(length, 100, 100) }
 }
 
 fn chosen_boxes(boxes: [Carton], items: [Item]) -> Text {
