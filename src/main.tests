@@ -1,5 +1,39 @@
 // These tests run the real main on a simulated machine.
 import server/scenarios { CommandResult, run_command }
+import ./command_tests/inputs { air, mug, paint }
+
+// The JSON is in the files "catalog" and "shipment", or on standard input if an operand is "-".
+pub fn run_tool(
+  catalog_json: Str,
+  shipment_json: Str,
+  flags: Str = "",
+  operands: Str = "catalog -",
+) -> CommandResult {
+  is_piped = operands.words().has("-")
+  files = [("catalog", catalog_json.bytes), ("shipment", shipment_json.bytes)]
+  var result = CommandResult {}
+  scenarios.run(
+    main,
+    autostart: false,
+    files: if is_piped { files[..1] } else { files[..] },
+    () => {
+      result = run_command("{operands} {flags}", input: if is_piped { shipment_json } else { "" })
+    },
+  )
+
+  result
+}
+
+pub fn printing(lines: [Str], exit_code: u8 = 0) -> CommandResult {
+  CommandResult { exit_code, stdout: lines.join("\n") + "\n" }
+}
+
+pub fn bad_input(message: Str) -> CommandResult {
+  CommandResult { exit_code: 2, stderr: "eligibility: {message}\n" }
+}
+
+pub const too_large_line =
+  "The items' sides seem too large for the box, so no repacking is suggested."
 
 const catalog: [u8] = embed "../examples/catalog.json"
 const shipment: [u8] = embed "../examples/shipment.json"
@@ -12,122 +46,6 @@ fn with_tool(scene: fn()) {
 // Runs the example, with one piece of the shipment's text replaced.
 fn run_changed(before: Str, after: Str) -> CommandResult {
   run_command("catalog -", input: shipment.utf8_lossy().replace(before, after))
-}
-
-const example_output = """
-  Ground: oversize
-    - doesn't fit within 600 x 450 x 450 mm, whichever way it's turned
-    Change the box:
-      medium (standard): drill, paint, gloves, battery
-  Express: refused
-    - lithium_wh and aerosol_ml can't travel together
-    - length is 800 mm, over the limit of 600 mm
-    Split into 2 parcels:
-      medium (standard): drill, gloves, battery
-      small (standard): paint
-  Air: refused
-    - doesn't carry aerosol_ml to GB BT*
-    Repacking won't help.
-
-  """
-
-test "the example" with scenarios {
-  with_tool(() => {
-    expect run_command("catalog shipment") == CommandResult { stdout: example_output }
-  })
-}
-
-test "--layout shows where each item goes" with scenarios {
-  expected = """
-        medium (standard): drill, gloves, battery
-          drill: 0-220 x 0-300 x 0-80 mm
-          gloves: 220-440 x 0-30 x 0-120 mm
-          battery: 220-290 x 30-110 x 0-120 mm
-    """
-  with_tool(() => {
-    expect run_command("catalog shipment --layout").stdout.contains(expected)
-  })
-}
-
-test "the order of the box's sides changes nothing" with scenarios {
-  sides = each("250, 300, 800", "250, 800, 300", "300, 250, 800", "800, 250, 300", "800, 300, 250")
-  with_tool(() => {
-    expect run_changed("300, 800, 250", sides) == CommandResult { stdout: example_output }
-  })
-}
-
-test "it exits with 1 if every service refuses" with scenarios {
-  expected = """
-    Ground: refused
-      - doesn't deliver to JP
-      Repacking won't help.
-    Express: refused
-      - doesn't deliver to JP
-      - lithium_wh and aerosol_ml can't travel together
-      - length is 800 mm, over the limit of 600 mm
-      Repacking won't help.
-    Air: refused
-      - doesn't deliver to JP
-      Repacking won't help.
-
-    """
-  with_tool(() => {
-    expect run_changed(`"GB"`, `"jp"`) == CommandResult { exit_code: 1, stdout: expected }
-  })
-}
-
-test "a suggested parcel that's oversize says so" with scenarios {
-  poles = `{"destination": {"country": "IE"}, "parcel": {"items": [`
-    + `{"name": "pole", "grams": 16000}, {"name": "mast", "grams": 16000}],`
-    + `"box": {"name": "tube", "sides": [900, 100, 100]}}}`
-  expected = """
-    Ground: refused
-      - weighs 32000 g, over the limit of 30000 g
-      Split into 2 parcels:
-        tube (oversize): pole
-        tube (oversize): mast
-    Express: refused
-      - weighs 32000 g, over the limit of 10000 g
-      - length is 900 mm, over the limit of 600 mm
-      No box will do, even alone, for: pole, mast
-    Air: refused
-      - weighs 32000 g, over the limit of 20000 g
-      Split into 2 parcels:
-        tube (standard): pole
-        tube (standard): mast
-
-    """
-  with_tool(() => {
-    expect run_command("catalog -", input: poles)
-      == CommandResult { exit_code: 1, stdout: expected }
-  })
-}
-
-table Change    | before: Str                 | after: Str                 | shown: Str {
-  light_spray   | `"aerosol_ml": 400`         | ""                         | "Air: standard\n"
-  no_postcode   | `, "postcode": "BT1 5GS"`   | ""                         | "- needs a postcode, because of a ban on GB ZE*\n"
-  shetland      | "BT1 5GS"                   | "ZE1 0AA"                  | "- doesn't deliver to GB ZE*\n"
-  unknown_goods | "aerosol_ml"                | "acid"                     | "- doesn't carry acid\n"
-  lithium       | ": 72"                      | ": 111"                    | "- lithium_wh totals 201, over the limit of 200\n"
-  heavy         | "1800"                      | "9000"                     | "- weighs 10860 g, over the limit of 10000 g\n"
-  too_heavy     | "1800"                      | "10000"                    | "No box will do, even alone, for: drill\n"
-  weak_box      | "700"                       | `700, "max_load_grams": 9` | "weigh 2960 g, and the box only holds 9 g\n"
-  wide          | "300, 800"                  | "400, 800"                 | "- girth is 1300 mm, over the limit of 1200 mm\n"
-  long          | "300, 800"                  | "300, 1901"                | "- length plus girth is 3001 mm, over the limit of 3000 mm\n"
-  unmeasured    | `, "sides": [220, 120, 30]` | ""                         | "Try the fit first. No sides were given for: gloves\n"
-  small_box     | "300, 800"                  | "300, 80"                  | "Repacking won't help.\nThe items' sides seem too large"
-  line_break    | "gloves"                    | `x\nAir: standard`         | "x\u{fffd}Air: standard"
-}
-
-test "each finding is put into words" with scenarios {
-  change = each(Change.all)
-  with_tool(() => {
-    expect run_changed(change.before, change.after).stdout.contains(change.shown)
-  })
-}
-
-fn bad_input(message: Str) -> CommandResult {
-  CommandResult { exit_code: 2, stderr: "eligibility: {message}\n" }
 }
 
 test "bad input gets a message, and no verdicts" with scenarios {
@@ -298,16 +216,6 @@ fn with_formats(services: Str) -> Text {
     + `"IE": ["A9? ????"]}, "services": [SERVICES]}`.replace("SERVICES", services)
 }
 
-const air = """
-  \{"name": "Air", "countries": ["GB", "IE"], "standard": \{},
-    "carries": \{"aerosol_ml": \{"banned_areas": [\{"country": "GB", "postcode_prefix": "BT"}]}}}
-  """
-
-const mug = `{"name": "mug", "grams": 300}`
-
-const paint =
-  `{"name": "paint", "grams": 420, "sides": [200, 65, 65], "contents": {"aerosol_ml": 400}}`
-
 fn small_box_to(country: Str, postcode: Str, items: Str) -> Text {
   """
     \{"destination": \{"country": "{country}", "postcode": "{postcode}"}, "parcel": \{
@@ -431,67 +339,6 @@ test "formats that say UK for GB are bad input, and not a check that's lost" wit
     == bad_input("in the catalog, there are postcode_formats for UK, which no service serves")
 }
 
-const too_large_line = "The items' sides seem too large for the box, so no repacking is suggested."
-
-test "a rod that lies corner to corner gets verdicts, and no suggestion" with scenarios {
-  offered = `{"boxes": [{"name": "tube", "sides": [700, 60, 60]}], "services": [`
-    + `{"name": "Ground", "countries": ["GB"], "standard": {"max_length": 600}},`
-    + `{"name": "Slim", "countries": ["GB"], "standard": {"max_girth": 400}},`
-    + `{"name": "Freight", "countries": ["GB"], "standard": {"max_girth": 900}, "oversize": {}}]}`
-  rod = `{"destination": {"country": "GB", "postcode": "N1 1AA"}, "parcel": {`
-    + `"box": {"name": "flat", "sides": [600, 450, 50]},`
-    + `"items": [{"name": "rod", "grams": 300, "sides": [650, 20, 20]}]}}`
-  expected = """
-    Ground: standard
-    Slim: refused
-      - girth is 1000 mm, over the limit of 400 mm
-    Freight: oversize
-      - girth is 1000 mm, over the limit of 900 mm
-    {too_large_line}
-
-    """
-  expect run_on(offered, rod) == CommandResult { stdout: expected }
-}
-
-test "nested bowls get verdicts, and a ban still says that repacking won't help" with scenarios {
-  offered =
-    `{"services": [{"name": "Light", "countries": ["GB"], "max_grams": 1000, "standard": {}},`
-      + `{"name": "Euro", "countries": ["FR"], "standard": {}}]}`
-  bowls = [`{"name": "bowl", "grams": 300, "sides": [160, 160, 70]}`; 4].join(",")
-  expected = """
-    Light: refused
-      - weighs 1320 g, over the limit of 1000 g
-    Euro: refused
-      - doesn't deliver to GB
-      Repacking won't help.
-    {too_large_line}
-
-    """
-  expect run_on(offered, small_box_to("GB", "N1 1AA", bowls))
-    == CommandResult { exit_code: 1, stdout: expected }
-}
-
-test "sides that seem too large are mentioned even if no repacking was needed" with scenarios {
-  expect run_on(with_formats(air), small_box_to("GB", "N1 1AA", paint.replace("200", "245")))
-    == CommandResult { stdout: "Air: standard\n{too_large_line}\n" }
-}
-
-fn verdicts_and_reasons(printed: Str) -> List<Str> {
-  printed.lines().filter(line => {
-    line.starts_with("  - ") or (not line.starts_with(" ") and line != too_large_line)
-  })
-}
-
-test "an item's sides never change a verdict, its reasons or the exit code" with scenarios {
-  // The inside of the example's box is 790 x 290 x 240 mm.
-  sides = "{each(1, 790, 791, 1_000_000)}, {each(1, 290, 1_000_000)}, {each(240, 241, 1_000_000)}"
-  input = shipment.utf8_lossy().replace("GB", each("GB", "JP"))
-  usual = run_on(catalog.utf8_lossy(), input)
-  resized = run_on(catalog.utf8_lossy(), input.replace("300, 220, 80", sides))
-  expect resized.exit_code == usual.exit_code
-  expect verdicts_and_reasons(resized.stdout) == verdicts_and_reasons(usual.stdout)
-}
-
 const priced_post = """
   \{"services": [\{"name": "Post", "countries": ["GB", "IE", "FR"], "standard": \{},
     "carries": \{"wh": \{}}, "rates": [
@@ -549,10 +396,6 @@ fn send_in(offered: Str, postcode: Str, box: Str, items: [Str], flags: Str = "")
 
 fn cheapest(offered: Str, postcode: Str, box: Str, items: [Str], flags: Str = "") -> CommandResult {
   send_in(offered, postcode, box, items, "--cheapest {flags}")
-}
-
-fn printing(lines: [Str], exit_code: u8 = 0) -> CommandResult {
-  CommandResult { exit_code, stdout: lines.join("\n") + "\n" }
 }
 
 fn plan_for_tools(flags: Str, postcode: Str = "BT1 5GS") -> CommandResult {
