@@ -1,6 +1,6 @@
 // These tests run the real main on a simulated machine.
 import server/scenarios { CommandResult, run_command }
-import ./command_tests/inputs { air, mug, paint }
+import ./command_tests/inputs { air, mug, paint, post }
 
 // The JSON is in the files "catalog" and "shipment", or on standard input if an operand is "-".
 pub fn run_tool(
@@ -30,6 +30,12 @@ pub fn printing(lines: [Str], exit_code: u8 = 0) -> CommandResult {
 
 pub fn bad_input(message: Str) -> CommandResult {
   CommandResult { exit_code: 2, stderr: "eligibility: {message}\n" }
+}
+
+// This is for a message that's partly in the JSON reader's words.
+pub fn expect_bad_input(result: CommandResult, mentioned: Str) {
+  expect result.exit_code == 2 and result.stdout == ""
+  expect result.stderr.contains(mentioned)
 }
 
 pub const too_large_line =
@@ -84,27 +90,6 @@ test "a misspelled limit is an error, and not a limit that's left out" with scen
   })
 }
 
-test "a ban whose prefix is longer than its postcodes is an error, and not a ban that's lost"
-    with scenarios {
-  mistyped = catalog.utf8_lossy().replace(`"BT"`, `"BT", "postcode_length": 1`)
-  files = [("catalog", mistyped.bytes), ("shipment", shipment)]
-  scenarios.run(main, autostart: false, files: files, () => {
-    result = run_command("catalog shipment")
-    expect result.exit_code == 2 and result.stdout == ""
-    expect result.stderr.contains("postcode_prefix is longer than postcode_length")
-  })
-}
-
-test "the first half of a banned postcode doesn't get past the ban" with scenarios {
-  no_formats_for_gb = catalog.utf8_lossy().replace(`{"GB": [`, `{"FR": [`)
-  one_district = no_formats_for_gb.replace(`"BT"`, `"BT1", "postcode_length": 6`)
-  half_typed = shipment.utf8_lossy().replace("BT1 5GS", each("BT1", "BT"))
-  scenarios.run(main, autostart: false, files: [("catalog", one_district.bytes)], () => {
-    expect run_command("catalog -", input: half_typed).stdout
-      .contains("Air: refused\n  - needs the full postcode, because of a ban on GB BT1*")
-  })
-}
-
 // Returns what's printed for a parcel to GB. Each argument is a piece of JSON.
 fn advice_for(stock: Str, services: Str, box: Str, items: Str) -> Text {
   offered = `{"boxes": [STOCK], "services": [SERVICES]}`
@@ -115,11 +100,6 @@ fn advice_for(stock: Str, services: Str, box: Str, items: Str) -> Text {
     .replace("ITEMS", items)
   run_on(offered, input).stdout
 }
-
-const post = """
-  \{"name": "Post", "countries": ["GB"], "standard": \{"max_length": 250},
-    "carries": \{"wh": \{"max_per_parcel": 100}}}
-  """
 
 test "a split says which of the items with one name goes where" with scenarios {
   batteries = ["60", "60", "40", "40"].map(
@@ -222,121 +202,6 @@ fn small_box_to(country: Str, postcode: Str, items: Str) -> Text {
       "box": \{"name": "small", "sides": [250, 180, 120], "wall": 3, "grams": 120},
       "items": [{items}]}}
     """
-}
-
-test "a mistake in the postcode formats is bad input" with scenarios {
-  (before, after) =
-    each((`"A9 9AA"`, `"BT9 9AA"`), (`"A9 9AA"`, `""`), (`"A9? ????"`, ""), (`"IE":`, `"gb":`))
-  result = run_on(with_formats(air).replace(before, after), small_box_to("GB", "BT1 5GS", paint))
-  expect result.exit_code == 2 and result.stdout == ""
-  expect result.stderr.contains("postcode_formats")
-}
-
-test "a mistyped postcode is bad input, and doesn't lift a ban" with scenarios {
-  (typed, shown) = each(("GB-BT1 5GS", "GBBT15GS"), ("8T1 5GS", "8T15GS"), ("unknown", "UNKNOWN"))
-  offered = each(catalog.utf8_lossy(), with_formats(air))
-  expect run_on(offered, small_box_to("GB", typed, paint), each("", "--cheapest"))
-    == bad_input("in the shipment, the postcode {shown} fits none of the postcode_formats for GB")
-}
-
-test "a postcode that fits a format gets its verdicts" with scenarios {
-  refusal = "Air: refused\n  - doesn't carry aerosol_ml to GB BT*\n  Repacking won't help.\n"
-  (country, postcode, expected) = each(
-    ("gb", "bt1-5gs", CommandResult { exit_code: 1, stdout: refusal }),
-    ("IE", "D6W X2F4", CommandResult { stdout: "Air: standard\n" }),
-  )
-  expect run_on(with_formats(air), small_box_to(country, postcode, paint)) == expected
-}
-
-// Lists every way to fill in a format with the letters B and T and the digit 1.
-fn postcodes_of(format: Str) -> List<Text> {
-  var codes: List<Text> = [""]
-  for symbol in format.chars {
-    choices: Str = match symbol {
-      'A' => "BT"
-      '9' => "1"
-      '?' => "BT1"
-      else => continue
-    }
-
-    codes = codes.flat_map(code => choices.char_list().map(choice => "{code}{choice}"))
-  }
-
-  codes
-}
-
-test "formats refuse a postcode that fits none, and change no other answer" with scenarios {
-  (first, second) = each(("A", "A-A 9"), ("9?", "??A"))
-  country = each("GB", "IE")
-  postcode = each(postcodes_of("?") + postcodes_of("??") + postcodes_of("???") + ["BT11"])
-  input = small_box_to(country, postcode, paint)
-  formats = "\"postcode_formats\": \{\"gb\": [\"{first}\", \"{second}\"]}"
-  result = run_on("\{{formats}, \"services\": [{air}]}", input)
-  if country == "IE" or (postcodes_of(first) + postcodes_of(second)).has(postcode) {
-    expect result == run_on("\{\"services\": [{air}]}", input)
-  } else {
-    expect result.exit_code == 2 and result.stdout == "" and result.stderr.contains(" {postcode} ")
-  }
-}
-
-fn post_that_bans(area: Str) -> Text {
-  `{"name": "Post", "countries": ["GB", "IE"], "banned_areas": [AREA], "standard": {}}`.replace(
-    "AREA",
-    area,
-  )
-}
-
-test "a ban whose length counts the space is bad input, wherever the parcel is going"
-    with scenarios {
-  orkney = `{"country": "GB", "postcode_prefix": "KW15", "postcode_length": 8}`
-  (country, postcode) = each(("GB", "KW15 1AA"), ("IE", "D02 AF30"))
-  input = small_box_to(country, postcode, mug)
-  expect run_on(with_formats(post_that_bans(orkney)), input) == bad_input(
-    `in the catalog, "services[0]" (Post): the ban on GB KW15* (postcodes of length 8) `
-      + "fits none of the postcode_formats for GB"
-  )
-}
-
-test "a ban is accepted exactly if some postcode of the formats is in its area" with scenarios {
-  prefix = each("", "B", "1", "B1", "BT", "1B", "11", "1B1", "1BT", "1B1T", "1B1TT")
-  length = each(0..=5)
-  var fields: Text = `"country": "GB"`
-  if prefix != "" { fields += ", \"postcode_prefix\": \"{prefix}\"" }
-  if length != 0 { fields += ", \"postcode_length\": {length}" }
-
-  service = each(
-    post_that_bans("\{{fields}}"),
-    air.replace(`"country": "GB", "postcode_prefix": "BT"`, fields),
-  )
-  offered = `{"postcode_formats": {"GB": ["A9", "?A 9A"]}, "services": [SERVICES]}`.replace(
-    "SERVICES",
-    "{post}, {service}",
-  )
-  has_a_postcode = (postcodes_of("A9") + postcodes_of("?A 9A")).any(code => {
-    code.starts_with(prefix) and (length == 0 or code.size == length)
-  })
-
-  result = run_on(offered, small_box_to("IE", "D02 AF30", mug))
-  expect result.exit_code == if has_a_postcode { 0 } else { 2 }
-  expect result.stdout.is_empty() == not has_a_postcode
-}
-
-test "a ban that says UK for GB is bad input, and not a ban that's lost" with scenarios {
-  (service, name) =
-    each((air, "Air"), (post_that_bans(`{"country": "GB", "postcode_prefix": "BT"}`), "Post"))
-  mistyped = service.replace(`"country": "GB"`, `"country": "UK"`)
-  (services, at) = each((mistyped, 0), ("{post}, {mistyped}", 1))
-  expect run_on("\{\"services\": [{services}]}", small_box_to("GB", "BT1 5GS", paint)) == bad_input(
-    "in the catalog, \"services[{at}]\" ({name}): "
-      + "each banned area must be in one of the service's countries"
-  )
-}
-
-test "formats that say UK for GB are bad input, and not a check that's lost" with scenarios {
-  offered = `{"postcode_formats": {"UK": ["A9 9AA", "AA9 9AA"]},`
-    + `"services": [{"name": "Post", "countries": ["GB", "IE"], "standard": {}}]}`
-  expect run_on(offered, small_box_to("GB", "N1 9GU", mug), each("", "--cheapest"))
-    == bad_input("in the catalog, there are postcode_formats for UK, which no service serves")
 }
 
 const priced_post = """

@@ -47,6 +47,11 @@ pub const mug = `{"name": "mug", "grams": 300}`
 pub const paint =
   `{"name": "paint", "grams": 420, "sides": [200, 65, 65], "contents": {"aerosol_ml": 400}}`
 
+pub const post = `
+  {"name": "Post", "countries": ["GB"], "standard": {"max_length": 250},
+    "carries": {"wh": {"max_per_parcel": 100}}}
+  `
+
 pub const air = `
   {"name": "Air", "countries": ["GB", "IE"], "standard": {},
     "carries": {"aerosol_ml": {"banned_areas": [{"country": "GB", "postcode_prefix": "BT"}]}}}
