@@ -1,6 +1,6 @@
 // These tests run the real main on a simulated machine.
 import server/scenarios { CommandResult, run_command }
-import ./command_tests/inputs { air, mug, paint, post }
+import ./command_tests/inputs { air, crate, flat_post, mug, paint }
 
 // The JSON is in the files "catalog" and "shipment", or on standard input if an operand is "-".
 pub fn run_tool(
@@ -88,96 +88,6 @@ test "a misspelled limit is an error, and not a limit that's left out" with scen
     expect result.exit_code == 2 and result.stdout == ""
     expect result.stderr.contains("in the catalog") and result.stderr.contains("{field}x")
   })
-}
-
-// Returns what's printed for a parcel to GB. Each argument is a piece of JSON.
-fn advice_for(stock: Str, services: Str, box: Str, items: Str) -> Text {
-  offered = `{"boxes": [STOCK], "services": [SERVICES]}`
-    .replace("STOCK", stock)
-    .replace("SERVICES", services)
-  input = `{"destination": {"country": "GB"}, "parcel": {"box": BOX, "items": [ITEMS]}}`
-    .replace("BOX", box)
-    .replace("ITEMS", items)
-  run_on(offered, input).stdout
-}
-
-test "a split says which of the items with one name goes where" with scenarios {
-  batteries = ["60", "60", "40", "40"].map(
-    wh => `{"name": "battery", "grams": 300, "contents": {"wh": WH}}`.replace("WH", wh)
-  )
-  expect advice_for("", post, `{"name": "small", "sides": [200, 100, 100]}`, batteries.join(","))
-      .lines()[3..]
-    == ["    small (standard): battery [300 g; wh 60], battery [300 g; wh 40]"; 2]
-}
-
-test "a no-break space doesn't hide which battery goes where" with scenarios {
-  strong = `{"name": "spare battery", "grams": 500, "contents": {"wh": 80}}`
-  weak = `{"name": "spare\u00a0battery", "grams": 150, "contents": {"wh": 20}}`
-  own = `{"name": "own", "sides": [200, 100, 100]}`
-  line = "    own (standard): spare battery [500 g; wh 80], spare\u{a0}battery [150 g; wh 20]"
-  expect advice_for("", post, own, [strong, strong, weak, weak].join(",")).lines()[3..]
-    == [line, line]
-}
-
-test "a change of box says which of the boxes with one name to use" with scenarios {
-  stock = `{"name": "carton", "sides": [200, 200, 200], "wall": 3, "max_load_grams": 900}`
-  own = `{"name": "carton", "sides": [300, 300, 300]}`
-  expect advice_for(stock, post, own, `{"name": "mug", "grams": 1, "sides": [90, 90, 90]}`)
-      .lines()[3]
-    == "    carton [200 x 200 x 200 mm; 0 g; wall 3 mm; holds 900 g] (standard): mug"
-}
-
-test "a verdict says which of the services with one name gave it" with scenarios {
-  services = "{post}, {post.replace("GB", "FR")}"
-  expect advice_for("", services, `{"name": "a", "sides": [9, 9, 9]}`, `{"name": "b", "grams": 1}`)
-      .lines()[..2]
-    == ["Post [service 1]: standard", "Post [service 2]: refused"]
-}
-
-fn as_it_looks(printed: Str) -> Text { printed.lower_ascii().replace(" ", "") }
-
-const plain_fields = `"grams": 600, "sides": [200, 100, 100]`
-
-test "items that differ never look alike" with scenarios {
-  fields = each(
-    `"grams": 601, "sides": [200, 100, 100]`,
-    `"grams": 600, "sides": [200, 100, 99]`,
-    `"grams": 600`,
-    `"grams": 600, "sides": [200, 100, 100], "contents": {"wh": 1}`,
-  )
-  items = namesakes(fields).join(",")
-  weak = `{"name": "weak", "sides": [200, 200, 200], "max_load_grams": 1000}`
-  lines = advice_for("", post, weak, items).lines().map(line => as_it_looks(line))
-  expect lines.size == 5 and lines[3] != lines[4]
-}
-
-// Both boxes are as good, so whichever is listed first is suggested.
-test "boxes that differ never look alike" with scenarios {
-  boxes = namesakes(
-    each(
-      `"grams": 601, "sides": [200, 100, 100]`,
-      `"grams": 600, "sides": [160, 125, 100]`,
-      `"grams": 600, "sides": [200, 100, 100], "wall": 1`,
-      `"grams": 600, "sides": [200, 100, 100], "max_load_grams": 9`,
-    )
-  )
-  own = `{"name": "crate", "sides": [300, 300, 300]}`
-  die = `{"name": "die", "grams": 1, "sides": [9, 9, 9]}`
-  expect as_it_looks(advice_for(boxes.join(","), post, own, die))
-    != as_it_looks(advice_for(boxes.reversed().join(","), post, own, die))
-}
-
-// Returns the JSON of two things whose names look alike. The second has these fields.
-fn namesakes(fields: Str) -> List<Text> {
-  (first, second) = each(("a", "a"), ("a", "A "), ("a b", "a  b"), (`a\t`, `a\n`), ("", " "))
-  ["\{\"name\": \"{first}\", {plain_fields}}", "\{\"name\": \"{second}\", {fields}}"]
-}
-
-test "a name with a comma, or a blank one, still reads as one item" with scenarios {
-  name = each("bolts, nuts", "")
-  flimsy = `{"name": "bag", "sides": [9, 9, 9], "max_load_grams": 0}`
-  expect advice_for("", post, flimsy, `{"name": "N", "grams": 1}`.replace("N", name)).lines()[2]
-    == "  No box will do, even alone, for: \"{name}\""
 }
 
 // Runs the command on the JSON of a catalog and a shipment.
@@ -378,13 +288,6 @@ test "items that no priced service is sure to take are named, and it exits with 
     == printing([no_price, "Plan: 0 parcels, 0.00", left_out], exit_code: 1)
 }
 
-const flat_post = """
-  \{"name": "Post", "countries": ["GB", "IE"], "standard": \{}, "max_grams": 20000,
-    "rates": [\{"countries": ["GB"], "bands": [\{"up_to_grams": 20000, "price": 900}]}]}
-  """
-
-const crate = `{"name": "crate", "sides": [500, 400, 300], "grams": 500}`
-
 test "the plan finds two full parcels where first fit needs three" with scenarios {
   items = [
     `{"name": "tiles", "grams": 4500}`,
@@ -409,34 +312,6 @@ test "items that seem too large get the price as packed, and no plan" with scena
     == printing(["As packed: Ground (standard), 5.20", too_large_line])
   expect cheapest(with_formats(air), "N1 9GU", flat, [rod])
     == printing(["As packed: no price", too_large_line], exit_code: 1)
-}
-
-test "a plan tells names apart, and keeps each on its line" with scenarios {
-  services = "{flat_post}, {flat_post.replace("900", "7")}".replace("Post", `Po\nst`)
-  offered = "\{\"boxes\": [{crate.replace("400", "401")}], \"services\": [{services}]}"
-  service = "Po\u{fffd}st [service 2]"
-  expect cheapest(offered, "N1 9GU", crate, [mug, mug.replace("300", "1"), mug]) == printing([
-    "As packed: {service} (standard), 0.07",
-    "Plan: 1 parcel, 0.07",
-    "  {service}, crate [500 x 400 x 300 mm; 500 g] (standard), 0.07: "
-      + "mug [300 g], mug [1 g], mug [300 g]",
-  ])
-}
-
-test "a plan tells apart names that differ by an invisible character" with scenarios {
-  plain = flat_post.replace("Post", "Airmail")
-  hyphenated =
-    flat_post.replace("Post", `Air\u00admail`).replace(`"rates"`, `"carries": {"wh": {}}, "rates"`)
-  items = [
-    `{"name": "cell", "grams": 500, "contents": {"wh": 80}}`,
-    `{"name": "cell\u200b", "grams": 150, "contents": {"wh": 20}}`,
-  ]
-  service = "Air\u{ad}mail [service 2]"
-  expect cheapest("\{\"services\": [{plain}, {hyphenated}]}", "N1 9GU", crate, items) == printing([
-    "As packed: {service} (standard), 9.00",
-    "Plan: 1 parcel, 9.00",
-    "  {service}, crate (standard), 9.00: cell [500 g; wh 80], cell\u{200b} [150 g; wh 20]",
-  ])
 }
 
 test "two items that only fit a box side by side get one parcel" with scenarios {

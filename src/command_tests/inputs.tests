@@ -40,7 +40,10 @@ pub fn with_field(object: Str, name: Str, value: Str) -> Text {
   tree.json()
 }
 
+pub fn named(object: Str, name: Str) -> Text { with_field(object, "name", json.encode(name)) }
+
 pub const small_box = `{"name": "small", "sides": [250, 180, 120], "wall": 3, "grams": 120}`
+pub const crate = `{"name": "crate", "sides": [500, 400, 300], "grams": 500}`
 
 pub const mug = `{"name": "mug", "grams": 300}`
 
@@ -50,6 +53,11 @@ pub const paint =
 pub const post = `
   {"name": "Post", "countries": ["GB"], "standard": {"max_length": 250},
     "carries": {"wh": {"max_per_parcel": 100}}}
+  `
+
+pub const flat_post = `
+  {"name": "Post", "countries": ["GB", "IE"], "standard": {}, "max_grams": 20000,
+    "rates": [{"countries": ["GB"], "bands": [{"up_to_grams": 20000, "price": 900}]}]}
   `
 
 pub const air = `
