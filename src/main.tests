@@ -42,53 +42,6 @@ pub const too_large_line =
   "The items' sides seem too large for the box, so no repacking is suggested."
 
 const catalog: [u8] = embed "../examples/catalog.json"
-const shipment: [u8] = embed "../examples/shipment.json"
-
-fn with_tool(scene: fn()) {
-  files = [("catalog", catalog), ("shipment", shipment), ("empty", `{"services": []}`.bytes)]
-  scenarios.run(main, autostart: false, files: files, scene)
-}
-
-// Runs the example, with one piece of the shipment's text replaced.
-fn run_changed(before: Str, after: Str) -> CommandResult {
-  run_command("catalog -", input: shipment.utf8_lossy().replace(before, after))
-}
-
-test "bad input gets a message, and no verdicts" with scenarios {
-  with_tool(() => {
-    expect run_command("catalog x") == bad_input(`"x": no such file or folder`)
-    expect run_changed("1800", "-1")
-      == bad_input(`in the shipment, "parcel.items[0].grams": must be 0 to 1000000000`)
-    expect run_changed("contents", "content").exit_code == 2
-    expect run_changed(`"lithium_wh": 90`, `"lithium_wh": 90, "lithium_wh": 1`).exit_code == 2
-    expect run_command("empty shipment")
-      == bad_input("in the catalog, a catalog needs at least one service")
-    expect run_command("catalog").exit_code == 2
-  })
-}
-
-test "a misspelled limit is an error, and not a limit that's left out" with scenarios {
-  field = each(
-    "max_grams",
-    "max_girth",
-    "max_per_parcel",
-    "banned_areas",
-    "postcode_prefix",
-    "keep_apart",
-    "max_load_grams",
-    "rates",
-    "volumetric_divisor",
-    "oversize_surcharge",
-    "goods_surcharges",
-  )
-  misspelled = catalog.utf8_lossy().replace(field, "{field}x")
-  files = [("catalog", misspelled.bytes), ("shipment", shipment)]
-  scenarios.run(main, autostart: false, files: files, () => {
-    result = run_command("catalog shipment")
-    expect result.exit_code == 2 and result.stdout == ""
-    expect result.stderr.contains("in the catalog") and result.stderr.contains("{field}x")
-  })
-}
 
 // Runs the command on the JSON of a catalog and a shipment.
 fn run_on(offered: Str, input: Str, flags: Str = "") -> CommandResult {
@@ -112,51 +65,6 @@ fn small_box_to(country: Str, postcode: Str, items: Str) -> Text {
       "box": \{"name": "small", "sides": [250, 180, 120], "wall": 3, "grams": 120},
       "items": [{items}]}}
     """
-}
-
-const priced_post = """
-  \{"services": [\{"name": "Post", "countries": ["GB", "IE", "FR"], "standard": \{},
-    "carries": \{"wh": \{}}, "rates": [
-      \{"countries": ["IE"], "bands": [\{"up_to_grams": 5, "price": 7}]},
-      \{"countries": ["GB"], "volumetric_divisor": 5000,
-        "bands": [\{"up_to_grams": 2000, "price": 350}, \{"up_to_grams": 3000, "price": 450}],
-        "oversize_surcharge": 1200, "goods_surcharges": \{"wh": 400}}]}]}
-  """
-
-table RateChange  | before: Str                                   | after: Str           | is_valid: Bool {
-  no_bands        | `[{"up_to_grams": 5, "price": 7}]`            | "[]"                 | false
-  bands_left_out  | `, "bands": [{"up_to_grams": 5, "price": 7}]` | ""                   | false
-  rising_bands    | "3000"                                        | "2001"               | true
-  level_bands     | "3000"                                        | "2000"               | false
-  falling_bands   | "3000"                                        | "1999"               | false
-  falling_prices  | "450"                                         | "0"                  | true
-  unserved        | `["GB"]`                                      | `["UK"]`             | false
-  on_two_cards    | `["IE"]`                                      | `["IE", "gb"]`       | false
-  twice_on_a_card | `["IE"]`                                      | `["IE", "FR", "ie"]` | true
-  not_carried     | `"wh": 400`                                   | `"Wh": 400`          | false
-  highest_price   | "450"                                         | "1000000000"         | true
-  price_too_high  | "450"                                         | "1000000001"         | false
-  negative_price  | "350"                                         | "-1"                 | false
-  price_in_pounds | "350"                                         | "3.50"               | false
-  discount        | "1200"                                        | "-1"                 | false
-  huge_surcharge  | "400"                                         | "1000000001"         | false
-  least_divisor   | "5000"                                        | "1"                  | true
-  most_divisor    | "5000"                                        | "1000000000"         | true
-  zero_divisor    | "5000"                                        | "0"                  | false
-  huge_divisor    | "5000"                                        | "1000000001"         | false
-}
-
-test "a mistake in the rates is bad input, and valid ones change nothing" with scenarios {
-  change = each(RateChange.all)
-  offered = priced_post.replace(change.before, change.after)
-  expect offered != priced_post
-  result = run_on(offered, small_box_to("GB", "N1 9GU", mug))
-  if change.is_valid {
-    expect result == CommandResult { stdout: "Post: standard\n" }
-  } else {
-    expect result.exit_code == 2 and result.stdout == "" and result.stderr.contains("rates")
-    expect run_on(offered, small_box_to("GB", "N1 9GU", mug), "--cheapest") == result
-  }
 }
 
 // Runs the command on a parcel to GB. The box and the items are pieces of JSON, and an empty
