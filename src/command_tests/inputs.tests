@@ -68,3 +68,14 @@ pub const air = `
 pub const formats_for_gb_and_ie = `
   {"GB": ["A9 9AA", "A99 9AA", "AA9 9AA", "AA99 9AA", "A9A 9AA", "AA9A 9AA"], "IE": ["A9? ????"]}
   `
+
+// Returns the example shipment without its gloves, and with the paint listed second.
+pub fn tools_for(postcode: Str) -> Text {
+  long = `{"name": "long", "sides": [300, 800, 250], "wall": 5, "grams": 700}`
+  items = [
+    `{"name": "drill", "grams": 1800, "sides": [300, 220, 80], "contents": {"lithium_wh": 72}}`,
+    paint,
+    `{"name": "battery", "grams": 650, "sides": [120, 80, 70], "contents": {"lithium_wh": 90}}`,
+  ]
+  shipment_of(items, long, postcode)
+}

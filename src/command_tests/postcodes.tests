@@ -4,7 +4,7 @@ import server/scenarios
 import ../main { bad_input, expect_bad_input, printing, run_tool }
 import ./inputs {
   air, catalog_of, changed, example_catalog, example_shipment, formats_for_gb_and_ie, list_of, mug,
-  paint, post, shipment_of, small_box, with_field,
+  paint, post, shipment_of, small_box, tools_for, with_field,
 }
 
 const belfast = `{"country": "GB", "postcode_prefix": "BT"}`
@@ -131,4 +131,14 @@ test "the first half of a banned postcode doesn't get past the ban" with scenari
   half_typed = changed(example_shipment, "BT1 5GS", each("BT1", "BT"))
   expect run_tool(one_district, half_typed).stdout
     .contains("Air: refused\n  - needs the full postcode, because of a ban on GB BT1*")
+}
+
+test "a plan says which services need the postcode" with scenarios {
+  expect run_tool(example_catalog, tools_for(postcode: ""), "--cheapest") == printing([
+    "As packed: Ground (oversize), 27.50",
+    "The full postcode is needed for: Express, Air",
+    "Plan: 2 parcels, 13.60",
+    "  Air, medium (standard), 8.40: drill, battery",
+    "  Ground, small (standard), 5.20: paint",
+  ])
 }
