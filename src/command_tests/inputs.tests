@@ -46,9 +46,15 @@ pub const small_box = `{"name": "small", "sides": [250, 180, 120], "wall": 3, "g
 pub const crate = `{"name": "crate", "sides": [500, 400, 300], "grams": 500}`
 
 pub const mug = `{"name": "mug", "grams": 300}`
+pub const plain_book = `{"name": "book", "grams": 400}`
+pub const torch = `{"name": "torch", "grams": 200, "contents": {"lithium_wh": 10}}`
 
 pub const paint =
   `{"name": "paint", "grams": 420, "sides": [200, 65, 65], "contents": {"aerosol_ml": 400}}`
+
+pub fn aerosol(name: Str, ml: Int) -> Text {
+  with_field(named(`{"grams": 100}`, name), "contents", with_field(`{}`, "aerosol_ml", "{ml}"))
+}
 
 pub const post = `
   {"name": "Post", "countries": ["GB"], "standard": {"max_length": 250},
@@ -63,6 +69,21 @@ pub const flat_post = `
 pub const air = `
   {"name": "Air", "countries": ["GB", "IE"], "standard": {},
     "carries": {"aerosol_ml": {"banned_areas": [{"country": "GB", "postcode_prefix": "BT"}]}}}
+  `
+
+pub const exempting_air = `
+  {"name": "Air", "countries": ["GB"], "standard": {"max_length": 600},
+    "banned_areas": [{"country": "GB", "postcode_prefix": "ZE"}],
+    "carries": {"lithium_wh": {}, "aerosol_ml": {
+      "banned_areas": [{"country": "GB", "postcode_prefix": "BT"}], "exempt_up_to": 50}},
+    "rates": [{"countries": ["GB"], "bands": [{"up_to_grams": 2000, "price": 600}],
+      "goods_surcharges": {"aerosol_ml": 150}}]}
+  `
+
+pub const dear_ground = `
+  {"name": "Ground", "countries": ["GB"], "standard": {"max_length": 600},
+    "carries": {"aerosol_ml": {}},
+    "rates": [{"countries": ["GB"], "bands": [{"up_to_grams": 2000, "price": 950}]}]}
   `
 
 pub const formats_for_gb_and_ie = `

@@ -1,10 +1,11 @@
 // Postcode formats, mistakes in banned areas, and postcodes that are missing or cut short.
 import json
 import server/scenarios
-import ../main { bad_input, expect_bad_input, printing, run_tool }
+import ../main { bad_input, expect_bad_input, printing, run_tool, too_large_line }
 import ./inputs {
-  air, catalog_of, changed, example_catalog, example_shipment, formats_for_gb_and_ie, list_of, mug,
-  paint, post, shipment_of, small_box, tools_for, with_field,
+  aerosol, air, catalog_of, changed, dear_ground, example_catalog, example_shipment, exempting_air,
+  formats_for_gb_and_ie, list_of, mug, named, paint, plain_book, post, shipment_of, small_box,
+  tools_for, torch, with_field,
 }
 
 const belfast = `{"country": "GB", "postcode_prefix": "BT"}`
@@ -141,4 +142,67 @@ test "a plan says which services need the postcode" with scenarios {
     "  Air, medium (standard), 8.40: drill, battery",
     "  Ground, small (standard), 5.20: paint",
   ])
+}
+
+// Freight has no card, Air's ban is lifted for this amount, and Ground's is somewhere else.
+test "the full postcode is asked for even if the items seem too large" with scenarios {
+  orkney = `{"country": "GB", "postcode_prefix": "KW15"}`
+  catalog = catalog_of([
+    banning(named(dear_ground, "Express"), orkney),
+    banning(`{"name": "Freight", "countries": ["GB"], "standard": {}}`, orkney),
+    changed(exempting_air, "BT", "KW15"),
+    banning(dear_ground, belfast),
+  ])
+  rod = `{"name": "rod", "grams": 300, "sides": [650, 10, 10]}`
+  shipment = shipment_of([aerosol("spray", 50), rod], postcode: "KW1")
+  expect run_tool(catalog, shipment, "--cheapest") == printing([
+    "As packed: Air (standard), 7.50",
+    "The full postcode is needed for: Express",
+    too_large_line,
+  ])
+}
+
+// Returns the services that ask for a postcode in the usual report, as they're labeled there.
+fn asking_for_a_postcode(printed: Str) -> List<Text> {
+  var labels = List<Text>(), label = ""
+  for line in printed.lines() {
+    if not line.starts_with(" ") { label = line.cut(':').0 }
+    if line.starts_with("  - needs ") { labels.push_unique(label) }
+  }
+
+  labels
+}
+
+test "a plan names each priced service that the usual report says needs the postcode"
+    with scenarios {
+  sea = changed(exempting_air, `"Air", "countries": ["GB"]`, `"Sea", "countries": ["GB", "IE"]`)
+  no_card_for_gb = changed(sea, `[{"countries": ["GB"]`, `[{"countries": ["IE"]`)
+  only_on_goods = with_field(exempting_air, "banned_areas", "[]")
+  whole_country = banning(named(exempting_air, "A\nir"), `{"country": "GB"}`)
+  services: [Str; 5] = [only_on_goods, no_card_for_gb, dear_ground, exempting_air, whole_country]
+  catalog = catalog_of(services[..each(1, 3, 5)])
+  postcode = each("", "B", "Z", "BT", "BT1 5GS", "ZE1 0AA", "N1 9GU")
+  item: Text =
+    each(plain_book, aerosol("spray", 50), aerosol("can", 51), changed(torch, "200", "9000"))
+  shipment = shipment_of([item], small_box, postcode)
+
+  asking = asking_for_a_postcode(run_tool(catalog, shipment).stdout).filter(label => label != "Sea")
+  lines = run_tool(catalog, shipment, "--cheapest").stdout.lines()
+  if asking.is_empty() {
+    expect lines[1].starts_with("Plan: ")
+  } else {
+    expect lines[1] == "The full postcode is needed for: {asking.join(", ")}"
+    expect lines[2].starts_with("Plan: ")
+  }
+}
+
+test "a plan never depends on the rest of the postcode without saying so" with scenarios {
+  (typed, whole) =
+    each(("", "N1 9GU"), ("", "BT1 5GS"), ("B", "B1 1AA"), ("Z", "Z1 1AA"), ("N", "N1 9GU"))
+  spray = aerosol("spray", each(50, 51))
+  catalog = catalog_of([dear_ground, exempting_air])
+  result = run_tool(catalog, shipment_of([plain_book, spray], postcode: typed), "--cheapest")
+  expect result
+      == run_tool(catalog, shipment_of([plain_book, spray], postcode: whole), "--cheapest")
+    or result.stdout.contains("The full postcode is needed for: Air\n")
 }
