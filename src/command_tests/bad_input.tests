@@ -39,6 +39,11 @@ test "a misspelled limit is an error, and not a limit that's left out" with scen
   expect result.stderr.contains("in the catalog")
 }
 
+test "a limit with a letter missing is named" with scenarios {
+  post = `{"name": "Post", "countries": ["GB"], "standard": {}, "max_gram": 100}`
+  expect_bad_input(run_tool(catalog_of([post]), shipment_of([mug])), " max_gram ")
+}
+
 const priced_post = `
   {"name": "Post", "countries": ["GB", "IE", "FR"], "standard": {}, "carries": {"wh": {}},
     "rates": [

@@ -93,3 +93,29 @@ test "no split is planned to get under an exemption" with scenarios {
     exit_code: 1,
   )
 }
+
+test "an exemption of null lets nothing through" with scenarios {
+  air = `
+    {"name": "Air", "countries": ["GB"], "standard": {},
+      "carries": {"aerosol_ml": {
+        "banned_areas": [{"country": "GB", "postcode_prefix": "BT"}], "exempt_up_to": null}},
+      "rates": [{"countries": ["GB"], "volumetric_divisor": 5000,
+        "bands": [{"up_to_grams": 1000, "price": 400}, {"up_to_grams": 20000, "price": 1500}]}]}
+    `
+  catalog = catalog_of([air], [`{"name": "cube", "sides": [106, 106, 106], "wall": 3}`])
+  crate = `{"name": "crate", "sides": [500, 400, 300]}`
+  items = [
+    `{"name": "spray", "grams": 60, "sides": [90, 30, 30], "contents": {"aerosol_ml": 1}}`,
+    `{"name": "mug", "grams": 350, "sides": [100, 100, 100]}`,
+  ]
+  expect run_tool(catalog, shipment_of(items, crate, "BT1 5GS"), "--cheapest --layout") == printing(
+    [
+      "As packed: no price",
+      "Plan: 1 parcel, 4.00",
+      "  Air, cube (standard), 4.00: mug",
+      "    mug: 0-100 x 0-100 x 0-100 mm",
+      "No priced service is sure to take: spray",
+    ],
+    exit_code: 1,
+  )
+}

@@ -21,6 +21,25 @@ test "a no-break space doesn't hide which battery goes where" with scenarios {
   expect run_tool(catalog_of([post]), shipment).stdout.lines()[3..] == [line, line]
 }
 
+test "goods whose names look alike are spelled out" with scenarios {
+  light = `
+    {"name": "Post", "countries": ["GB"], "standard": {}, "max_grams": 900,
+      "carries": {"dry ice": {}, "dry\u00a0ice": {}}}
+    `
+  items = [
+    `{"name": "pack", "grams": 500, "contents": {"dry ice": 200}}`,
+    `{"name": "pack", "grams": 500, "contents": {"dry\u00a0ice": 200}}`,
+  ]
+  expected = [
+    "Post: refused",
+    "  - weighs 1120 g, over the limit of 900 g",
+    "  Split into 2 parcels:",
+    "    small (standard): pack [500 g; dry<U+0020>ice 200]",
+    "    small (standard): pack [500 g; dry<U+00A0>ice 200]",
+  ]
+  expect run_tool(catalog_of([light]), shipment_of(items)) == printing(expected, exit_code: 1)
+}
+
 test "a change of box says which of the boxes with one name to use" with scenarios {
   stock = `{"name": "carton", "sides": [200, 200, 200], "wall": 3, "max_load_grams": 900}`
   own = `{"name": "carton", "sides": [300, 300, 300]}`

@@ -2,8 +2,8 @@
 import server/scenarios
 import ../main { printing, run_tool, too_large_line }
 import ./inputs {
-  air, catalog_of, changed, crate, example_catalog, flat_post, formats_for_gb_and_ie, paint,
-  shipment_of, small_box, tools_for, with_field,
+  aerosol, air, catalog_of, changed, crate, example_catalog, flat_post, formats_for_gb_and_ie,
+  paint, shipment_of, small_box, tools_for, with_field,
 }
 
 const medium_box =
@@ -65,6 +65,29 @@ test "the plan finds two full parcels where first fit needs three" with scenario
     "Plan: 2 parcels, 18.00",
     "  Post, crate (standard), 9.00: tiles, saw, clamps",
     "  Post, crate (standard), 9.00: grout, screws, nails",
+  ])
+}
+
+test "beyond eight items, a plan still fills the best band and mixes services" with scenarios {
+  van = `
+    {"name": "Van", "countries": ["GB"], "standard": {}, "rates": [{"countries": ["GB"],
+      "bands": [{"up_to_grams": 5000, "price": 700}, {"up_to_grams": 20000, "price": 3000}]}]}
+    `
+  ground = `
+    {"name": "Ground", "countries": ["GB"], "standard": {}, "carries": {"aerosol_ml": {}},
+      "rates": [{"countries": ["GB"], "bands": [{"up_to_grams": 500, "price": 450}],
+        "goods_surcharges": {"aerosol_ml": 50}}]}
+    `
+  spray = aerosol("spray", 50)
+  var items = List.filled(10, `{"name": "tin", "grams": 1000}`)
+  items.push(spray)
+  shipment = shipment_of(items, with_field(crate, "grams", "0"))
+  expect run_tool(catalog_of([van, ground]), shipment, "--cheapest") == printing([
+    "As packed: no price",
+    "Plan: 3 parcels, 19.00",
+    "  Van, crate (standard), 7.00: tin, tin, tin, tin, tin",
+    "  Van, crate (standard), 7.00: tin, tin, tin, tin, tin",
+    "  Ground, crate (standard), 5.00: spray",
   ])
 }
 

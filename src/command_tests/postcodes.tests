@@ -134,6 +134,26 @@ test "the first half of a banned postcode doesn't get past the ban" with scenari
     .contains("Air: refused\n  - needs the full postcode, because of a ban on GB BT1*")
 }
 
+test "a postcode that's just a ban's prefix is banned, or with a length, is asked to be full"
+    with scenarios {
+  service = `{"countries": ["GB"], "standard": {}}`
+  orkney = `{"country": "GB", "postcode_prefix": "KW15"}`
+  catalog = catalog_of([
+    banning(named(service, "Ground"), orkney),
+    banning(named(service, "Express"), with_field(orkney, "postcode_length", "7")),
+    banning(named(service, "Air"), changed(orkney, "KW15", "KW16")),
+  ])
+  expect run_tool(catalog, shipment_of([mug], postcode: "kw15")) == printing([
+    "Ground: refused",
+    "  - doesn't deliver to GB KW15*",
+    "  Repacking won't help.",
+    "Express: refused",
+    "  - needs the full postcode, because of a ban on GB KW15* (postcodes of length 7)",
+    "  Repacking won't help.",
+    "Air: standard",
+  ])
+}
+
 test "a plan says which services need the postcode" with scenarios {
   expect run_tool(example_catalog, tools_for(postcode: ""), "--cheapest") == printing([
     "As packed: Ground (oversize), 27.50",

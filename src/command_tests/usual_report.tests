@@ -3,7 +3,7 @@ import server/scenarios { CommandResult }
 import ../main { printing, run_tool, too_large_line }
 import ./inputs {
   air, catalog_of, changed, example_catalog, example_shipment, formats_for_gb_and_ie, paint,
-  shipment_of,
+  shipment_of, with_field,
 }
 
 const example_output = """
@@ -108,6 +108,78 @@ test "a suggested parcel that's oversize says so" with scenarios {
     """
   expect run_tool(example_catalog, shipment_of(poles, tube, postcode: "", country: "IE"))
     == CommandResult { exit_code: 1, stdout: expected }
+}
+
+test "--layout measures from the inside of a box that the items fill exactly" with scenarios {
+  post = `{"name": "Post", "countries": ["GB"], "standard": {"max_length": 600}, "oversize": {}}`
+  short = `{"name": "short", "sides": [410, 210, 210], "wall": 5}`
+  long = `{"name": "long", "sides": [700, 250, 250]}`
+  items = [
+    `{"name": "globe", "grams": 900, "sides": [200, 200, 200]}`,
+    `{"name": "lamp", "grams": 800, "sides": [200, 200, 200]}`,
+  ]
+  expect run_tool(catalog_of([post], [short]), shipment_of(items, long), "--layout") == printing([
+    "Post: oversize",
+    "  - length is 700 mm, over the limit of 600 mm",
+    "  Change the box:",
+    "    short (standard): globe, lamp",
+    "      globe: 0-200 x 0-200 x 0-200 mm",
+    "      lamp: 200-400 x 0-200 x 0-200 mm",
+  ])
+}
+
+test "a fit to be tried is in the roomiest box, and names the unmeasured item" with scenarios {
+  services = [
+    `{"name": "Post", "countries": ["GB"], "standard": {"max_length": 600}}`,
+    `{"name": "Light", "countries": ["GB"], "standard": {}, "max_grams": 2500}`,
+  ]
+  stock = [
+    `{"name": "medium", "sides": [450, 350, 160]}`,
+    `{"name": "large", "sides": [600, 400, 400]}`,
+  ]
+  crate = `{"name": "crate", "sides": [700, 400, 400]}`
+  items = [
+    `{"name": "bolts, nuts", "grams": 3000, "sides": [100, 80, 80]}`,
+    `{"name": "duvet", "grams": 2000}`,
+  ]
+  expected = [
+    "Post: refused",
+    "  - length is 700 mm, over the limit of 600 mm",
+    "  Change the box:",
+    `    large (standard): "bolts, nuts", duvet`,
+    "      Try the fit first. No sides were given for: duvet",
+    "Light: refused",
+    "  - weighs 5000 g, over the limit of 2500 g",
+    `  No box will do, even alone, for: "bolts, nuts"`,
+  ]
+  expect run_tool(catalog_of(services, stock), shipment_of(items, crate))
+    == printing(expected, exit_code: 1)
+}
+
+test "an overloaded box is refused by every service, and with no stock, is used twice"
+    with scenarios {
+  post = `{"name": "Post", "countries": ["GB"], "standard": {}}`
+  pallet = `
+    {"name": "Pallet", "countries": ["GB"], "standard": {"max_length_plus_girth": 849},
+      "min_sides": [300, 100, 100]}
+    `
+  catalog = catalog_of([post, pallet])
+  box = `{"name": "small", "sides": [120, 250, 180], "grams": 120, "max_load_grams": 5000}`
+  items = [`{"name": "vice", "grams": 3000}`, `{"name": "anvil", "grams": 2001}`]
+  expected = [
+    "Post: refused",
+    "  - the items weigh 5001 g, and the box only holds 5000 g",
+    "  Split into 2 parcels:",
+    "    small (standard): vice",
+    "    small (standard): anvil",
+    "Pallet: refused",
+    "  - the items weigh 5001 g, and the box only holds 5000 g",
+    "  - is below the minimum of 300 x 100 x 100 mm",
+    "  - length plus girth is 850 mm, over the limit of 849 mm",
+    "  No box will do, even alone, for: vice, anvil",
+  ]
+  expect run_tool(each(catalog, with_field(catalog, "boxes", "[]")), shipment_of(items, box))
+    == printing(expected, exit_code: 1)
 }
 
 test "a rod that lies corner to corner gets verdicts, and no suggestion" with scenarios {
