@@ -1,39 +1,23 @@
 #!/usr/bin/env python3
 """Runs the built program on parcels far larger than real ones, and on the largest numbers."""
-import json
-import os
 import random
-import subprocess
+
+from harness import LARGEST_CRATE, MOST, random_items, run, service, shipment
 
 
-def refusal(service, stock, items):
+def refusal(limits, stock, items):
     """Returns the lines that are printed for a crate of these items, which has to be refused."""
-    with open("catalog.json", "w") as file:
-        json.dump({"boxes": stock, "services": [{"name": "s", "countries": ["GB"], **service}]}, file)
-    crate = {"name": "crate", "sides": [1_000_000] * 3}
-    shipment = {"destination": {"country": "GB"}, "parcel": {"box": crate, "items": items}}
-    run = subprocess.run(
-        [os.environ["PROGRAM"], "catalog.json", "-"],
-        input=json.dumps(shipment), text=True, capture_output=True, timeout=120,
-    )
-    assert (run.returncode, run.stderr) == (1, ""), run
-    return run.stdout.splitlines()
+    crate = shipment(LARGEST_CRATE, items, country="GB")
+    return run([service("GB", **limits)], stock, crate, timeout=120, exit_code=1)
 
 
-def split(service, stock, items):
+def split(limits, stock, items):
     """Returns the item names in each parcel that's suggested for a crate of these items."""
-    lines = refusal(service, stock, items)
+    lines = refusal(limits, stock, items)
     rows = [line.split("(standard): ") for line in lines if "(standard)" in line]
     parcels = [names.split(", ") for _, names in rows]
     assert sorted(name for names in parcels for name in names) == sorted(i["name"] for i in items)
     return parcels
-
-
-def random_items(count, longest):
-    return [
-        {"name": str(n), "grams": 10, "sides": [random.randint(3, longest) for _ in range(3)]}
-        for n in range(count)
-    ]
 
 
 random.seed(1)
@@ -52,21 +36,20 @@ items = random_items(3000, 150)
 volume = sum(a * b * c for a, b, c in (item["sides"] for item in items))
 assert volume / (len(split(limits, boxes, items)) * 600 * 400 * 400) > 2 / 3
 
-most = 1_000_000_000
-items = [{"name": str(n), "grams": most, "contents": {"x": most}} for n in range(1000)]
-service = {"standard": {}, "max_grams": most, "carries": {"x": {"max_per_parcel": most}}}
-assert len(split(service, [], items)) == 1000
+items = [{"name": str(n), "grams": MOST, "contents": {"x": MOST}} for n in range(1000)]
+one_each = {"max_grams": MOST, "carries": {"x": {"max_per_parcel": MOST}}}
+assert len(split(one_each, [], items)) == 1000
 
 # The goods are totaled once, and not for each item. No postcode is needed until they're over.
 items = [{"name": "spray", "grams": 1, "contents": {"x": 5000}}] * 200_000
-allowance = {"banned_areas": [{"country": "GB", "postcode_prefix": "BT"}], "exempt_up_to": most}
-service = {"standard": {}, "carries": {"x": allowance}}
-assert refusal(service, [], items + [{"name": "acid", "grams": 1, "contents": {"y": 1}}]) == [
+allowance = {"banned_areas": [{"country": "GB", "postcode_prefix": "BT"}], "exempt_up_to": MOST}
+exempting = {"carries": {"x": allowance}}
+assert refusal(exempting, [], items + [{"name": "acid", "grams": 1, "contents": {"y": 1}}]) == [
     "s: refused",
     "  - doesn't carry y",
     "  Repacking won't help.",
 ]
-assert refusal(service, [], items + [{"name": "drop", "grams": 1, "contents": {"x": 1}}]) == [
+assert refusal(exempting, [], items + [{"name": "drop", "grams": 1, "contents": {"x": 1}}]) == [
     "s: refused",
     "  - needs a postcode, because of a ban on GB BT*",
     "  Repacking won't help.",

@@ -1,58 +1,35 @@
 #!/usr/bin/env python3
 """Runs the built program's --cheapest on a hundred mixed items, with cards that have many bands."""
-import json
-import os
 import random
-import resource
-import subprocess
 
-CUBES = [{"name": f"b{n}", "sides": [200 + 20 * n] * 3} for n in range(20)]
+from harness import OWN_BOX, card, cube_boxes, random_sides, run, service, shipment
 
-
-def processor_time():
-    return resource.getrusage(resource.RUSAGE_CHILDREN).ru_utime
+CUBES = cube_boxes(20)
 
 
 def total(services, boxes, items, seconds=2):
-    """Returns the plan's total in pence, which should take about a second at most."""
-    with open("catalog.json", "w") as file:
-        json.dump({"boxes": boxes, "services": services}, file)
-    parcel = {"box": {"name": "own", "sides": [600, 400, 400]}, "items": items}
-    start = processor_time()
-    run = subprocess.run(
-        [os.environ["PROGRAM"], "catalog.json", "-", "--cheapest"],
-        input=json.dumps({"destination": {"country": "US"}, "parcel": parcel}),
-        text=True, capture_output=True, timeout=60,
-    )
-    took = processor_time() - start
-    assert (run.returncode, run.stderr) == (0, ""), run
-    heading = run.stdout.splitlines()[1]
-    print(f"{heading} took {took:.2f} s", flush=True)
-    assert took < seconds, f"it took {took:.2f} s"  # This allows for a slower machine.
+    """Returns the plan's total in pence. It should take about a second, or 2 on a slow machine."""
+    sent = shipment(OWN_BOX, items, country="US")
+    heading = run(services, boxes, sent, "--cheapest", timeout=60, seconds=seconds)[1]
+    print(heading, flush=True)
     return int(heading.split(", ")[1].replace(".", ""))
 
 
-def service(step_grams, base, pence_per_kg, limits={}, **card):
-    weights = range(step_grams, 30_001, step_grams)
-    bands = [{"up_to_grams": g, "price": base + pence_per_kg * g // 1000} for g in weights]
-    rates = [{"countries": ["US"], "bands": bands, **card}]
-    return {"name": "s", "countries": ["US"], "standard": {}, "rates": rates, **limits}
+def bands(step_grams, base):
+    """They go up to 30 kg, at 60 pence a kilogram."""
+    return [(grams, base + 60 * grams // 1000) for grams in range(step_grams, 30_001, step_grams)]
 
 
 def mixed_items():
     return [
-        {
-            "name": f"i{n}",
-            "grams": random.randint(50, 900),
-            "sides": [random.randint(20, 120) for _ in range(3)],
-        }
+        {"name": f"i{n}", "grams": random.randint(50, 900), "sides": random_sides(20, 120)}
         for n in range(100)
     ]
 
 
 # Each total is what the search found before it was made quicker.
 random.seed(1)
-assert total([service(500, 470, 60)] * 10, CUBES, mixed_items()) <= 3790
+assert total([service("US", card(bands(500, 470)))] * 10, CUBES, mixed_items()) <= 3790
 
 # It's as quick however fine the bands are, and whether or not the services fill a box alike.
 for step_grams, kind, most in [
@@ -65,20 +42,20 @@ for step_grams, kind, most in [
 ]:
     services, boxes, items = [], CUBES, mixed_items()
     for n in range(10):
-        step, base, limits, card = step_grams, 470, {}, {}
+        step, base, limits, charges = step_grams, 470, {}, {}
         if kind == "prices":
             base = random.randint(450, 490)
         if kind == "weights":
             step -= n
         if kind == "sizes":
             limits = {"standard": {"max_length": 400 + 20 * n}, "oversize": {}}
-            card = {"oversize_surcharge": 20, "volumetric_divisor": 5000 + 500 * n}
+            charges = {"oversize_surcharge": 20, "volumetric_divisor": 5000 + 500 * n}
         if kind == "goods":
             limits = {"carries": {"wh": {"max_per_parcel": 100 + 30 * n}}}
-            card = {"goods_surcharges": {"wh": 10 * n}}
-        services.append(service(step, base, 60, limits, **card))
+            charges = {"goods_surcharges": {"wh": 10 * n}}
+        services.append(service("US", card(bands(step, base), **charges), **limits))
     if kind == "sizes":
-        sides = [[random.randint(150, 600) for _ in range(3)] for _ in range(20)]
+        sides = [random_sides(150, 600) for _ in range(20)]
         boxes = [{"name": "b", "sides": each, "wall": 3, "grams": sum(each) // 3} for each in sides]
     if kind == "goods":
         for item in items[::5]:

@@ -1,39 +1,18 @@
 #!/usr/bin/env python3
 """Runs the built program on catalogs with thousands of banned areas."""
 import itertools
-import json
-import os
-import resource
-import subprocess
 
-BANDS = [{"up_to_grams": 500 * n, "price": 470 + 30 * n} for n in range(1, 61)]
+from harness import OWN_BOX, card, cube_boxes, run, service, shipment
 
-
-def processor_time():
-    return resource.getrusage(resource.RUSAGE_CHILDREN).ru_utime
+BANDED = card([(500 * n, 470 + 30 * n) for n in range(1, 61)])
+FLAT = card([(30_000, 500)])
 
 
-def run(services, box_count, items, postcode, *flags):
-    """Returns the lines that are printed, which should take about a second at most."""
-    boxes = [{"name": f"b{n}", "sides": [200 + 20 * n] * 3} for n in range(box_count)]
-    with open("catalog.json", "w") as file:
-        json.dump({"boxes": boxes, "services": services}, file)
-    parcel = {"box": {"name": "own", "sides": [600, 400, 400]}, "items": items}
-    shipment = {"destination": {"country": "US", "postcode": postcode}, "parcel": parcel}
-    start = processor_time()
-    done = subprocess.run(
-        [os.environ["PROGRAM"], "catalog.json", "-", *flags],
-        input=json.dumps(shipment), text=True, capture_output=True, timeout=30,
-    )
-    took = processor_time() - start
-    assert done.stderr == "", done.stderr
-    assert took < 3, f"it took {took:.2f} s"  # This allows for a slower machine.
-    return done.stdout.splitlines()
-
-
-def service(name, bands=BANDS, **limits):
-    rates = [{"countries": ["US"], "bands": bands}]
-    return {"name": name, "countries": ["US"], "standard": {}, "rates": rates, **limits}
+def report(services, box_count, items, postcode, *flags, exit_code=0):
+    """Returns the lines that are printed. It should take about a second, or 3 on a slow machine."""
+    sent = shipment(OWN_BOX, items, country="US", postcode=postcode)
+    stock = cube_boxes(box_count)
+    return run(services, stock, sent, *flags, timeout=30, exit_code=exit_code, seconds=3)
 
 
 def zip_codes(count):
@@ -44,18 +23,21 @@ def cubes(count, grams, **fields):
     return [{"name": f"i{n}", "grams": grams, "sides": [50] * 3, **fields} for n in range(count)]
 
 
-flat = [{"up_to_grams": 30_000, "price": 500}]
-services = [service("Ground", flat), service("Air", flat, banned_areas=zip_codes(5000))]
-assert run(services, 10, cubes(8, 500), None, "--cheapest")[-2:] == [
+services = [
+    service("US", FLAT, name="Ground"),
+    service("US", FLAT, name="Air", banned_areas=zip_codes(5000)),
+]
+assert report(services, 10, cubes(8, 500), None, "--cheapest")[-2:] == [
     "Plan: 1 parcel, 5.00",
     "  Ground, own (standard), 5.00: i0, i1, i2, i3, i4, i5, i6, i7",
 ]
 
-services = [service(f"s{n}", banned_areas=zip_codes(5000)) for n in range(10)]
-assert run(services, 20, cubes(100, 250), "10001", "--cheapest")[1] == "Plan: 1 parcel, 19.70"
+services = [service("US", BANDED, name=f"s{n}", banned_areas=zip_codes(5000)) for n in range(10)]
+assert report(services, 20, cubes(100, 250), "10001", "--cheapest")[1] == "Plan: 1 parcel, 19.70"
 
-services = [service("Air", carries={"aerosol_ml": {"banned_areas": zip_codes(20_000)}})]
-assert run(services, 0, cubes(8, 500, contents={"aerosol_ml": 100}), None) == [
+carries = {"aerosol_ml": {"banned_areas": zip_codes(20_000)}}
+services = [service("US", BANDED, name="Air", carries=carries)]
+assert report(services, 0, cubes(8, 500, contents={"aerosol_ml": 100}), None, exit_code=1) == [
     "Air: refused",
     *(f"  - needs a postcode, because of a ban on US {50_000 + n}*" for n in range(20_000)),
     "  Repacking won't help.",
@@ -75,9 +57,12 @@ for owner, postcode, count, flags in itertools.product(
         "exempt goods": {"carries": {"aerosol_ml": {"exempt_up_to": 100, **bans}}},
         "other goods": {"carries": {"aerosol_ml": {}, "acid": bans}},
     }[owner]
-    services = [service("Air", **limits), service("Ground", carries={"aerosol_ml": {}})]
+    services = [
+        service("US", BANDED, name="Air", **limits),
+        service("US", BANDED, name="Ground", carries={"aerosol_ml": {}}),
+    ]
     print(owner, postcode, count, flags, flush=True)
-    lines = run(services, 10, cubes(count, 250, contents={"aerosol_ml": 1}), postcode, *flags)
+    lines = report(services, 10, cubes(count, 250, contents={"aerosol_ml": 1}), postcode, *flags)
     applies = owner in ["service", "goods"] and postcode != "10001"
     if flags:
         assert lines[-1].startswith("  Ground" if applies else "  Air")
