@@ -50,7 +50,7 @@ pub proof fn an_exemption_lifts_only_its_own_banned_areas(
   destination: Destination,
   parcel: Parcel,
 ) {
-  require b.has_all_but_allowances_of(a)
+  require rules.differ_only_in_bans_and_allowances(b, a), identical(b.banned_areas, a.banned_areas)
   require every other: Goods {
     other == goods or identical(b.carries.get(other), a.carries.get(other))
   }
@@ -80,7 +80,7 @@ pub proof fn bans_on_other_places_never_change_a_verdict(
   destination: Destination,
   parcel: Parcel,
 ) {
-  require b.has_all_but_bans_and_allowances_of(a)
+  require rules.differ_only_in_bans_and_allowances(b, a)
   require differ_only_elsewhere(a.banned_areas, b.banned_areas, destination)
   require every goods: Goods {
     match a.carries.get(goods) {

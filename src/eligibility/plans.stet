@@ -1,5 +1,5 @@
 // The library's call for prices: the cheapest way to send a parcel's items, by any mix of services.
-part exemption_lemmas, plan_lemmas
+part plan_lemmas, trimming_lemmas
 
 import ./advice { advise }
 import ./choices {
@@ -15,6 +15,7 @@ import ./prices { cheapest_quote }
 import ./rules
 import ./services { Service }
 import ./splits { has_same_items, part_keeps_exemptions }
+import ./trimming { is_trimmed_from, trim_for_search }
 
 // An item is left out if no service has a price for it alone, in a box that it's sure to fit. A
 // service that bans its goods in the original parcel doesn't count.
@@ -125,8 +126,8 @@ pub fn cheapest_plan(
   if parcel.items_seem_too_large() { return none }
 
   boxes = [parcel.box] + stock
-  for_parts = services.map(service => service.for_parts_of(parcel.items, destination))
-  choices = Choices { services: for_parts, boxes, original: parcel, destination }
+  trimmed = services.map(service => trim_for_search(service, parcel.items, destination))
+  choices = Choices { services: trimmed, boxes, original: parcel, destination }
   var alone = List<Planned>(), left_out = List<Item>()
   for at, item in parcel.items {
     invariant choices.allow_all(alone)
@@ -200,7 +201,7 @@ fn weigh_known_packings(
   stock: [Carton],
   take found: List<Planned>,
 ) -> List<Planned> {
-  proved require are_made_from(choices, services)
+  proved require are_trimmed_from(choices, services)
   proved require identical(choices.boxes, [choices.original.box] + stock)
   proved require rules.is_large_enough(choices.original.box, choices.original.items)
   proved require choices.is_division(found, choices.original.items)

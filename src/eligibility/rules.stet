@@ -288,6 +288,14 @@ pub spec fn goods_surcharges(card: RateCard, items: [Item]) -> Int {
   })
 }
 
+// Their names may differ too, since no rule reads those.
+pub spec fn differ_only_in_bans_and_allowances(a: Service, b: Service) -> Bool {
+  identical(
+    (a.countries, a.max_grams, a.min_sides, a.standard, a.oversize, a.keep_apart, a.rates),
+    (b.countries, b.max_grams, b.min_sides, b.standard, b.oversize, b.keep_apart, b.rates),
+  )
+}
+
 // A standard box is better than an oversize one, and otherwise the smaller is.
 pub spec fn is_better_box(service: Service, a: Carton, b: Carton) -> Bool {
   if meets(service.standard, a.sides) == meets(service.standard, b.sides) {

@@ -1,9 +1,8 @@
 // A shipping service's limits, as its carrier publishes them. A value at a limit is within it.
 import json { Json }
-import ./parcels { Amount, Goods, Grams, Item, max_items, total_amount }
-import ./places { Area, Country, Destination }
+import ./parcels { Amount, Goods, Grams, Item, total_amount }
+import ./places { Area, Country }
 import ./rates { RateCard }
-import ./rules
 import ./sides { Millimeters, Sides }
 
 pub data Service is Json {
@@ -54,88 +53,6 @@ pub fn Service.card_for(self, country: Country) -> read RateCard? {
 
 internal fn Allowance.exempts(self, goods: Goods, items: [Item]) -> Bool {
   @exempt_up_to is some(limit) and total_amount(items, goods) <= limit
-}
-
-// Drops each exemption that these items are over, so that dividing them can't overcome a ban. A
-// search checks thousands of parcels, so each list of bans is also cut to the one that decides.
-internal fn Service.for_parts_of(self, items: [Item], destination: Destination) -> Service {
-  proved require items.size <= max_items
-  claim never panics
-  claim result.is_for_parts_of(self, items, destination)
-
-  var carries = @carries
-  for goods, allowance in @carries {
-    invariant every other: Goods {
-      identical(
-        carries.get(other),
-        if _rest.has(other) {
-          @carries.get(other)
-        } else {
-          @allowance_for_parts(other, items, destination)
-        },
-      )
-    }
-
-    carries[goods] = Allowance {
-      ..allowance,
-      banned_areas: deciding_ban(allowance.banned_areas, destination),
-      exempt_up_to: if allowance.exempts(goods, items) { allowance.exempt_up_to } else { none },
-    }
-  }
-
-  Service { ..self, banned_areas: deciding_ban(@banned_areas, destination), carries }
-}
-
-// Returns the first area that may cover the destination, or an empty list.
-fn deciding_ban(areas: [Area], destination: Destination) -> List<Area> {
-  area = areas.first_where(each => each.may_cover(destination)) else return []
-  [area]
-}
-
-internal spec fn Service.is_for_parts_of(
-  self,
-  service: Service,
-  items: [Item],
-  destination: Destination,
-) -> Bool {
-  @has_all_but_bans_and_allowances_of(service)
-    and rules.delivers_to(self, destination) == rules.delivers_to(service, destination)
-    and every goods: Goods {
-      identical(@carries.get(goods), service.allowance_for_parts(goods, items, destination))
-    }
-}
-
-spec fn Service.allowance_for_parts(
-  self,
-  goods: Goods,
-  items: [Item],
-  destination: Destination,
-) -> Allowance? {
-  allowance = @carries.get(goods) else return none
-  Allowance {
-    ..allowance,
-    banned_areas: deciding_ban(allowance.banned_areas, destination),
-    exempt_up_to: if rules.is_exempt(self, goods, items) { allowance.exempt_up_to } else { none },
-  }
-}
-
-internal spec fn Service.has_all_but_allowances_of(self, other: Service) -> Bool {
-  @has_all_but_bans_and_allowances_of(other) and identical(@banned_areas, other.banned_areas)
-}
-
-internal spec fn Service.has_all_but_bans_and_allowances_of(self, other: Service) -> Bool {
-  identical(
-    (@countries, @max_grams, @min_sides, @standard, @oversize, @keep_apart, @rates),
-    (
-      other.countries,
-      other.max_grams,
-      other.min_sides,
-      other.standard,
-      other.oversize,
-      other.keep_apart,
-      other.rates,
-    ),
-  )
 }
 
 fn are_in(areas: [Area], countries: [Country]) -> Bool {
