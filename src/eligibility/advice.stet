@@ -3,9 +3,10 @@
 import ./groups { Group, Job, Packed }
 import ./parcels { Carton, Item, Parcel }
 import ./places { Destination }
+import ./rule_lemmas { part_keeps_exemptions }
 import ./rules
 import ./services { Service }
-import ./splits { best_split, has_same_items, is_sound_split, part_keeps_exemptions }
+import ./splits { best_split, has_same_items, is_sound_split }
 import ./verdicts { Verdict, bans, check }
 
 pub data Advice { verdict: Verdict, suggestion: Suggestion }

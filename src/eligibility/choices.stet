@@ -1,11 +1,12 @@
 // Chooses the service and the box for items that are to go in one parcel.
-import ./groups { Job, Packed, no_larger_has_no_more_volume }
+import ./groups { Job, Packed }
 import ./parcels { Carton, Item, Parcel }
 import ./places { Destination }
 import ./prices { Price, Quote, cheapest_quote }
+import ./rule_lemmas { no_larger_has_no_more_volume, part_is_no_larger, price_ignores_order }
 import ./rules
 import ./services { Service }
-import ./splits { one_parcel, part_is_no_larger }
+import ./splits { one_parcel }
 
 // `service_at` is the service's position in the catalog.
 pub data Planned { packed: Packed, service_at: Size, price: Price }
@@ -167,20 +168,6 @@ internal fn cost(parcels: [Planned]) -> (i128, Int, Int, i128, List<Size>) {
     parcels.sum(planned => i128(planned.packed.parcel.box.sides.volume())),
     parcels.map(planned => planned.service_at).sorted(),
   )
-}
-
-internal proof fn price_ignores_order(
-  service: Service,
-  box: Carton,
-  items: [Item],
-  reordered: [Item],
-  destination: Destination,
-) {
-  require is_permutation(items, reordered)
-  claim rules.has_price(service, box, items, destination)
-    == rules.has_price(service, box, reordered, destination)
-  claim rules.price(service, box, items, destination)
-    == rules.price(service, box, reordered, destination)
 }
 
 proof fn one_item_fits_by_volume(item: Item, box: Carton, original_box: Carton) {

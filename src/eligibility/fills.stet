@@ -6,8 +6,8 @@ import ./parcels { Carton, Grams, Item, max_items }
 import ./places { Destination }
 import ./prices { Price, charge }
 import ./rates { RateCard }
+import ./rule_lemmas { part_is_no_larger }
 import ./services { Service }
-import ./splits { part_is_no_larger }
 import ./verdicts { bans, box_reasons, mixing_reasons }
 
 // One box, filled up to one of a service's bands. `share` is that of its latest fill.

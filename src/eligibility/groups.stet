@@ -4,6 +4,7 @@ import ./layout {
   pair_fits_by_volume,
 }
 import ./parcels { Carton, Item, Parcel, max_items, total_grams }
+import ./rule_lemmas { no_larger_has_no_more_volume }
 import ./rules
 import ./services { Service }
 import ./sides { Sides }
@@ -326,9 +327,4 @@ proof fn Candidate.is_large_enough(self, job: Job, items: [Item]) {
   } else {
     no_larger_has_no_more_volume(job.original_box.inside(), @box.inside())
   }
-}
-
-internal proof fn no_larger_has_no_more_volume(a: Sides, b: Sides) {
-  require rules.is_no_larger(a, b)
-  claim rules.volume(a) <= rules.volume(b)
 }

@@ -2,9 +2,7 @@
 part plan_lemmas, trimming_lemmas
 
 import ./advice { advise }
-import ./choices {
-  Choices, Planned, copies, cost, have_same_items, items_of, price_ignores_order, total_price,
-}
+import ./choices { Choices, Planned, copies, cost, have_same_items, items_of, total_price }
 import ./divisions { cheapest_division, max_divided }
 import ./fills { quick_division }
 import ./groups { Packed }
@@ -12,9 +10,10 @@ import ./ordering { in_order_of, is_reordering }
 import ./parcels { Carton, Goods, Item, Parcel }
 import ./places { Destination }
 import ./prices { cheapest_quote }
+import ./rule_lemmas { part_keeps_exemptions, price_ignores_order }
 import ./rules
 import ./services { Service }
-import ./splits { has_same_items, part_keeps_exemptions }
+import ./splits { has_same_items }
 import ./trimming { is_trimmed_from, trim_for_search }
 
 // An item is left out if no service has a price for it alone, in a box that it's sure to fit. A

@@ -1,6 +1,7 @@
 // Divides items among as few parcels as a quick search can find.
 import ./groups { Group, Job, Packed }
-import ./parcels { Goods, Item, max_items }
+import ./parcels { Item, max_items }
+import ./rule_lemmas { part_is_no_larger }
 import ./rules
 import ./services { Service }
 
@@ -208,45 +209,6 @@ proof fn group_is_part(groups: [Group], group: Group, job: Job, items: [Item]) {
   claim if job.could_have_held(items) { job.could_have_held(group.items) }
 
   part_is_no_larger(group.items, items)
-}
-
-internal proof fn part_is_no_larger(part: [Item], whole: [Item]) {
-  require every item: Item { part.count_of(item) <= whole.count_of(item) }
-  claim part.size <= whole.size
-  claim part.sum(item => rules.known_volume(item)) <= whole.sum(item => rules.known_volume(item))
-  claim every item in part {
-    any other in whole { identical(item, other) }
-  }
-
-  decreases part.size
-
-  if part.last() is some(last) {
-    if whole.find_where(item => identical(item, last)) is some(at) {
-      part_is_no_larger(part[..part.size - 1], whole.without(at))
-    }
-  }
-}
-
-internal proof fn part_keeps_exemptions(service: Service, part: [Item], whole: [Item]) {
-  require every item: Item { part.count_of(item) <= whole.count_of(item) }
-  claim every goods: Goods {
-    if rules.is_exempt(service, goods, whole) { rules.is_exempt(service, goods, part) }
-  } by {
-    part_has_no_more_goods(goods, part, whole)
-  }
-}
-
-proof fn part_has_no_more_goods(goods: Goods, part: [Item], whole: [Item]) {
-  require every item: Item { part.count_of(item) <= whole.count_of(item) }
-  claim part.sum(item => item.contents.get(goods) else 0)
-    <= whole.sum(item => item.contents.get(goods) else 0)
-  decreases part.size
-
-  if part.last() is some(last) {
-    if whole.find_where(item => identical(item, last)) is some(at) {
-      part_has_no_more_goods(goods, part[..part.size - 1], whole.without(at))
-    }
-  }
 }
 
 proof fn fewer_can_go_together(job: Job, items: [Item], count: Int) {
