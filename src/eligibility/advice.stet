@@ -91,14 +91,16 @@ pub fn advise(
   // measured items fit. If one would do for everything, there's no split, and an oversize parcel
   // gets a standard box.
   claim if result.suggestion is :repack(split) | :repack_if_it_fits(split) {
-    every packed in split { packed.beats_sure_boxes(service, boxes_on_hand, parcel.box) }
+    every packed in split {
+      packed.beats_obvious_boxes(service, boxes_on_hand, parcel.box)
+    }
   }
 
   claim every box in boxes_on_hand {
     if has_room
         and result.suggestion is not :banned
         and rules.may_share_a_parcel(service, parcel.items)
-        and rules.is_sure_box(service, box, parcel.box, parcel.items) {
+        and rules.is_obvious_box(service, box, parcel.box, parcel.items) {
       if result.verdict is :refused(_)
           or (result.verdict is :oversize(_) and rules.meets(service.standard, box.sides)) {
         result.suggestion is :repack(split) and split.size == 1
@@ -136,7 +138,7 @@ fn avoid_oversize(service: Service, parcel: Parcel, boxes: [Carton]) -> Suggesti
   }
 
   claim if rules.may_share_a_parcel(service, parcel.items) and any box in boxes {
-    rules.is_sure_box(service, box, parcel.box, parcel.items)
+    rules.is_obvious_box(service, box, parcel.box, parcel.items)
       and rules.meets(service.standard, box.sides)
   } {
     result is :repack(_)

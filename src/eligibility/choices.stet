@@ -27,15 +27,9 @@ pub spec fn Planned.is_workable(
   original_box: Carton,
   destination: Destination,
 ) -> Bool {
-  parcel = @packed.parcel
-  services.get(@service_at) is some(service)
-    and rules.has_price(service, parcel.box, parcel.items, destination)
-    and @price == rules.price(service, parcel.box, parcel.items, destination)
-    and @packed.is_oversize == not rules.meets(service.standard, parcel.box.sides)
-    and boxes.has(parcel.box)
-    and rules.is_large_enough(parcel.box, parcel.items)
-    and @packed.fits_as_stated(original_box)
-    and @packed.fit is not :untried
+  quote = Quote { service_at: @service_at, is_oversize: @packed.is_oversize, price: @price }
+  quote.is_true_of(services, @packed.parcel, destination)
+    and @packed.is_sure_to_fit(boxes, original_box)
 }
 
 pub spec fn copies(parcels: [Planned], item: Item) -> Int {

@@ -37,7 +37,7 @@ internal spec fn Job.could_have_held(self, items: [Item]) -> Bool {
 
 internal spec fn Job.can_send_together(self, items: [Item]) -> Bool {
   rules.may_share_a_parcel(@service, items)
-    and any box in @boxes { rules.is_sure_box(@service, box, @original_box, items) }
+    and any box in @boxes { rules.is_obvious_box(@service, box, @original_box, items) }
 }
 
 internal type Group { pub readonly items: List<Item>, candidates: List<Candidate> }
@@ -60,19 +60,27 @@ pub spec fn Packed.fits_as_stated(self, original_box: Carton) -> Bool {
   }
 }
 
+// Its box is one of these, and its items are known to go into it.
+pub spec fn Packed.is_sure_to_fit(self, boxes: [Carton], original_box: Carton) -> Bool {
+  boxes.has(@parcel.box)
+    and rules.is_large_enough(@parcel.box, @parcel.items)
+    and @fits_as_stated(original_box)
+    and @fit is not :untried
+}
+
 pub spec fn Packed.has_a_place_for_each_item(self) -> Bool {
   if @fit is :placed(blocks) { blocks.size == @parcel.items.size }
 }
 
-// No box that the items are sure to fit, by `rules.is_sure_box`, would have been a better choice.
-pub spec fn Packed.beats_sure_boxes(
+// No box that's obvious for its items, by `rules.is_obvious_box`, would have been a better choice.
+pub spec fn Packed.beats_obvious_boxes(
   self,
   service: Service,
   boxes: [Carton],
   original_box: Carton,
 ) -> Bool {
   every box in boxes {
-    if rules.is_sure_box(service, box, original_box, @parcel.items) {
+    if rules.is_obvious_box(service, box, original_box, @parcel.items) {
       @fit is not :untried and not rules.is_better_box(service, box, @parcel.box)
     }
   }
@@ -93,13 +101,13 @@ internal spec fn Packed.is_sound(self, job: Job) -> Bool {
     and rules.is_large_enough(@parcel.box, @parcel.items)
     and @fits_as_stated(job.original_box)
     and (job.allows_untried or @fit is not :untried)
-    and @beats_sure_boxes(job.service, job.boxes, job.original_box)
+    and @beats_obvious_boxes(job.service, job.boxes, job.original_box)
 }
 
 internal spec fn Group.is_sound(self, job: Job) -> Bool {
   not @items.is_empty()
     and not @candidates.is_empty()
-    and @keeps_sure_boxes(job)
+    and @keeps_obvious_boxes(job)
     and rules.may_share_a_parcel(job.service, @items)
     and every candidate in @candidates {
       rules.is_acceptable_box(job.service, candidate.box, @items.sum(item => item.grams))
@@ -108,10 +116,10 @@ internal spec fn Group.is_sound(self, job: Job) -> Bool {
     }
 }
 
-// A box that the items are sure to fit is only dropped once the load is too heavy for it.
-spec fn Group.keeps_sure_boxes(self, job: Job) -> Bool {
+// An obvious box is only dropped once the load is too heavy for it.
+spec fn Group.keeps_obvious_boxes(self, job: Job) -> Bool {
   every box in job.boxes {
-    if rules.is_sure_box(job.service, box, job.original_box, @items) {
+    if rules.is_obvious_box(job.service, box, job.original_box, @items) {
       any candidate in @candidates { candidate.box == box }
     }
   }
@@ -174,7 +182,7 @@ internal fn Group.start(job: Job, item: Item) -> Group? {
 // Returns false, and changes nothing, if the service wouldn't take the larger parcel in any box.
 internal fn Group.add(edit self, job: Job, item: Item) -> Bool {
   proved require every candidate in @candidates { candidate.holds(job, @items) }
-  proved require @items.size < max_items, @keeps_sure_boxes(job)
+  proved require @items.size < max_items, @keeps_obvious_boxes(job)
   claim never panics
   claim if result { @is_sound(job) and identical(@items, old @items + [item]) }
   claim if not result { identical(self, old self) }
@@ -183,16 +191,16 @@ internal fn Group.add(edit self, job: Job, item: Item) -> Bool {
 
   load = Load(@items, item)
   prove every candidate in @candidates {
-    if rules.is_sure_box(job.service, candidate.box, job.original_box, @items + [item]) {
+    if rules.is_obvious_box(job.service, candidate.box, job.original_box, @items + [item]) {
       candidate.can_take(job, item, load)
     }
   } by {
-    candidate.takes_what_is_sure_to_fit(job, @items, item, load)
+    candidate.takes_what_obviously_fits(job, @items, item, load)
   }
 
   prove every box in job.boxes {
-    if rules.is_sure_box(job.service, box, job.original_box, @items + [item]) {
-      rules.is_sure_box(job.service, box, job.original_box, @items)
+    if rules.is_obvious_box(job.service, box, job.original_box, @items + [item]) {
+      rules.is_obvious_box(job.service, box, job.original_box, @items)
     }
   }
 
@@ -291,7 +299,7 @@ fn Candidate.add(edit self, item: Item) {
   if edit @layout is some(layout) and item.sides is some(sides) { layout.place(sides) }
 }
 
-proof fn Candidate.takes_what_is_sure_to_fit(
+proof fn Candidate.takes_what_obviously_fits(
   self,
   job: Job,
   items: [Item],
@@ -301,7 +309,7 @@ proof fn Candidate.takes_what_is_sure_to_fit(
   require @holds(job, items)
   require load.grams == (items + [item]).sum(each => each.grams)
   require load.least_volume == (items + [item]).sum(each => rules.least_volume(each))
-  claim if rules.is_sure_box(job.service, @box, job.original_box, items + [item]) {
+  claim if rules.is_obvious_box(job.service, @box, job.original_box, items + [item]) {
     @can_take(job, item, load)
   }
 

@@ -6,7 +6,16 @@ import ./places { Area, Destination, Postcode }
 import ./plans { cheapest_plan }
 import ./rules
 import ./services { Service }
-import ./verdicts { check }
+import ./verdicts { Verdict, check }
+
+// The two verdicts may give different reasons.
+spec fn are_same_kind(a: Verdict, b: Verdict) -> Bool {
+  match a {
+    :standard => b is :standard
+    :oversize(_) => b is :oversize(_)
+    :refused(_) => b is :refused(_)
+  }
+}
 
 pub proof fn nothing_goes_to_a_banned_area(
   service: Service,
@@ -66,11 +75,7 @@ pub proof fn an_exemption_lifts_only_its_own_banned_areas(
       identical(plain.banned_areas, exempting.banned_areas)
     }
 
-  claim match check(a, parcel, destination) {
-    :standard => check(b, parcel, destination) is :standard
-    :oversize(_) => check(b, parcel, destination) is :oversize(_)
-    :refused(_) => check(b, parcel, destination) is :refused(_)
-  }
+  claim are_same_kind(check(a, parcel, destination), check(b, parcel, destination))
 }
 
 // `b` is `a` with bans added or taken away, none of which covers the destination.
@@ -92,11 +97,7 @@ pub proof fn bans_on_other_places_never_change_a_verdict(
     }
   }
 
-  claim match check(a, parcel, destination) {
-    :standard => check(b, parcel, destination) is :standard
-    :oversize(_) => check(b, parcel, destination) is :oversize(_)
-    :refused(_) => check(b, parcel, destination) is :refused(_)
-  }
+  claim are_same_kind(check(a, parcel, destination), check(b, parcel, destination))
 }
 
 spec fn differ_only_elsewhere(a: [Area], b: [Area], destination: Destination) -> Bool {
@@ -150,11 +151,7 @@ pub proof fn sides_of_items_never_change_a_verdict(
     identical(b.items[at], Item { ..a.items[at], sides: b.items[at].sides })
   }
 
-  claim match check(service, a, destination) {
-    :standard => check(service, b, destination) is :standard
-    :oversize(_) => check(service, b, destination) is :oversize(_)
-    :refused(_) => check(service, b, destination) is :refused(_)
-  }
+  claim are_same_kind(check(service, a, destination), check(service, b, destination))
 
   // The reasons are the same too. That's only tested, since check's claims don't describe them.
   tested claim check(service, a, destination) == check(service, b, destination)
@@ -167,11 +164,7 @@ pub proof fn rates_never_change_a_verdict(
   parcel: Parcel,
 ) {
   require identical(b, Service { ..a, rates: b.rates })
-  claim match check(a, parcel, destination) {
-    :standard => check(b, parcel, destination) is :standard
-    :oversize(_) => check(b, parcel, destination) is :oversize(_)
-    :refused(_) => check(b, parcel, destination) is :refused(_)
-  }
+  claim are_same_kind(check(a, parcel, destination), check(b, parcel, destination))
 }
 
 // However cheap a service is, it's never handed a parcel that it would turn away.

@@ -64,7 +64,7 @@ proof fn priced_split_leaves_nothing_out(
 ) {
   require any each in services { identical(each, service) }
   require has_same_items(split, choices.original.items),
-    every packed in split { is_sure_to_fit(choices, packed) }
+    every packed in split { packed.is_sure_to_fit(choices.boxes, choices.original.box) }
   claim if is_fully_priced(split, service, choices.destination)
       and not rules.is_banned(service, choices.original.items, choices.destination) {
     every item in choices.original.items { can_be_planned(choices, services, item) }
@@ -85,7 +85,7 @@ proof fn priced_split_leaves_nothing_out(
 }
 
 proof fn each_item_may_fit(choices: Choices, packed: Packed) {
-  require is_sure_to_fit(choices, packed)
+  require packed.is_sure_to_fit(choices.boxes, choices.original.box)
   claim every item in packed.parcel.items {
     rules.may_fit(item, packed.parcel.box, choices.original.box, false)
   }

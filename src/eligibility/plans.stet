@@ -166,7 +166,7 @@ pub fn cheapest_plan(
     every split: [Packed] {
       if has_same_items(split, parcel.items)
           and not rules.is_banned(service, parcel.items, destination)
-          and (every packed in split { is_sure_to_fit(choices, packed) })
+          and (every packed in split { packed.is_sure_to_fit(choices.boxes, choices.original.box) })
           and is_fully_priced(split, service, destination) {
         left_out.is_empty()
       }
@@ -264,7 +264,10 @@ fn weigh_known_packings(
 
 // Gives each parcel its cheapest service, or returns none if one has no price.
 fn priced(choices: Choices, split: [Packed]) -> List<Planned>? {
-  proved require every packed in split { is_sure_to_fit(choices, packed) }
+  proved require every packed in split {
+    packed.is_sure_to_fit(choices.boxes, choices.original.box)
+  }
+
   claim never panics
   claim if result is some(parcels) {
     choices.allow_all(parcels) and every item: Item {
@@ -298,11 +301,4 @@ fn priced(choices: Choices, split: [Packed]) -> List<Planned>? {
   }
 
   parcels
-}
-
-spec fn is_sure_to_fit(choices: Choices, packed: Packed) -> Bool {
-  choices.boxes.has(packed.parcel.box)
-    and rules.is_large_enough(packed.parcel.box, packed.parcel.items)
-    and packed.fits_as_stated(choices.original.box)
-    and packed.fit is not :untried
 }

@@ -160,9 +160,10 @@ pub spec fn may_fit(item: Item, box: Carton, original_box: Carton, allows_untrie
     or if item.sides is some(sides) { is_no_larger(sides, box.inside()) } else { allows_untried }
 }
 
-// The service takes the box with these items in it, and no search may miss that they fit. Either it
-// has all the room of the original, or they're one or two measured items that can lie in it.
-pub spec fn is_sure_box(
+// No search may overlook this box. The service takes it with these items in it, and either it has
+// all the room of the original, or they're one or two measured items that can lie in it. Items may
+// turn out to be sure to fit other boxes too, by a layout that a search happens to find.
+pub spec fn is_obvious_box(
   service: Service,
   box: Carton,
   original_box: Carton,
