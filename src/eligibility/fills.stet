@@ -8,7 +8,8 @@ import ./prices { Price, charge }
 import ./rates { RateCard }
 import ./rule_lemmas { part_is_no_larger }
 import ./services { Service }
-import ./verdicts { bans, box_reasons, mixing_reasons }
+import ./sides { Sides }
+import ./verdicts { bans, box_reasons, delivers_to, mixing_reasons }
 
 // One box, filled up to one of a service's bands. `share` is that of its latest fill.
 data Route {
@@ -21,6 +22,15 @@ data Route {
 
 // `share` compares the parcel's price with what its items would cost alone, so lower is better.
 data Fill { positions: List<Size>, share: F64, is_limited_by_band: Bool }
+
+// What has gone into a box so far.
+data Load {
+  inside: Sides,
+  spare_volume: Int,
+  grams: Int = 0,
+  restricted: List<Item> = [],  // These are the items that hold any goods.
+  price_alone: F64 = 0.0,
+}
 
 // `alone` has a parcel for each item.
 internal fn quick_division(choices: Choices, alone: [Planned]) -> List<Planned> {
@@ -48,7 +58,7 @@ fn fill_with_goods_apart(choices: Choices, alone: [Planned]) -> List<Planned> {
   claim choices.allow_all(result) and have_same_items(result, alone)
 
   var restricted = List<Planned>(), ordinary = List<Planned>()
-  bulkiest = alone.sorted_by(each => -(only_item(each).sides?.volume() else 0))
+  bulkiest = alone.sorted_by(each => -only_item(each).known_volume())
   for at, planned in bulkiest {
     invariant choices.allow_all(restricted) and choices.allow_all(ordinary)
     invariant every item: Item {
@@ -105,15 +115,15 @@ fn all_routes(choices: Choices, alone: [Planned]) -> List<Route> {
   proved require alone.size <= max_items
   claim never panics
 
-  var routes = List<Route>(), layouts = LayoutCache()
+  var routes = List<Route>()
   for service in choices.services {
     card = service.card_for(choices.destination.country) else continue
-    if not bans(service, [], choices.destination).is_empty() { continue }
+    if not delivers_to(service, choices.destination) { continue }
     for box in choices.boxes {
       for band in card.bands {
-        // Laying items out is slow, so the first share is a guess, as if they'd come in this box.
+        // Laying items out is slow, so the first share is a guess that does without.
         route = Route { service, card, box, up_to_grams: band.up_to_grams }
-        guess = route.fill(alone, box, choices.destination, edit layouts) else continue
+        guess = route.fill_without_layout(alone, choices.destination) else continue
         routes.push(Route { ..route, share: guess.share })
         if not guess.is_limited_by_band { break }
       }
@@ -133,7 +143,7 @@ fn best_fill(choices: Choices, edit routes: [Route], waiting: [Planned]) -> Fill
   var best: Fill? = none, layouts = LayoutCache()
   for edit route in routes {
     if best is some(known) and known.share <= route.share { break }
-    fill = route.fill(waiting, choices.original.box, choices.destination, edit layouts)
+    fill = route.fill_sure_to_fit(choices, waiting, edit layouts)
     route.share = fill?.share else F64.infinity()
     if best is not some(known) or route.share < known.share { best = fill }
   }
@@ -141,67 +151,108 @@ fn best_fill(choices: Choices, edit routes: [Route], waiting: [Planned]) -> Fill
   best
 }
 
-// Puts in each item that can still go in. Returns none if that makes no parcel with a price. This
-// runs thousands of times, so it only proposes a parcel, and `join` checks the one that's chosen.
-fn Route.fill(
+// Lays the items out, unless the box has all the room of the original.
+fn Route.fill_sure_to_fit(
   self,
+  choices: Choices,
   waiting: [Planned],
-  original_box: Carton,
-  destination: Destination,
   edit layouts: LayoutCache,
 ) -> Fill? {
   proved require waiting.size <= max_items
   claim never panics
 
   inside = @box.inside()
-  is_roomy = original_box.inside().fits_within(inside)
-  var layout = CachedLayout(inside), restricted = List<Item>()
-  var load_grams = 0, spare_volume = inside.volume()
-  var positions = List<Size>(), price_alone = 0.0, is_limited_by_band = false
+  if choices.original.box.inside().fits_within(inside) {
+    return @fill_without_layout(waiting, choices.destination)
+  }
+
+  var layout = CachedLayout(inside)
+  @fill(waiting, choices.destination, item => {
+    item.sides is some(sides) and layouts.place(edit layout, sides)
+  })
+}
+
+fn Route.fill_without_layout(self, waiting: [Planned], destination: Destination) -> Fill? {
+  proved require waiting.size <= max_items
+  claim never panics
+
+  @fill(waiting, destination, _ => true)
+}
+
+// Puts in each item that can still go in. `place` is asked last, and finds the item a place or
+// returns false. Returns none if that makes no parcel with a price. This runs thousands of times,
+// so it only proposes a parcel, and `join` checks the one that's chosen.
+fn Route.fill(
+  self,
+  waiting: [Planned],
+  destination: Destination,
+  place: fn(Item) -> Bool,
+) -> Fill? {
+  proved require waiting.size <= max_items
+
+  var load = Load(@box), positions = List<Size>(), is_limited_by_band = false
   for at, planned in waiting {
-    invariant 0 <= load_grams <= @up_to_grams and restricted.size <= at
+    invariant 0 <= load.grams <= @up_to_grams and load.restricted.size <= at
 
     item = only_item(planned)
-    volume = item.sides?.volume() else 0
-    if volume > spare_volume or (item.sides is some(sides) and not sides.fits_within(inside)) {
-      continue
-    }
-
-    if @box.grams + load_grams + item.grams > @up_to_grams {
+    if not load.has_room_for(item) { continue }
+    if not @is_within_band(load.grams + item.grams) {
       is_limited_by_band = true
-    } else if box_reasons(@service, @box, load_grams + item.grams).is_empty()
-        and may_add_goods(@service, edit restricted, item, destination)
-        and (is_roomy or (item.sides is some(sides) and layouts.place(edit layout, sides))) {
-      if not item.contents.is_empty() { restricted.push(item) }
+    } else if @takes_weight(load.grams + item.grams)
+        and load.may_add_goods(@service, item, destination)
+        and place(item) {
+      load.add(item, planned.price)
       positions.push(at)
-      load_grams += item.grams
-      spare_volume -= volume
-      price_alone += weighed(planned.price)
     }
   }
 
   if positions.is_empty() { return none }
-  pence = try charge(@service, @card, @box, load_grams, restricted)
-  Fill { positions, share: weighed(pence) / price_alone, is_limited_by_band }
+  Fill { positions, share: try @share_of(load), is_limited_by_band }
 }
 
-// `restricted` has the items so far that hold any goods. It's left as it was, and only edited to
-// save copying them all.
-fn may_add_goods(
-  service: Service,
-  edit restricted: List<Item>,
-  item: Item,
-  destination: Destination,
-) -> Bool {
-  proved require restricted.size < max_items
-  claim identical(restricted, old restricted)
+fn Route.is_within_band(self, load_grams: Int) -> Bool { @box.grams + load_grams <= @up_to_grams }
+
+fn Route.takes_weight(self, load_grams: Int) -> Bool {
+  box_reasons(@service, @box, load_grams).is_empty()
+}
+
+// Returns none if the card has no band for the parcel.
+fn Route.share_of(self, load: Load) -> F64? {
+  proved require 0 <= load.grams <= @up_to_grams
+
+  pence = try charge(@service, @card, @box, load.grams, load.restricted)
+  weighed(pence) / load.price_alone
+}
+
+fn Load.new(box: Carton) -> Load {
+  inside = box.inside()
+  Load { inside, spare_volume: inside.volume() }
+}
+
+// This only looks at the item's sides and its volume, and not for a place.
+fn Load.has_room_for(self, item: Item) -> Bool {
+  item.known_volume() <= @spare_volume
+    and (item.sides is not some(sides) or sides.fits_within(@inside))
+}
+
+// The load is left as it was, and only edited to save copying all its restricted items.
+fn Load.may_add_goods(edit self, service: Service, item: Item, destination: Destination) -> Bool {
+  proved require @restricted.size < max_items
+  claim identical(self, old self)
 
   if item.contents.is_empty() { return true }
-  restricted.push(item)
-  may_add = bans(service, restricted[restricted.size - 1..], destination).is_empty()
-    and mixing_reasons(service, restricted).is_empty()
-  _ = restricted.pop()
-  may_add
+  if not bans(service, [item], destination).is_empty() { return false }
+  @restricted.push(item)
+  may_mix = mixing_reasons(service, @restricted).is_empty()
+  _ = @restricted.pop()
+  may_mix
+}
+
+fn Load.add(edit self, item: Item, price_alone: Price) {
+  if not item.contents.is_empty() { @restricted.push(item) }
+  @grams += item.grams
+  @spare_volume -= item.known_volume()
+  @price_alone += weighed(price_alone)
 }
 
 // A parcel counts for a sliver more than its price, so the fuller fill wins a tie, and no share

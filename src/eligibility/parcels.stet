@@ -59,6 +59,13 @@ pub fn Carton.inside(self) -> Sides {
   Sides(@sides.longest - walls, @sides.middle - walls, @sides.shortest - walls)
 }
 
+// An unmeasured item counts for nothing.
+internal fn Item.known_volume(self) -> Int {
+  claim result == rules.known_volume(self)
+
+  @sides?.volume() else 0
+}
+
 // An unmeasured item takes up at least a cubic millimeter.
 internal fn Item.least_volume(self) -> i128 {
   claim result == rules.least_volume(self)

@@ -176,7 +176,7 @@ fn pack_together(job: Job, items: [Item]) -> Packed? {
 
 fn Order.difficulty(self, service: Service, item: Item) -> Int {
   match self {
-    :bulkiest => item.sides?.volume() else 0
+    :bulkiest => item.known_volume()
     :heaviest => item.grams
     :most_restricted => largest_share(service, item)
   }

@@ -65,6 +65,12 @@ fn without_repeats(reasons: [Reason]) -> List<Reason> {
   Set.of(reasons).keys()
 }
 
+internal fn delivers_to(service: Service, destination: Destination) -> Bool {
+  claim result == rules.delivers_to(service, destination)
+
+  destination_bans(service, destination).is_empty()
+}
+
 fn destination_bans(service: Service, destination: Destination) -> List<Reason> {
   claim result.is_empty() == rules.delivers_to(service, destination)
 
