@@ -1,5 +1,5 @@
 // Chooses the service and the box for items that are to go in one parcel.
-import ./groups { Job, Packed }
+import ./groups { Fit, Job, Packed }
 import ./parcels { Carton, Item, Parcel }
 import ./places { Destination }
 import ./prices { Price, Quote, cheapest_quote }
@@ -105,7 +105,10 @@ internal fn Choices.cheapest_parcel(self, items: [Item], most: i128? = none) -> 
 
     // Laying the items out takes the longest, so it's only done where it would pay.
     if most is some(limit) and quote.price > limit { continue }
-    if best is some(known) and known.rank() <= rank(quote, box) { continue }
+    if best is some(known) and rank(known.quote(), known.packed.parcel.box) <= rank(quote, box) {
+      continue
+    }
+
     job = Job { service: @services[quote.service_at], boxes: [box], original_box: @original.box }
     packed = one_parcel(job, items) else continue
     proof price_ignores_order(job.service, box, items, packed.parcel.items, @destination)
@@ -115,13 +118,21 @@ internal fn Choices.cheapest_parcel(self, items: [Item], most: i128? = none) -> 
   best
 }
 
+internal fn Planned.new(take parcel: Parcel, take fit: Fit, quote: Quote) -> Planned {
+  Planned {
+    packed: Packed { parcel, is_oversize: quote.is_oversize, fit },
+    service_at: quote.service_at,
+    price: quote.price,
+  }
+}
+
+fn Planned.quote(self) -> Quote {
+  Quote { service_at: @service_at, is_oversize: @packed.is_oversize, price: @price }
+}
+
 // The lowest rank is the best.
 fn rank(quote: Quote, box: Carton) -> (Price, Bool, Int, Size) {
   (quote.price, quote.is_oversize, box.sides.volume(), quote.service_at)
-}
-
-fn Planned.rank(self) -> (Price, Bool, Int, Size) {
-  (@price, @packed.is_oversize, @packed.parcel.box.sides.volume(), @service_at)
 }
 
 internal fn total_price(parcels: [Planned]) -> i128 {

@@ -236,12 +236,10 @@ fn weigh_known_packings(
     if priced(choices, split) is some(parcels) and cost(parcels) < cost(best) { best = parcels }
   }
 
-  // `priced` works out whether it's oversize.
-  untouched = Packed { parcel, is_oversize: false, fit: :as_before }
   prove every at, service in services {
     if rules.has_price(service, parcel.box, parcel.items, choices.destination) {
-      is_fully_priced([untouched], choices.services[at], choices.destination)
-        and price_of([untouched], choices.services[at], choices.destination)
+      rules.has_price(choices.services[at], parcel.box, parcel.items, choices.destination)
+        and rules.price(choices.services[at], parcel.box, parcel.items, choices.destination)
           == rules.price(service, parcel.box, parcel.items, choices.destination)
     }
   } by {
@@ -255,8 +253,9 @@ fn weigh_known_packings(
     )
   }
 
-  if priced(choices, [untouched]) is some(parcels) and total_price(parcels) <= total_price(best) {
-    return parcels
+  if cheapest_quote(choices.services, parcel, choices.destination) is some(quote)
+      and quote.price <= total_price(best) {
+    return [Planned(parcel, :as_before, quote)]
   }
 
   best
@@ -293,11 +292,7 @@ fn priced(choices: Choices, split: [Packed]) -> List<Planned>? {
     }
 
     quote = try cheapest_quote(choices.services, packed.parcel, choices.destination)
-    parcels.push(Planned {
-      packed: Packed { ..packed, is_oversize: quote.is_oversize },
-      service_at: quote.service_at,
-      price: quote.price,
-    })
+    parcels.push(Planned(packed.parcel, packed.fit, quote))
   }
 
   parcels
