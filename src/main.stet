@@ -47,6 +47,7 @@ fn load<T: Json + Owned>(role: Str, path: Path?) -> T {
 }
 
 // A type's rule can't put the service's name in its message, so it's looked up by the error's path.
+// Nor can the message be a constant, so the error is known by two of its words in services.stet.
 // Returns none for any other error.
 fn explain_unserved_ban(error: json.Error, source: [u8]) -> Text? {
   reason = "{error.reason}"

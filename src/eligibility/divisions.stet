@@ -98,6 +98,6 @@ proof fn subset_and_rest_make_set(items: [Item], set: Int, subset: Int) {
 }
 
 proof fn bit_is_in_subset_or_rest(set: Int, subset: Int, at: Int) {
-  require 0 <= subset <= set < 256, (subset & set) == subset, 0 <= at < 8
+  require 0 <= subset <= set < 1 << max_divided, (subset & set) == subset, 0 <= at < max_divided
   claim ((set >> at) & 1) == ((subset >> at) & 1) + (((set - subset) >> at) & 1) by bits
 }

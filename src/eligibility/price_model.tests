@@ -1,5 +1,7 @@
-// Compares prices and plans with a slow, plain model that's written from the ticket's words. It
-// takes its verdicts from model.tests, and tries every way to divide the items.
+// Compares prices and plans with a slow, plain model. It's written from the words of the tickets
+// "Prices, and one cheapest plan across services" and "Let small amounts of restricted goods
+// through", whose rules are now in README.md and NOTES.md. It takes its verdicts from model.tests,
+// and tries every way to divide the items.
 import random
 import ./advice { advise }
 import ./layout { Block }

@@ -24,6 +24,8 @@ pub data Service is Json {
     "each pair in keep_apart must be two different goods that are in carries",
     are_in(banned_areas, countries)
       and carries.all((_, allowance) => are_in(allowance.banned_areas, countries)),
+    // The command's `explain_unserved_ban` knows this error by the words "banned area", and adds
+    // the service's name. So keep them in this message, and out of the others.
     "each banned area must be in one of the service's countries",
     rates.all(card => card.countries.all(country => countries.has(country))),
     "each country in rates must be one of the service's countries",

@@ -1,5 +1,4 @@
 // The size of a box, an item or a carrier's limit, whichever way it's turned.
-import json { Json }
 
 // The upper limit is a kilometer, which keeps a volume within an Int.
 pub type Millimeters = Int where 1 <= it <= 1_000_000

@@ -1,3 +1,5 @@
+import json
+
 test "sides are sorted, however they're listed" {
   turned = each(Sides(30, 20, 10).orientations())
   expect "{Sides(turned.x, turned.y, turned.z)}" == "30 x 20 x 10 mm"
