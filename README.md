@@ -1,16 +1,26 @@
 # Parcel service eligibility
 
-Finds which shipping services accept a parcel, by its shape, weight, contents and destination. Each
-service answers standard, oversize or refused, with its reasons, and with another box or a split
-where one is found. Given their rates, it also finds the cheapest plan across services. It's a
-library (src/eligibility/) and a small command.
+This program tells packing staff which shipping services will take a parcel, before they print a
+label. It checks the parcel's shape, weight, contents and destination against each carrier's limits.
+If a service won't take the parcel as it's packed, the program looks for another box, or for a way
+to split the items among several. Given the carriers' rates, it can also find the cheapest way to
+send everything.
 
-## The command
+It's written in Stet, as a library in src/eligibility/ and a small command that drives it. The main
+rules are proved for every input, and [What's proved](#whats-proved) and
+[What's only tested](#whats-only-tested) say which.
+
+## Checking a parcel
+
+The command reads two JSON files. A *catalog* lists your services and the boxes in stock, and a
+*shipment* describes one packed parcel and where it's going. To build the command and try it on the
+examples, run this in the project's folder:
 
     stet build
     tmp/main examples/catalog.json examples/shipment.json
 
-prints
+The example sends a drill, a battery, spray paint and gloves to Belfast, in a box that's 800 mm
+long. The command prints this:
 
     Ground: oversize
       - doesn't fit within 600 x 450 x 450 mm, whichever way it's turned
@@ -26,32 +36,29 @@ prints
       - doesn't carry aerosol_ml to GB BT*
       Repacking won't help.
 
-The shipment may be `-`, for standard input. `--layout` shows where each item goes in a tighter box,
-measured from an inside corner along the box's longest, middle and shortest sides. The exit code is
-0 if some service takes the parcel as it's packed, 1 if none does, 2 for bad input and 3 if the
-output couldn't be written.
+Each service gives one of three verdicts. *Standard* means that it takes the parcel, *oversize* that
+it takes it under its limits for larger parcels, and *refused* that it doesn't take it. The lines
+that start with a dash are its reasons.
 
-If an item's sides, or the items' total volume, seem too large for their own box, as with nested
-bowls or a rod that lies corner to corner, each service gives its usual verdict. The sizes may be
-mistyped, so nothing is suggested, and the last line is
+After those comes a suggestion, where one is found. Here Ground would call the parcel standard in
+the medium box, and Express would take it as two parcels. Air doesn't carry aerosols to Belfast, and
+no repacking can overcome a ban. If a suggestion puts an item with no `sides` in a tighter box, it
+says to try the fit first.
 
-    The items' sides seem too large for the box, so no repacking is suggested.
+Add `--layout` to see where each item goes in a tighter box, measured from an inside corner along
+the box's longest, middle and shortest sides. To read the shipment from standard input, give `-` in
+place of its file.
 
-Where different items, boxes or services share a name, each is printed with what tells it apart, as
-in `battery [650 g; lithium_wh 90]` or `Ground [service 2]`. An item's name is put in quotes if it's
-blank or has a comma.
+The exit code is 0 if some service takes the parcel as it's packed, 1 if none does, 2 for bad input
+and 3 if the output couldn't be written.
 
-Names count as shared if they differ only by case, spaces of any kind, invisible characters such as
-a zero-width space or a soft hyphen, or whether an accent was typed apart from its letter. Other
-look-alikes aren't caught: a Latin "a" and a Cyrillic one, "O" and "0", "l" and "I", a hyphen and a
-dash, full-width letters, or a symbol that your font leaves blank. Nor are goods whose names differ
-only in how an accent was typed.
+## Finding the cheapest plan
 
-## The cheapest plan
+Add `--cheapest` to get prices in place of the verdicts:
 
     tmp/main examples/catalog.json examples/shipment.json --cheapest
 
-prints this in place of the verdicts:
+The command then prints this:
 
     As packed: Ground (oversize), 27.50
     Plan: 2 parcels, 13.60
@@ -64,7 +71,7 @@ reboxed or split, but no fit is left to be tried, so an item without `sides` onl
 all the room of the original. `--layout` works here too.
 
 With no postcode, or only the start of one, a ban may be keeping a cheaper service out. The second
-line is then
+line then says so:
 
     The full postcode is needed for: Express, Air
 
@@ -73,12 +80,9 @@ the usual report ask for the postcode. It changes neither the plan nor the exit 
 
 If no service has a price for an item alone, in a box that it's sure to fit, the rest are still
 planned. A service that bans the item's goods in the original parcel doesn't count. The exit code is
-then 1 and not 0, and the last line is
+then 1 and not 0, and the last line names the items:
 
     No priced service is sure to take: paint, duvet
-
-If the items seem too large, there's only the first line, any line about the postcode, and the line
-that says so. The exit code is 0 if there's a price, and 1 if not.
 
 With up to eight items, the plan is the cheapest there is, except that the search may miss a way to
 lay three or more items in a tighter box. Beyond eight it's a quick search, which still mixes
@@ -87,22 +91,26 @@ catalog is very large (see Speed). NOTES.md says how ties are settled.
 
 ## The input
 
-A catalog has `services`, the `boxes`? in stock and `postcode_formats`?. A shipment has a
-`destination` and a `parcel`, which has a `box` and `items`. Numbers are whole millimeters and
-grams, and sides are three numbers in any order. A field marked ? may be left out, and a limit
-that's left out doesn't apply. An unknown field is an error.
+Lengths are whole millimeters, weights are whole grams, and sides are three numbers in any order. A
+limit that's left out doesn't apply, and an unknown field is an error. The files in examples/ show
+most of these fields.
 
-| Object | Fields |
-|-|-|
-| box | `name`, outer `sides`, `wall`? thickness, its own `grams`?, `max_load_grams`? |
-| item | `name`, `grams`, `sides`?, and restricted `contents`?, as in `{"lithium_wh": 72}` |
-| destination | two-letter `country`, `postcode`? |
-| service | `name`, `countries` served, `banned_areas`?, `max_grams`?, `min_sides`?, `standard` and `oversize`? size limits, `carries`? (an allowance for each class of goods), `keep_apart`? (pairs of goods), `rates`? (a list of cards) |
-| size limits | `max_sides`?, `max_length`?, `max_girth`?, `max_length_plus_girth`? |
-| allowance | `max_per_parcel`?, `banned_areas`?, `exempt_up_to`? |
-| area | `country`, `postcode_prefix`?, `postcode_length`? |
-| card | `countries` covered, `bands`, `volumetric_divisor`?, `oversize_surcharge`?, `goods_surcharges`?, as in `{"lithium_wh": 400}` |
-| band | `up_to_grams`, `price` |
+| Object | Required fields | Optional fields |
+|-|-|-|
+| catalog | `services` | the `boxes` in stock, `postcode_formats` |
+| shipment | `destination`, `parcel` | |
+| destination | two-letter `country` | `postcode` |
+| parcel | `box`, `items` | |
+| box | `name`, outer `sides` | `wall` thickness, its own `grams`, `max_load_grams` |
+| item | `name`, `grams` | `sides`, and restricted `contents`, as in `{"lithium_wh": 72}` |
+| service | `name`, `countries` served, `standard` size limits | `oversize` size limits, `banned_areas`, `max_grams`, `min_sides`, `carries` (an allowance for each class of goods), `keep_apart` (pairs of goods), `rates` (a list of cards) |
+| size limits | | `max_sides`, `max_length`, `max_girth`, `max_length_plus_girth` |
+| allowance | | `max_per_parcel`, `banned_areas`, `exempt_up_to` |
+| area | `country` | `postcode_prefix`, `postcode_length` |
+| card | `countries` covered, `bands` | `volumetric_divisor`, `oversize_surcharge`, `goods_surcharges`, as in `{"lithium_wh": 400}` |
+| band | `up_to_grams`, `price` | |
+
+### Bans and exemptions
 
 Each banned area has to be in one of its service's `countries`.
 
@@ -120,11 +128,15 @@ A parcel is never split to get under an exemption, since repacking can't overcom
 allowance above, two 30 ml sprays for Belfast get "Repacking won't help", and a plan sends neither
 of them by that service.
 
+### Prices
+
 Prices are whole pence, from 0 to 1,000,000,000. A parcel pays for the first band that its charged
 weight doesn't exceed, and once for each surcharge that applies. The charged weight is the parcel's,
 with its box, or if greater, its outer cubic millimeters divided by `volumetric_divisor` (1 to
 1,000,000,000) and rounded up. A service has no price for a parcel that it refuses, that no card
 covers, or that's beyond the last band.
+
+### Postcode formats
 
 `postcode_formats` has a list for each country, as in `{"GB": ["A9 9AA", "AA9 9AA"]}`. `A` stands
 for a letter, `9` for a digit and `?` for either, and spaces and hyphens don't count. Where a
@@ -135,13 +147,37 @@ serves, such as "UK". In a country without formats, a mistyped postcode can get 
 Formats only check the shape. A wrong postcode or length of a valid shape isn't caught, and a ban
 with length 5 doesn't cover a ZIP+4.
 
+## Items that seem too large
+
+A measured item may be larger than the inside of its own box, or the items' volumes may add up to
+more than it holds, as with a rod that lies corner to corner or with nested bowls. Each service then
+gives its usual verdict. But the sizes may be mistyped, so nothing is suggested and no item is
+named. Whatever the verdicts are, the last line says so:
+
+    The items' sides seem too large for the box, so no repacking is suggested.
+
+With `--cheapest`, there's only the price as packed, any line about the postcode, and that last
+line. The exit code is then 0 if there's a price, and 1 if not.
+
+## Names that look alike
+
+Where different items, boxes or services share a name, each is printed with what tells it apart, as
+in `battery [650 g; lithium_wh 90]` or `Ground [service 2]`. An item's name is put in quotes if it's
+blank or has a comma.
+
+Names count as shared if they differ only by case, spaces of any kind, invisible characters such as
+a zero-width space or a soft hyphen, or whether an accent was typed apart from its letter. Other
+look-alikes aren't caught: a Latin "a" and a Cyrillic one, "O" and "0", "l" and "I", a hyphen and a
+dash, full-width letters, or a symbol that your font leaves blank. Nor are goods whose names differ
+only in how an accent was typed.
+
 ## The library
 
 To use it in another project, copy the folder src/eligibility/ into that project's src/. Nothing
 else is needed.
 
 `advice.advise` returns one service's verdict and suggestion, and `verdicts.check` just the verdict.
-The types can be read from JSON, or built in code, as in this file beside src/main.stet:
+The types can be built in code, as in this src/main.stet, which prints `small`:
 
 ```stet
 import ./eligibility/advice { advise }
@@ -159,13 +195,17 @@ fn main() {
 
   advice = advise(post, parcel, Destination { country }, stock)
   if advice.suggestion is :repack(split) {
-    for packed in split { Console.print(packed.parcel.box.name) }  // small
+    for packed in split { Console.print(packed.parcel.box.name) }
   }
 }
 ```
 
-These give the command's prices, in pence. A quote and a planned parcel name their service by its
-position, `service_at`.
+The types can also be read from the same JSON as the command's. Use `json.decode_strict` for that,
+as the command does, so that an unknown field is an error. `json.decode` loses a misspelled limit in
+silence, and would read a service with `"max_gram": 100` as having no limit on weight.
+
+The calls below give the command's prices, in pence. A quote and a planned parcel name their service
+by its position, `service_at`.
 
 | Call | Returns |
 |-|-|
@@ -200,7 +240,7 @@ The rules below use these words:
   for each of them, inside the box and overlapping no other. They're trusted to fit the box that
   they came in, so that part is never proved.
 
-Postcode formats, as they've been read from the catalog:
+These rules are proved of postcode formats, as they've been read from the catalog:
 
 - `check_postcode` fails exactly when the country has formats, and there's a postcode that fits
   none. `check_bans` fails exactly when a banned area's country has formats, and no postcode of
@@ -208,7 +248,7 @@ Postcode formats, as they've been read from the catalog:
   country that has formats.
 - The command prints no verdict or price in any of those cases.
 
-Verdicts:
+These are proved of verdicts:
 
 - The items' sides never change whether a parcel is standard, oversize or refused.
 - Listing a box's sides in another order gives the very same value, so it can't change a verdict or
@@ -227,7 +267,7 @@ Verdicts:
 - Leaving the postcode out never lifts a ban. Nor does cutting it short, unless the ban has a length
   and what's left goes past its prefix.
 
-Suggestions:
+These are proved of suggestions:
 
 - A suggestion has every original item exactly once, and nothing else. Each of its parcels passes
   the same checks, in the original box or one from stock, and is marked oversize exactly if it is.
@@ -238,7 +278,7 @@ Suggestions:
 - A standard parcel is left alone. Any other that isn't banned gets `:items_seem_too_large`, and no
   repacking, exactly when its items seem too large for its own box.
 
-Where the items don't seem too large:
+Where the items don't seem too large, so are these:
 
 - An oversize parcel is left alone or offered one standard box that's sure to fit.
 - A refused parcel that isn't banned gets a suggestion that's sure to fit exactly when each item
@@ -255,7 +295,7 @@ Where the items don't seem too large:
   then the smallest. If all of them have to be tried, it picks the roomiest, even if that's
   oversize. The boxes that it compares include each usable one that's never overlooked.
 
-Prices and plans:
+These are proved of prices and plans:
 
 - A service has a price exactly when it accepts the parcel, a card covers the country and a band
   covers the charged weight. The price is that of the first such band, with each surcharge once.
@@ -280,31 +320,32 @@ fits three or more items into a tighter box whenever that can be done, or how lo
 
 ## What's only tested
 
-- The reasons given for a verdict, and that an unmeasured item by itself gets the best of all the
+Tests check the following on many inputs, but nothing proves it for all of them.
+
+- Each verdict gives the right reasons, and an unmeasured item by itself gets the best of all the
   boxes. A plain model checks these, and the verdicts and suggestions too, on thousands of small
   cases.
-- That the items' sides never change a verdict's reasons.
-- That an exemption takes away only its own allowance's reasons, and that a catalog without one
-  gives the same reasons, suggestions and plans as before there were exemptions.
-- That a banned area that doesn't apply never changes the reasons, a suggestion, a price or a plan.
-- That formats never change the command's answer for a postcode that fits one.
-- That a plan for up to eight items is the cheapest, and how it settles ties. A plain model tries
-  every division of the items. The plan has to match it for one or two items, and for equal cubes.
-  For other shapes it has to be at least as good as a model that finds every fit of two items, but
-  never puts more in a tighter box. So for plans, that rule on two items is only tested.
-- Which services a plan says need the full postcode.
-- The order of a plan's parcels and items.
-- That rates never change a verdict's reasons or a suggestion.
-- How tightly the search packs, and how cheap a plan is beyond eight items.
-- Reading JSON, and the command's wording, labels and exit codes. That includes telling apart the
-  things that share a name.
+- The items' sides never change a verdict's reasons.
+- An exemption takes away only its own allowance's reasons.
+- A banned area that doesn't apply never changes the reasons, a suggestion, a price or a plan.
+- Formats never change the command's answer for a postcode that fits one.
+- A plan for up to eight items is the cheapest, and settles ties as NOTES.md says. A plain model
+  tries every division of the items. The plan has to match it for one or two items, and for equal
+  cubes. For other shapes it has to be at least as good as a model that finds every fit of two
+  items, but never puts more in a tighter box. So for plans, that rule on two items is only tested.
+- A plan names the right services as needing the full postcode.
+- A plan's parcels and items follow the shipment's order.
+- Rates never change a verdict's reasons or a suggestion.
+- The search packs boxes tightly, and finds a cheap plan beyond eight items.
+- The command reads its JSON correctly, and gives the right wording, labels and exit codes. That
+  includes telling apart the things that share a name.
 
 ## What's checked at run time
 
 A box, a parcel, an area, a service, a rate card or a list of formats that you supply is checked as
-it's made, for its ranges and the rules on input in NOTES.md, such as that a service only has bans
-where it delivers. From JSON, a bad one is an error. Built in code, it's a panic. Only
-`check_postcode`, `check_bans` and `check_countries` compare anything with the formats.
+it's made, for its ranges and the rules on input above and in NOTES.md, such as that a service only
+has bans where it delivers. A bad one is an error if it's read from JSON, and a panic if it's built
+in code. Only `check_postcode`, `check_bans` and `check_countries` compare anything with the formats.
 
 ## Speed
 

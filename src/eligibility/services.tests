@@ -31,3 +31,10 @@ test "a service is accepted exactly if it delivers to the country of each ban" {
   expect (json.try_decode<Service>(service) is not none)
     == banned.all(code => served.any(other => other.equals_no_case_ascii(code)))
 }
+
+// README.md warns the library's users of this.
+test "only json.decode_strict notices a misspelled limit" {
+  service = `{"name": "a", "countries": [], "standard": {}, "max_gram": 100}`
+  expect json.decode_strict<Service>(service) fails json.Error { .. }
+  expect json.decode<Service>(service).max_grams is none
+}
