@@ -345,7 +345,8 @@ Tests check the following on many inputs, but nothing proves it for all of them.
 A box, a parcel, an area, a service, a rate card or a list of formats that you supply is checked as
 it's made, for its ranges and the rules on input above and in NOTES.md, such as that a service only
 has bans where it delivers. A bad one is an error if it's read from JSON, and a panic if it's built
-in code. Only `check_postcode`, `check_bans` and `check_countries` compare anything with the formats.
+in code. Only `check_postcode`, `check_bans` and `check_countries` compare anything with the
+formats.
 
 ## Speed
 

@@ -20,7 +20,7 @@ internal spec fn is_sound_split(split: [Packed], job: Job, items: [Item]) -> Boo
   has_same_items(split, items) and every packed in split { packed.is_sound(job) }
 }
 
-// The order of preference that NOTES.md gives.
+// The order of preference that README.md gives.
 spec fn is_preferred(a: [Packed], b: [Packed]) -> Bool {
   if a.size != b.size { return a.size < b.size }
   if oversize_count(a) != oversize_count(b) { return oversize_count(a) < oversize_count(b) }
