@@ -321,8 +321,6 @@ proof fn Candidate.takes_what_obviously_fits(
     } else if items[0].sides is some(first) {
       pair_fits_by_volume(first, second, layout.inside)
     }
-
-    prove layout.has_room_for(second)
   }
 }
 
