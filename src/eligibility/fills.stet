@@ -189,6 +189,7 @@ fn Route.fill(
   place: fn(Item) -> Bool,
 ) -> Fill? {
   proved require waiting.size <= max_items
+  claim never panics
 
   var load = Load(@box), positions = List<Size>(), is_limited_by_band = false
   for at, planned in waiting {
