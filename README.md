@@ -20,7 +20,7 @@ examples, run this in the project's folder:
     tmp/main examples/catalog.json examples/shipment.json
 
 The example sends a drill, a battery, spray paint and gloves to Belfast, in a box that's 800 mm
-long. The command prints this:
+long. The command prints its *usual report*:
 
     Ground: oversize
       - doesn't fit within 600 x 450 x 450 mm, whichever way it's turned
